@@ -1,0 +1,36 @@
+# Notes
+
+## Open questions
+- **Does a batch made on the day of the fix count?** A batch has a date and no time, so we can't tell which came first. It's neither proof nor a recurrence. In the same way, a clean batch made on the day of a recurrence isn't proof.
+- **Does a recurrence that's logged late reset the count from the day it was made, or the day it was logged?** From the day it was made, so clean batches made since then still count. It stops a close from an old screen either way.
+- **Is a batch with a different symptom "trouble-free"?** For this case, yes, since the brief resets the count only for the same symptom. The case lists the other symptom beside the batch.
+- **May a manager close a case whose plan they wrote?** Yes, once someone else has approved the plan and the proof is in.
+
+## Rules that always hold
+1. Only batches made on the case's machine, on a later day than the fix, count as proof.
+2. The same symptom on that machine resets the count to zero.
+3. A case closes only with an approved plan, and as many trouble-free batches as its approver asked for.
+4. Nobody approves a plan that they wrote or edited, whatever their role.
+5. An approval is for the plan that the manager saw. A plan that changes has to be approved again.
+6. A case can't be closed from a screen that didn't show every recurrence.
+7. A closed case whose symptom has come back is flagged.
+8. No batch counts twice, and none is dated in the future.
+9. Nothing is erased. A wrong batch is voided, with a reason. A closed case never changes, and each step of a case stays in its history, with who took it and when.
+10. Only people who were invited can see anything, and each can do only what their role allows:
+
+| Role | May |
+|-|-|
+| Operator | See every batch and case. Log a batch, add a symptom to one, void a clean batch that they logged, and comment on a case. |
+| Investigator | Also open a case, write its plan, and record the day of the fix. |
+| Quality manager | Also approve a plan or send it back, close or cancel a case, void any batch, keep the lists of machines and symptoms, see email addresses, invite operators, and disable operators and investigators. |
+| Admin | Also give roles, and disable anyone else. |
+
+## Other rules
+- A batch can have several symptoms, and one that's found later can be added to it. A symptom is never taken off a batch.
+- A batch number is logged once for each machine, whatever its capitals. Voiding the batch frees the number. A voided batch is neither proof nor a recurrence.
+- A symptom on a machine has one open case at a time. If it comes back after a case has closed, an investigator opens a follow-up case. The closed one stays flagged, and links to it.
+- A plan can be approved before the fix is made. The day of the fix is then recorded later, and can't be earlier than the day of the approval. A fix is never dated in the future.
+- A manager asks for 1 to 500 trouble-free batches.
+- A closed case is also flagged if voided batches leave it short of its proof.
+- A machine or a symptom can be renamed until a batch or a case uses it. After that it can only be retired, which takes it off the forms. It can't be retired while it has an open case.
+- "Today" is the date in the server's time zone.
