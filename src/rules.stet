@@ -1,0 +1,24 @@
+// The rules that every change has to keep. Each is tested before a change is saved, and
+// `proved require` has `stet prove` show that no mutation can break it.
+part of state
+
+pub State is saved_state.Stored {
+  keeps_members = true
+  keeps_jobs = true
+  staff_role = Role.manager.rank()  // The lowest rank for an export that takes `Staff`.
+
+  fn rules(before: State, after: State, edit tx: saved_state.Tx) {
+    // A new table won't compile until it's listed here.
+    State { names, entries } = after
+    is_manager = tx.role >= Role.manager.rank()
+
+    own_name = names.all_changes(before.names, (id, _, _) => id == tx.user_id)
+    tx.guard_rule("only a manager can set someone else's name", own_name or is_manager)
+
+    lists_are_kept = tx.keeps_rule(
+      "only a manager changes the lists, and nothing is taken off them",
+      entries.all_changes(before.entries, (_, _, now) => is_manager and now is not none),
+    )
+    proved require lists_are_kept
+  }
+}
