@@ -2,8 +2,10 @@ import server/access_test { Customer }
 import server/scenarios { anonymous }
 import server/two_worlds
 import ./account { joined, signed_in }
+import ./factory { february, logging }
 import ./main { play }
 import ./people { invited }
+import ./lists
 
 // This fails if a user can see or change what's another's, or use what's only for staff. It finds
 // each export by itself. The factory's log is meant for everyone who works there, so it's shared.
@@ -13,6 +15,8 @@ test "each route keeps users apart" with scenarios {
     :shared("/_calls/account/join"),
     :shared("/_calls/reset/*"),
     :shared("/_calls/lists/*"),
+    :shared("/_calls/batches/*"),
+    :shared("/_calls/batch_log/*"),
   ])
 }
 
@@ -44,6 +48,9 @@ fn set_up_users(name: Str) -> Customer {
   expect signed_out.post("/_calls/sign_out", "").status() == 204
   ((clerk, _), (leaver, leaver_id)) =
     (invited("clerk-{name}", :manager), invited("left-{name}", :manager))
+  machine_id = admin.send(Server.lists.add(:machine, "{name}'s press"))
+  symptom_id = admin.send(Server.lists.add(:symptom, "{name}'s capping"))
+  _ = user.send(logging("B1", february(1), [symptom_id], machine_id))
   Customer {
     people: [user],
     staff: [copy admin, copy clerk],  // They may see every user's data.

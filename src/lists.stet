@@ -20,6 +20,21 @@ pub fn listed(db: State, kind: Kind) -> List<Listed> {
   })
 }
 
+pub fn name_of(db: State, id: Int) -> Text {
+  db.entries.get(id)?.name else panic("entries are never removed")
+}
+
+// Refuses an id that someone has chosen, unless it's of the right kind and hasn't been retired.
+pub fn check_in_use(db: State, kind: Kind, id: Int) {
+  if db.entries.get(id) is some(chosen) and chosen.kind == kind {
+    if chosen.is_retired {
+      fail calls.invalid("{chosen.name} has been retired. Ask a quality manager to restore it.")
+    }
+  } else {
+    fail calls.invalid("Choose a {kind.name} from the list.")
+  }
+}
+
 export mutation add(edit db: State, edit tx: Tx, kind: Kind, name: EntryName) -> Int {
   access.permit(tx.role, :keep_lists)
   id = db.entries.size() + 1
@@ -30,7 +45,6 @@ export mutation add(edit db: State, edit tx: Tx, kind: Kind, name: EntryName) ->
 // Returns the name as it's to be saved, unless an entry other than `id` has it.
 fn free_name(db: State, id: Int, kind: Kind, typed: Str) -> Text {
   name = unicode.trim(typed)
-  if name.is_empty() { fail calls.invalid("Enter a name.", field: "name") }
   if db.entries.find(it => it.name, entry.name_key(kind, name)) is some((other_id, other))
       and other_id != id {
     fail calls.invalid("{other.name} is already on the list.", field: "name")

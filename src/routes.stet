@@ -3,6 +3,8 @@ import server/backend
 import server/http
 import ./account
 import ./account_mail
+import ./batch_log
+import ./batches
 import ./lists
 import ./people
 import ./reset
@@ -18,6 +20,8 @@ pub fn config() -> http.Config {
 // A file's add_routes serves its queries and mutations.
 pub fn add(edit router: backend.Router) {
   account.add_routes(edit router)
+  batch_log.add_routes(edit router)
+  batches.add_routes(edit router)
   lists.add_routes(edit router)
   people.add_routes(edit router)
   reset.add_routes(edit router)

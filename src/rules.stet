@@ -9,7 +9,7 @@ pub State is saved_state.Stored {
 
   fn rules(before: State, after: State, edit tx: saved_state.Tx) {
     // A new table won't compile until it's listed here.
-    State { names, entries } = after
+    State { names, entries, batches } = after
     is_manager = tx.role >= Role.manager.rank()
 
     own_name = names.all_changes(before.names, (id, _, _) => id == tx.user_id)
@@ -20,5 +20,11 @@ pub State is saved_state.Stored {
       entries.all_changes(before.entries, (_, _, now) => is_manager and now is not none),
     )
     proved require lists_are_kept
+
+    batches_are_signed = tx.keeps_rule(
+      "a batch is signed by whoever logs it",
+      batches.all_new_values(before.batches, row => row.logged, logged => logged == sign(tx)),
+    )
+    proved require batches_are_signed
   }
 }

@@ -5,8 +5,10 @@ part rules
 import server/members
 import server/saved_state
 import server/store
+import ./batch { Batch }
 import ./entry { Entry }
 import ./roles { Role }
+import ./signature { sign }
 
 pub type UserName = Text
   where not it.is_blank() and it.char_count() <= 100, "Enter a name of up to 100 characters."
@@ -16,6 +18,7 @@ pub type UserName = Text
 pub type State {
   pub names: store.Table<Text, UserName> = store.Table(),  // by user id
   pub entries: store.Table<Int, Entry, store.InMemory, EntryIndexes> = store.Table(),
+  pub batches: store.Table<Int, Batch, store.InMemory, BatchIndexes> = store.Table(),
 }
 
 pub State is store.Tables
@@ -25,6 +28,17 @@ pub data EntryIndexes { name: store.Index<(Int, Text)> }
 pub EntryIndexes is store.Indexes<Int, Entry> {
   fn add_keys(edit self, _id: Int, row: Entry) {
     @name.add_unique(entry.name_key(row.kind, row.name))
+  }
+}
+
+// A voided batch is in neither index.
+pub data BatchIndexes { number: store.Index<(Int, Text)>, machine: store.Index<Int> }
+
+pub BatchIndexes is store.Indexes<Int, Batch> {
+  fn add_keys(edit self, _id: Int, row: Batch) {
+    if row.voiding is not none { return }
+    @number.add_unique(batch.number_key(row.machine_id, row.number))
+    @machine.add(row.machine_id)
   }
 }
 

@@ -1,0 +1,59 @@
+// Logging batches.
+import calls
+import time { Date }
+import unicode
+import server/backend { ServerZone, Tx }
+import ./batch { Batch, Sighting }
+import ./lists
+import ./prose { Note }
+import ./signature { sign }
+import ./state { State }
+
+pub type BatchNumber = Text
+  where not it.is_blank() and it.char_count() <= 30, "Enter a batch number of up to 30 characters."
+
+pub data NewBatch {
+  number: BatchNumber,
+  machine_id: Int,
+  made_on: Date,
+  symptom_ids: Set<Int>,
+  note: Note,
+}
+
+export mutation log(edit db: State, edit tx: Tx, zone: ServerZone, new: NewBatch) -> Int {
+  lists.check_in_use(db, :machine, new.machine_id)
+  if new.made_on > zone.to_local(tx.now).date {
+    fail calls.invalid("A batch can't be dated in the future.", field: "made_on")
+  }
+
+  var sightings = List<Sighting>()
+  for symptom_id in new.symptom_ids {
+    lists.check_in_use(db, :symptom, symptom_id)
+    sightings.push(Sighting { symptom_id, signed: sign(tx) })
+  }
+
+  id = db.batches.size() + 1
+  number = free_number(db, new.machine_id, new.number)
+  db.batches.insert(id, Batch {
+    id,
+    number,
+    machine_id: new.machine_id,
+    made_on: new.made_on,
+    sightings,
+    note: new.note,
+    logged: sign(tx),
+  })
+
+  id
+}
+
+// Returns the number as it's to be saved, unless it's already logged on this machine.
+fn free_number(db: State, machine_id: Int, typed: Str) -> Text {
+  number = unicode.trim(typed)
+  if db.batches.find(it => it.number, batch.number_key(machine_id, number)) is some((_, other)) {
+    machine = lists.name_of(db, machine_id)
+    fail calls.invalid("{other.number} is already logged on {machine}.", field: "number")
+  }
+
+  number
+}

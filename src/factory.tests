@@ -1,0 +1,56 @@
+// A small factory for the scenes to work in. A scene starts on 1 March 2027.
+import calls { ExportCall }
+import time { Date }
+import server/scenarios { TestClient }
+import ./batches { BatchNumber, NewBatch }
+import ./lists
+import ./people { invited }
+
+pub const press = 1
+pub const coater = 2
+pub const capping = 3
+pub const specks = 4
+
+// Each person's initial is their role's: an operator, an investigator and a manager.
+pub data Factory { olga: TestClient, ian: TestClient, mia: TestClient }
+
+pub fn open_factory() -> Factory {
+  mia = invited("mia", :manager).0
+  for name in ["Press", "Coater"] { _ = mia.send(Server.lists.add(:machine, name)) }
+  for name in ["Capping", "Specks"] { _ = mia.send(Server.lists.add(:symptom, name)) }
+  Factory { olga: invited("olga").0, ian: invited("ian", :investigator).0, mia }
+}
+
+pub fn february(day: Int) -> Date { Date.of(2027, 2, day) else panic("no such day") }
+pub fn march(day: Int) -> Date { Date.of(2027, 3, day) else panic("no such day") }
+
+pub fn logging(
+  number: Str,
+  made_on: Date,
+  symptoms: [Int] = [],
+  machine_id: Int = press,
+) -> ExportCall<Int> {
+  Server.batches.log(NewBatch {
+    number,
+    machine_id,
+    made_on,
+    symptom_ids: Set.of(symptoms),
+    note: "",
+  })
+}
+
+pub fn Factory.log(
+  self,
+  number: Str,
+  made_on: Date,
+  symptoms: [Int] = [],
+  machine_id: Int = press,
+) {
+  _ = @olga.send(logging(number, made_on, symptoms, machine_id))
+}
+
+// Returns what the server says in refusing a call, or "" if it accepts it.
+pub fn refusal<T: Owned>(caller: TestClient, call: ExportCall<T>) -> Text {
+  _ = caller.send(call) catch e { return e.message }
+  ""
+}
