@@ -3,6 +3,13 @@
 /* The build works out the page's colors from this one. */
 @palette { color: #1f5fa8; gray: cool }
 
+/* Green always means proof, and red a symptom. */
+:root {
+  --proof: light-dark(#15803d, #4ade80);
+  --trouble: light-dark(#c62828, #f87171);
+  --trouble-wash: color-mix(in srgb, var(--trouble) 9%, transparent);
+}
+
 .sign-in { width: 100%; max-width: 24rem; margin-inline: auto }
 .signed-out { visibility: hidden }
 .sign-in-again { width: 26rem; border: 0; background: none; box-shadow: none }
@@ -16,3 +23,7 @@ fieldset[name=code] { display: contents }
 .me { flex-wrap: nowrap }
 .me > a { display: grid; min-width: 0; color: inherit; line-height: 1.25; text-decoration: none; overflow-wrap: anywhere }
 .short-form { max-width: 28rem }
+.fields { display: grid; grid-template-columns: repeat(auto-fit, minmax(11rem, 1fr)); gap: 1rem }
+.badges { display: inline-flex; flex-wrap: wrap; gap: .25rem }
+.code { font-weight: 600; font-variant-numeric: tabular-nums }
+.void { color: var(--muted-foreground); text-decoration: line-through }

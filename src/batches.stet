@@ -2,7 +2,7 @@
 import calls
 import time { Date }
 import unicode
-import server/backend { ServerZone, Tx }
+import server/backend { Now, ServerZone, Tx, User }
 import ./batch { Batch, Sighting }
 import ./lists
 import ./prose { Note }
@@ -19,6 +19,9 @@ pub data NewBatch {
   symptom_ids: Set<Int>,
   note: Note,
 }
+
+// The date at the factory, which a device's own clock may not agree with.
+export query today(_user: User, now: Now, zone: ServerZone) -> Date { zone.to_local(now).date }
 
 export mutation log(edit db: State, edit tx: Tx, zone: ServerZone, new: NewBatch) -> Int {
   lists.check_in_use(db, :machine, new.machine_id)

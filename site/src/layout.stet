@@ -2,6 +2,7 @@
 import avatar { Avatar }
 import icons { Icon }
 import router
+import widgets/toasts
 import ../../src/account
 import ./sign_in { SignInAgain }
 import ./wording
@@ -28,6 +29,7 @@ pub view Shell(children: view()) in Layout {
     <header>
       <Brand/>
       <nav>
+        <NavLink section="batches"><Icon name={icons.pill}/>"Batches"</NavLink>
         if @me.duties.has(:keep_lists) {
           <NavLink section="lists"><Icon name={icons.list_checks}/>"Lists"</NavLink>
         }
@@ -52,6 +54,7 @@ pub view Shell(children: view()) in Layout {
     </header>
     <main class="flow">children()</main>
   </div>
+  <toasts.ToastList/>
 }
 
 // Goes around the screens that a visitor can open.

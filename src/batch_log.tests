@@ -1,0 +1,51 @@
+import test_tabs { css }
+import server/scenarios
+import ./factory { capping, coater, february, open_factory, specks }
+import ./main { play }
+
+test "an operator logs batches, and the form keeps only the machine" with scenarios, test_tabs {
+  play(() => {
+    tab = open_factory().olga.open_tab("/batches")
+    expect tab.is_visible("No batch has been logged yet.")
+    tab.type("Batch number", "B1")
+    tab.type("Made on machine", "Press")
+    tab.type("Date made", "2027-02-26")
+    tab.click("Capping")
+    tab.click("Log batch")
+    tab.type("Batch number", "b1")
+    tab.click("Log batch")
+    expect tab.is_visible("B1 is already logged on Press.")
+
+    tab.type("Batch number", "B2")
+    tab.type("Note (optional)", "New punches")
+    tab.set_network(:lost_reply(1))
+    tab.click("Log batch")
+    test_tabs.wait(20s)
+    expect tab.texts(css("tbody td")) == [
+      "B2", "Mar 1, 2027", "Press", "None", "olga", "New punches",
+      "B1", "Feb 26, 2027", "Press", "Capping", "olga", "",
+    ]
+  })
+}
+
+test "the log is searched, filtered, sorted and paged" with scenarios {
+  play(() => {
+    site = open_factory()
+    site.log("A7", february(9), [capping])
+    site.log("C7", february(3), [capping, specks], coater)
+    site.log("B1", february(5))
+    expected: List<(Query, Text)> = [
+      (Query {}, "A7 B1 C7"),
+      (Query { sort: "-number" }, "C7 B1 A7"),
+      (Query { search: "7" }, "A7 C7"),
+      (Query {}.with_filter("machine", "{coater}", true), "C7"),
+      (Query {}.with_filter("symptoms", "{capping}", true), "A7 C7"),
+      (Query { page: 2, page_size: 2 }, "C7"),
+    ]
+
+    for (query, numbers) in expected {
+      expect site.olga.send(Server.batch_log.page(query)).rows.map(row => row.number).join(" ")
+        == numbers
+    }
+  })
+}
