@@ -27,3 +27,4 @@ fieldset[name=code] { display: contents }
 .badges { display: inline-flex; flex-wrap: wrap; gap: .25rem }
 .code { font-weight: 600; font-variant-numeric: tabular-nums }
 .void { color: var(--muted-foreground); text-decoration: line-through }
+.prose { white-space: pre-line; overflow-wrap: anywhere }

@@ -15,6 +15,7 @@ test "each route keeps users apart" with scenarios {
     :shared("/_calls/account/join"),
     :shared("/_calls/reset/*"),
     :shared("/_calls/lists/*"),
+    :shared("/_calls/corrections/*"),
     :shared("/_calls/batches/*"),
     :shared("/_calls/batch_log/*"),
   ])

@@ -5,11 +5,19 @@ import ../share/joining { anyone_may_join }
 import ./access { Duty }
 import ./account_mail
 import ./roles { Role }
+import ./signature { Signature }
 import ./state { database, State }
 
 pub type UserName = state.UserName
 
 pub fn name_of(db: State, user_id: Str) -> Text { db.names.get(user_id) else "" }
+
+// A signature, as it's shown.
+pub data Byline { name: Text, at: Moment }
+
+pub fn byline(db: State, signed: Signature) -> Byline {
+  Byline { name: name_of(db, signed.by), at: signed.at }
+}
 
 pub data Me { name: Text, role: Role, duties: List<Duty> }
 

@@ -1,8 +1,9 @@
 // A small factory for the scenes to work in. A scene starts on 1 March 2027.
-import calls { ExportCall }
+import calls { ExportCall, Seen }
 import time { Date }
 import server/scenarios { TestClient }
 import ./batches { BatchNumber, NewBatch }
+import ./corrections
 import ./lists
 import ./people { invited }
 
@@ -47,6 +48,12 @@ pub fn Factory.log(
   machine_id: Int = press,
 ) {
   _ = @olga.send(logging(number, made_on, symptoms, machine_id))
+}
+
+// The call that a screen which is opened now would make.
+pub fn Factory.voiding(self, batch_id: Int) -> ExportCall<()> {
+  seen = Seen.of(@olga.send(Server.corrections.record(batch_id)).row)
+  Server.corrections.void(seen, "Logged by mistake")
 }
 
 // Returns what the server says in refusing a call, or "" if it accepts it.

@@ -5,6 +5,7 @@ import ./account
 import ./account_mail
 import ./batch_log
 import ./batches
+import ./corrections
 import ./lists
 import ./people
 import ./reset
@@ -22,6 +23,7 @@ pub fn add(edit router: backend.Router) {
   account.add_routes(edit router)
   batch_log.add_routes(edit router)
   batches.add_routes(edit router)
+  corrections.add_routes(edit router)
   lists.add_routes(edit router)
   people.add_routes(edit router)
   reset.add_routes(edit router)

@@ -26,5 +26,29 @@ pub State is saved_state.Stored {
       batches.all_new_values(before.batches, row => row.logged, logged => logged == sign(tx)),
     )
     proved require batches_are_signed
+
+    batches_stay = tx.keeps_rule(
+      "a logged batch only gains symptoms, or is voided by someone who may",
+      batches.all_changes(before.batches, (_, was, now) => {
+        earlier = was else return true
+        now is some(later) and is_correction(earlier, later, sign(tx), is_manager)
+      }),
+    )
+    proved require batches_stay
   }
+}
+
+fn is_correction(was: Batch, now: Batch, signed: Signature, is_manager: Bool) -> Bool {
+  is_same_batch = now.id == was.id
+    and now.number == was.number
+    and now.machine_id == was.machine_id
+    and now.made_on == was.made_on
+    and now.note == was.note
+    and now.logged == was.logged
+  keeps_symptoms = was.sightings.all(sighting => now.sightings.has(sighting))
+  may_void = is_manager or (was.logged.by == signed.by and now.sightings.is_empty())
+  is_same_batch
+    and keeps_symptoms
+    and was.voiding is none
+    and (now.voiding is none or (may_void and now.voiding?.signed == signed))
 }

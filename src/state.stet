@@ -8,7 +8,7 @@ import server/store
 import ./batch { Batch }
 import ./entry { Entry }
 import ./roles { Role }
-import ./signature { sign }
+import ./signature { Signature, sign }
 
 pub type UserName = Text
   where not it.is_blank() and it.char_count() <= 100, "Enter a name of up to 100 characters."

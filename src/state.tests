@@ -1,5 +1,7 @@
 // These tests break each rule in rules.stet on purpose. The mutations never do, so nothing else
 // would notice if a rule were weakened or removed.
+import ./batch { made, voided }
+import ./factory { capping, specks }
 
 fn is_allowed(before: State, user_id: Str, role: Role, make_edit: fn(edit State)) -> Bool {
   var after = copy before, tx = saved_state.fake_tx(user_id, Moment.epoch(), role.rank())
@@ -21,4 +23,29 @@ test "only a manager changes the lists, and nothing is taken off them" {
   expect is_allowed(before, "mia", :manager, db => db.entries.put(2, added))
   expect not is_allowed(before, "ian", :investigator, db => db.entries.put(2, added))
   expect not is_allowed(before, "mia", :manager, db => db.entries.remove(1))
+}
+
+test "a batch is signed by whoever logs it" {
+  expect is_allowed(State {}, "olga", :operator, db => db.batches.put(1, made(1, 3)))
+  expect not is_allowed(State {}, "mia", :manager, db => db.batches.put(1, made(1, 3)))
+}
+
+test "a logged batch only gains symptoms, or is voided by someone who may" {
+  (clean, faulty) = (made(1, 3), made(2, 3, [capping]))
+  var before = State {}
+  before.batches.put(1, clean)
+  before.batches.put(2, faulty)
+  expect is_allowed(before, "ian", :operator, db => db.batches.put(2, made(2, 3, [
+    capping,
+    specks,
+  ])))
+  expect not is_allowed(before, "mia", :manager, db => db.batches.put(2, made(2, 3, [specks])))
+  expect not is_allowed(before, "mia", :manager, db => db.batches.put(1, made(1, 4)))
+  expect not is_allowed(before, "mia", :manager, db => db.batches.remove(1))
+
+  expect is_allowed(before, "olga", :operator, db => db.batches.put(1, voided(clean, "olga")))
+  expect is_allowed(before, "mia", :manager, db => db.batches.put(2, voided(faulty, "mia")))
+  expect not is_allowed(before, "ian", :operator, db => db.batches.put(1, voided(clean, "ian")))
+  expect not is_allowed(before, "olga", :operator, db => db.batches.put(2, voided(faulty, "olga")))
+  expect not is_allowed(before, "mia", :manager, db => db.batches.put(1, voided(clean, "olga")))
 }

@@ -3,6 +3,7 @@ import calls { CallError }
 import site
 import ./layout { Brand, Layout }
 import ./account_screen
+import ./batch_screen
 import ./batches_screen
 import ./lists_screen
 import ./overview_screen

@@ -4,7 +4,9 @@ import ../../src/batch_log { BatchRow }
 
 pub view BatchCell(batch: BatchRow, field: Str) {
   match field {
-    "number" => <span class="code" class.void={batch.is_void}>{batch.number}</span>
+    "number" => <a class="row-link code" class.void={batch.is_void} href="/batches/{batch.id}">
+      {batch.number}
+    </a>
     "machine" => "{batch.machine}"
     "made_on" => "{locale.date(batch.made_on)}"
     "symptoms" => <Symptoms batch={batch}/>

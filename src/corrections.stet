@@ -1,0 +1,62 @@
+// One batch's record, and the two ways to correct it: adding a symptom, and voiding it.
+import calls { Seen }
+import server/backend { Tx, User }
+import ./access
+import ./account { Byline, byline }
+import ./batch { Batch, Sighting, Voiding }
+import ./batch_log { BatchRow, row_of }
+import ./lists { Listed }
+import ./prose { Prose }
+import ./signature { sign }
+import ./state { State }
+
+// A symptom's name or a reason for voiding, and who gave it.
+pub data Statement { text: Text, byline: Byline }
+
+pub data BatchRecord {
+  row: BatchRow,
+  logged: Byline,
+  sightings: List<Statement>,
+  voiding: Statement?,
+  other_symptoms: List<Listed>,
+  void_refusal: Text?,  // why this user can't void it
+}
+
+export query record(user: User, db: State, id: Int) -> BatchRecord {
+  saved = find(db, id)
+  BatchRecord {
+    row: row_of(db, saved),
+    logged: byline(db, saved.logged),
+    sightings: saved.sightings.map(it => Statement {
+      text: lists.name_of(db, it.symptom_id),
+      byline: byline(db, it.signed),
+    }),
+    voiding: saved.voiding.map(it => Statement { text: it.reason, byline: byline(db, it.signed) }),
+    other_symptoms: lists.listed(db, :symptom)
+      .filter(it => not it.is_retired and not saved.shows(it.id)),
+    void_refusal: access.void_refusal(user.id, user.role, saved),
+  }
+}
+
+// For a symptom that turns up after the batch was logged, as in the lab.
+export mutation add_symptom(edit db: State, edit tx: Tx, id: Int, symptom_id: Int) {
+  var saved = find(db, id)
+  if saved.voiding is not none { fail calls.invalid("This batch has been voided.") }
+  lists.check_in_use(db, :symptom, symptom_id)
+  if saved.shows(symptom_id) { return }
+  saved.sightings.push(Sighting { symptom_id, signed: sign(tx) })
+  db.batches.put(id, saved)
+}
+
+export mutation void(edit db: State, edit tx: Tx, seen: Seen<BatchRow>, reason: Prose) {
+  id = seen.value.id
+  var saved = find(db, id)
+  if access.void_refusal(tx.user_id, tx.role, saved) is some(why) { fail calls.forbidden(why) }
+  seen.check_unchanged(row_of(db, saved))
+  saved.voiding = Voiding { reason, signed: sign(tx) }
+  db.batches.put(id, saved)
+}
+
+fn find(db: State, id: Int) -> Batch {
+  db.batches.get(id) else fail calls.not_found("There's no such batch.")
+}
