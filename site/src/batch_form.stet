@@ -15,6 +15,7 @@ pub view BatchForm(known: Lists, today: Date) {
     toasts.show("Batch {new.number} is logged.", kind: :success)
   }
 
+  // allow(unchecked-edit): This adds a batch, and only suggests its machine and its date.
   <form
     class="card batch-form"
     aria-label="Log a batch"

@@ -62,6 +62,7 @@ view Corrections(record: BatchRecord) {
   <section>
     <h2>"Corrections"</h2>
     if not record.other_symptoms.is_empty() {
+      // allow(unchecked-edit): This adds a symptom, and replaces nothing.
       <form
         class="card"
         on.submit={
