@@ -2,7 +2,7 @@ import server/access_test { Customer }
 import server/scenarios { anonymous }
 import server/two_worlds
 import ./account { joined, signed_in }
-import ./factory { february, logging }
+import ./factory { february, logging, opening }
 import ./main { play }
 import ./people { invited }
 import ./lists
@@ -15,6 +15,7 @@ test "each route keeps users apart" with scenarios {
     :shared("/_calls/account/join"),
     :shared("/_calls/reset/*"),
     :shared("/_calls/lists/*"),
+    :shared("/_calls/cases/* /_calls/case_list/* /_calls/case_file/*"),
     :shared("/_calls/corrections/*"),
     :shared("/_calls/batches/*"),
     :shared("/_calls/batch_log/*"),
@@ -52,6 +53,7 @@ fn set_up_users(name: Str) -> Customer {
   machine_id = admin.send(Server.lists.add(:machine, "{name}'s press"))
   symptom_id = admin.send(Server.lists.add(:symptom, "{name}'s capping"))
   _ = user.send(logging("B1", february(1), [symptom_id], machine_id))
+  _ = admin.send(opening(machine_id, symptom_id))
   Customer {
     people: [user],
     staff: [copy admin, copy clerk],  // They may see every user's data.

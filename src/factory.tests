@@ -3,6 +3,8 @@ import calls { ExportCall, Seen }
 import time { Date }
 import server/scenarios { TestClient }
 import ./batches { BatchNumber, NewBatch }
+import ./case_file { CaseFile }
+import ./cases { Review }
 import ./corrections
 import ./lists
 import ./people { invited }
@@ -55,6 +57,15 @@ pub fn Factory.voiding(self, batch_id: Int) -> ExportCall<()> {
   seen = Seen.of(@olga.send(Server.corrections.record(batch_id)).row)
   Server.corrections.void(seen, "Logged by mistake")
 }
+
+pub fn opening(machine_id: Int = press, symptom_id: Int = capping) -> ExportCall<Int> {
+  Server.cases.open(machine_id, symptom_id, "Tops split off")
+}
+
+pub fn Factory.file(self, number: Int = 1) -> CaseFile { @olga.send(Server.case_file.get(number)) }
+
+// What a screen that's opened now would pass with a decision.
+pub fn Factory.seen(self, number: Int = 1) -> Seen<Review> { Seen.of(@file(number).review) }
 
 // Returns what the server says in refusing a call, or "" if it accepts it.
 pub fn refusal<T: Owned>(caller: TestClient, call: ExportCall<T>) -> Text {

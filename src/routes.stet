@@ -5,6 +5,9 @@ import ./account
 import ./account_mail
 import ./batch_log
 import ./batches
+import ./case_file
+import ./case_list
+import ./cases
 import ./corrections
 import ./lists
 import ./people
@@ -23,6 +26,9 @@ pub fn add(edit router: backend.Router) {
   account.add_routes(edit router)
   batch_log.add_routes(edit router)
   batches.add_routes(edit router)
+  case_file.add_routes(edit router)
+  case_list.add_routes(edit router)
+  cases.add_routes(edit router)
   corrections.add_routes(edit router)
   lists.add_routes(edit router)
   people.add_routes(edit router)

@@ -9,7 +9,7 @@ pub State is saved_state.Stored {
 
   fn rules(before: State, after: State, edit tx: saved_state.Tx) {
     // A new table won't compile until it's listed here.
-    State { names, entries, batches } = after
+    State { names, entries, batches, cases, history } = after
     is_manager = tx.role >= Role.manager.rank()
 
     own_name = names.all_changes(before.names, (id, _, _) => id == tx.user_id)
@@ -35,6 +35,27 @@ pub State is saved_state.Stored {
       }),
     )
     proved require batches_stay
+
+    endings_are_final = tx.keeps_rule(
+      "a case that's no longer open never changes",
+      cases.all_old_rows(before.cases, was => was.is_open()),
+    )
+    proved require endings_are_final
+
+    steps_are_recorded = tx.keeps_rule(
+      "a case keeps its machine and its symptom, and each change to it is in its history",
+      cases.all_changes(before.cases, (number, was, now) => {
+        (was is none or was?.problem == now?.problem)
+          and history.count_under(number) > before.history.count_under(number)
+      }),
+    )
+    proved require steps_are_recorded
+
+    history_stays = tx.keeps_rule(
+      "the history is only added to, in the name of whoever is acting",
+      history.all_changes(before.history, (_, was, now) => was is none and now?.signed == sign(tx)),
+    )
+    proved require history_stays
   }
 }
 

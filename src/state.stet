@@ -6,6 +6,7 @@ import server/members
 import server/saved_state
 import server/store
 import ./batch { Batch }
+import ./case { Case, Event }
 import ./entry { Entry }
 import ./roles { Role }
 import ./signature { Signature, sign }
@@ -19,6 +20,8 @@ pub type State {
   pub names: store.Table<Text, UserName> = store.Table(),  // by user id
   pub entries: store.Table<Int, Entry, store.InMemory, EntryIndexes> = store.Table(),
   pub batches: store.Table<Int, Batch, store.InMemory, BatchIndexes> = store.Table(),
+  pub cases: store.Table<Int, Case, store.InMemory, CaseIndexes> = store.Table(),
+  pub history: store.Table<(Int, Int), Event> = store.Table(),  // by case, and then in order
 }
 
 pub State is store.Tables
@@ -39,6 +42,16 @@ pub BatchIndexes is store.Indexes<Int, Batch> {
     if row.voiding is not none { return }
     @number.add_unique(batch.number_key(row.machine_id, row.number))
     @machine.add(row.machine_id)
+  }
+}
+
+// The key is the machine and the symptom.
+pub data CaseIndexes { open: store.Index<(Int, Int)> }
+
+pub CaseIndexes is store.Indexes<Int, Case> {
+  fn add_keys(edit self, _number: Int, row: Case) {
+    problem = (row.problem.machine_id, row.problem.symptom_id)
+    if row.is_open() { @open.add_unique(problem) }
   }
 }
 

@@ -1,7 +1,9 @@
 // These tests break each rule in rules.stet on purpose. The mutations never do, so nothing else
 // would notice if a rule were weakened or removed.
-import ./batch { made, voided }
-import ./factory { capping, specks }
+import ./batch { made, signed_by, voided }
+import ./case { Stage }
+import ./evidence { Problem }
+import ./factory { capping, coater, press, specks }
 
 fn is_allowed(before: State, user_id: Str, role: Role, make_edit: fn(edit State)) -> Bool {
   var after = copy before, tx = saved_state.fake_tx(user_id, Moment.epoch(), role.rank())
@@ -48,4 +50,51 @@ test "a logged batch only gains symptoms, or is voided by someone who may" {
   expect not is_allowed(before, "ian", :operator, db => db.batches.put(1, voided(clean, "ian")))
   expect not is_allowed(before, "olga", :operator, db => db.batches.put(2, voided(faulty, "olga")))
   expect not is_allowed(before, "mia", :manager, db => db.batches.put(1, voided(clean, "olga")))
+}
+
+// ## Cases
+
+fn case_at(stage: Stage) -> Case {
+  problem = Problem { machine_id: press, symptom_id: capping }
+  Case { number: 1, problem, description: "Tops split off", opened: signed_by("ian"), stage }
+}
+
+fn event_by(user_id: Str) -> Event {
+  Event { step: :commented("Noted"), signed: signed_by(user_id) }
+}
+
+fn holding(saved: Case) -> State {
+  var db = State {}
+  db.cases.put(1, saved)
+  db.history.put((1, 0), event_by("ian"))
+  db
+}
+
+// Whether this user may save the case, along with a line in its history.
+fn may_save(before: State, user_id: Str, role: Role, changed: Case) -> Bool {
+  is_allowed(before, user_id, role, db => {
+    db.cases.put(1, changed)
+    db.history.put((1, 1), event_by(user_id))
+  })
+}
+
+test "a case that's no longer open never changes" {
+  expect may_save(holding(case_at(:investigating)), "mia", :manager, case_at(:canceled))
+  expect not may_save(holding(case_at(:canceled)), "mia", :manager, case_at(:investigating))
+}
+
+test "a case keeps its machine and its symptom, and each change to it is in its history" {
+  before = holding(case_at(:investigating))
+  var moved = case_at(:investigating)
+  moved.problem.machine_id = coater
+  expect not may_save(before, "mia", :manager, moved)
+  expect not is_allowed(before, "mia", :manager, db => db.cases.put(1, case_at(:canceled)))
+}
+
+test "the history is only added to, in the name of whoever is acting" {
+  before = holding(case_at(:investigating))
+  expect is_allowed(before, "mia", :manager, db => db.history.put((1, 1), event_by("mia")))
+  expect not is_allowed(before, "mia", :manager, db => db.history.put((1, 1), event_by("ian")))
+  expect not is_allowed(before, "mia", :manager, db => db.history.put((1, 0), event_by("mia")))
+  expect not is_allowed(before, "mia", :manager, db => db.history.remove((1, 0)))
 }

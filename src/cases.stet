@@ -1,0 +1,77 @@
+// Opening, discussing and canceling a case, and what every other step of a case shares.
+import calls { Seen }
+import server/backend { Tx }
+import ../share/case_names { case_name }
+import ./access
+import ./case { Case, Event, Step }
+import ./evidence { Problem }
+import ./lists
+import ./prose { Prose }
+import ./signature { sign }
+import ./state { State }
+
+export mutation open(
+  edit db: State,
+  edit tx: Tx,
+  machine_id: Int,
+  symptom_id: Int,
+  description: Prose,
+) -> Int {
+  access.permit(tx.role, :investigate)
+  lists.check_in_use(db, :machine, machine_id)
+  lists.check_in_use(db, :symptom, symptom_id)
+  if db.cases.find(it => it.open, (machine_id, symptom_id)) is some((other, _)) {
+    fail calls.invalid("{case_name(other)} is already open for that symptom on that machine.")
+  }
+
+  number = db.cases.size() + 1
+  new = Case { number, problem: Problem { machine_id, symptom_id }, description, opened: sign(tx) }
+  db.cases.insert(number, new)
+  add_to_history(edit db, tx, number, :opened(description))
+  number
+}
+
+export mutation comment(edit db: State, edit tx: Tx, number: Int, text: Prose) {
+  add_to_history(edit db, tx, find(db, number).number, :commented(text))
+}
+
+// For a case that shouldn't have been opened. It never counts as closed.
+export mutation cancel(edit db: State, edit tx: Tx, seen: Seen<Review>, reason: Prose) {
+  access.permit(tx.role, :decide)
+  saved = reviewed(db, seen)
+  save(edit db, tx, Case { ..saved, stage: :canceled }, :canceled(reason))
+}
+
+// What a person had in front of them when they decided something about a case.
+pub data Review { key number: Int, revision: Int }
+
+pub fn review(saved: Case) -> Review { Review { number: saved.number, revision: saved.revision } }
+
+// Returns the case, if it's still open and still as the person saw it.
+pub fn reviewed(db: State, seen: Seen<Review>) -> Case {
+  saved = find_open(db, seen.value.number)
+  seen.check_unchanged(review(saved))
+  saved
+}
+
+pub fn find(db: State, number: Int) -> Case {
+  saved = db.cases.get(number) else fail calls.not_found("There's no such case.")
+  if saved.number != number { panic("a case is saved under its own number") }
+  saved
+}
+
+pub fn find_open(db: State, number: Int) -> Case {
+  saved = find(db, number)
+  if not saved.is_open() { fail calls.invalid("{case_name(number)} is no longer open.") }
+  saved
+}
+
+// Saves a changed case, with the step that changed it.
+pub fn save(edit db: State, tx: Tx, changed: Case, step: Step) {
+  db.cases.put(changed.number, Case { ..changed, revision: changed.revision + 1 })
+  add_to_history(edit db, tx, changed.number, step)
+}
+
+fn add_to_history(edit db: State, tx: Tx, number: Int, step: Step) {
+  db.history.insert((number, db.history.count_under(number)), Event { step, signed: sign(tx) })
+}
