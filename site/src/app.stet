@@ -5,7 +5,10 @@ import ./layout { Brand, Layout }
 import ./account_screen
 import ./batch_screen
 import ./batches_screen
+import ./case_screen
+import ./cases_screen
 import ./lists_screen
+import ./new_case_screen
 import ./overview_screen
 import ./people_screen
 import ./reset_screens

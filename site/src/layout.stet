@@ -30,6 +30,7 @@ pub view Shell(children: view()) in Layout {
       <Brand/>
       <nav>
         <NavLink section="batches"><Icon name={icons.pill}/>"Batches"</NavLink>
+        <NavLink section="cases"><Icon name={icons.folder_search}/>"Cases"</NavLink>
         if @me.duties.has(:keep_lists) {
           <NavLink section="lists"><Icon name={icons.list_checks}/>"Lists"</NavLink>
         }

@@ -1,4 +1,6 @@
 // What things are called on the screen.
+import ../../src/case_list { CaseRow }
+import ../../src/progress { Status }
 import ../../src/roles { Role }
 
 pub table role(of: Role) -> Str {
@@ -7,3 +9,10 @@ pub table role(of: Role) -> Str {
   :manager      => "Quality manager"
   :admin        => "Admin"
 }
+
+pub table status(of: Status) -> Str {
+  :investigating => "Investigating"
+  :canceled      => "Canceled"
+}
+
+pub fn title(row: CaseRow) -> Text { "{row.symptom} on {row.machine}" }

@@ -1,0 +1,46 @@
+// A case's history, newest first, and the form for adding a comment to it.
+import ../../src/case { Step }
+import ../../src/case_file { HistoryLine }
+import ../../src/cases
+import ./parts { Signed }
+
+pub view History(number: Int, lines: [HistoryLine]) {
+  <section>
+    <h2>"History"</h2>
+    <form
+      class="comment"
+      on.submit={
+        await Server.cases.comment(number, form)
+        form.reset()
+      }
+    >
+      <div>
+        <textarea
+          name="text"
+          aria-label="Comment"
+          placeholder="Add what you know…"
+          required
+        ></textarea>
+      </div>
+      <button class="small">"Add comment"</button>
+    </form>
+    <ol class="history">
+      for i, line in lines.reversed() key lines.size - i {
+        <li><StepText step={line.step}/><Signed byline={line.byline}/></li>
+      }
+    </ol>
+  </section>
+}
+
+view StepText(step: Step) {
+  match step {
+    :opened(_) => <strong>"Case opened"</strong>
+    :commented(text) => <Remark title="Comment" text={text}/>
+    :canceled(reason) => <Remark title="Case canceled" text={reason}/>
+  }
+}
+
+view Remark(title: Str, text: Str) {
+  <strong>{title}</strong>
+  <p class="prose">{text}</p>
+}

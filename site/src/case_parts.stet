@@ -1,0 +1,12 @@
+// How a case is summed up, wherever it's listed.
+import ../../src/progress { Status }
+import ./wording
+
+pub view StatusBadge(status: Status) {
+  <span class="badge {tone(status)}">{wording.status(status)}</span>
+}
+
+table tone(status: Status) -> Literal {
+  :investigating => "hue-5"
+  :canceled      => "muted"
+}

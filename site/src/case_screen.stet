@@ -1,0 +1,44 @@
+// One case: where it stands, what's to be done next, and all that has happened to it.
+import calls
+import ../../src/account
+import ../../src/case_file
+import ../../src/cases { Review }
+import ./case_history { History }
+import ./case_parts { StatusBadge }
+import ./layout { Shell }
+import ./parts { ReasonButton }
+import ./wording
+
+view CaseScreen(number: Int) at "/cases/{number}" in Shell {
+  live me = await Server.account.me()
+  live file = await Server.case_file.get(number)
+  live row = @file.row
+
+  <title>"{@row.name}: {wording.title(@row)}"</title>
+  <header>
+    <hgroup>
+      <h1>{wording.title(@row)}</h1>
+      <p class="row" id="standing">
+        <span class="code">{@row.name}</span><StatusBadge status={@row.progress.status}/>
+      </p>
+    </hgroup>
+    if @file.is_open and @me.duties.has(:decide) { <CancelButton review={@file.review}/> }
+  </header>
+  <div class="columns">
+    <section class="wide">
+      <h2>"What was seen"</h2>
+      <p class="prose">{@file.description}</p>
+    </section>
+    <History number={number} lines={@file.history}/>
+  </div>
+}
+
+view CancelButton(review: Review) {
+  live decision = calls.deciding_on(review)
+
+  <ReasonButton
+    label="Cancel case"
+    consequence="This is for a case that was opened by mistake. It stays on record as canceled, and can't be reopened."
+    on.confirm={await Server.cases.cancel(@decision.seen, value)}
+  />
+}
