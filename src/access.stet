@@ -2,6 +2,7 @@
 // The page is sent these answers, and offers just what the server would allow.
 import calls
 import ./batch { Batch }
+import ./case { Case }
 import ./roles { Role }
 
 pub type Duty = investigate | decide | keep_lists | manage_people | give_roles
@@ -23,6 +24,9 @@ table only_for(role: Role) -> Str {
   :manager => "Only a quality manager can do that."
   else     => "Only an investigator or a quality manager can do that."
 }
+
+// An author can't approve the plan, whatever their role.
+pub fn is_author(user_id: Str, saved: Case) -> Bool { saved.authors.has(user_id) }
 
 // Returns why this user can't void the batch, or none if they can. Voiding a batch that has a
 // symptom may take a recurrence away, so that's a manager's decision.

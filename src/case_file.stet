@@ -1,7 +1,8 @@
 // One case, in full.
 import server/backend { User }
+import ./access
 import ./account { Byline, byline }
-import ./case { Step }
+import ./case { Plan, Step }
 import ./case_list { CaseRow }
 import ./cases { Review }
 import ./state { State }
@@ -13,10 +14,13 @@ pub data CaseFile {
   review: Review,
   is_open: Bool,
   description: Text,
+  plan: Plan?,
+  is_author: Bool,  // whether this user has worked on the plan
+  approved: Byline?,
   history: List<HistoryLine>,  // oldest first
 }
 
-export query get(_user: User, db: State, number: Int) -> CaseFile {
+export query get(user: User, db: State, number: Int) -> CaseFile {
   saved = cases.find(db, number)
   events = db.history.all().under(number).values()
   CaseFile {
@@ -24,6 +28,9 @@ export query get(_user: User, db: State, number: Int) -> CaseFile {
     review: cases.review(saved),
     is_open: saved.is_open(),
     description: saved.description,
+    plan: saved.plan(),
+    is_author: access.is_author(user.id, saved),
+    approved: saved.approval().map(it => byline(db, it.signed)),
     history: events.map(it => HistoryLine { step: it.step, byline: byline(db, it.signed) }),
   }
 }

@@ -1,13 +1,16 @@
 // A small factory for the scenes to work in. A scene starts on 1 March 2027.
-import calls { ExportCall, Seen }
+import calls { Edit, ExportCall, Seen }
 import time { Date }
 import server/scenarios { TestClient }
 import ./batches { BatchNumber, NewBatch }
+import ./case { Plan, Target }
 import ./case_file { CaseFile }
 import ./cases { Review }
 import ./corrections
 import ./lists
 import ./people { invited }
+import ./plans
+import ./progress { Status }
 
 pub const press = 1
 pub const coater = 2
@@ -66,6 +69,29 @@ pub fn Factory.file(self, number: Int = 1) -> CaseFile { @olga.send(Server.case_
 
 // What a screen that's opened now would pass with a decision.
 pub fn Factory.seen(self, number: Int = 1) -> Seen<Review> { Seen.of(@file(number).review) }
+
+pub fn Factory.status(self, number: Int = 1) -> Status { @file(number).row.progress.status }
+
+// A factory in which Ian has opened case 1, for capping on the press.
+pub fn open_case() -> Factory {
+  site = open_factory()
+  _ = site.ian.send(opening())
+  site
+}
+
+pub fn plan_with(fix: Str, fixed_on: Date? = none) -> Plan {
+  Plan { cause: "Worn punches", fix, fixed_on }
+}
+
+pub fn Factory.writing(self, plan: Plan, number: Int = 1) -> ExportCall<Plan?> {
+  Server.plans.write(number, Edit.of(@file(number).plan, some(plan)))
+}
+
+// Ian writes the plan, and Mia approves it.
+pub fn Factory.approve(self, plan: Plan, target: Target, number: Int = 1) {
+  _ = @ian.send(@writing(plan, number))
+  @mia.send(Server.plans.approve(@seen(number), target))
+}
 
 // Returns what the server says in refusing a call, or "" if it accepts it.
 pub fn refusal<T: Owned>(caller: TestClient, call: ExportCall<T>) -> Text {

@@ -11,6 +11,7 @@ import ./cases
 import ./corrections
 import ./lists
 import ./people
+import ./plans
 import ./reset
 import ./state { database }
 
@@ -32,6 +33,7 @@ pub fn add(edit router: backend.Router) {
   corrections.add_routes(edit router)
   lists.add_routes(edit router)
   people.add_routes(edit router)
+  plans.add_routes(edit router)
   reset.add_routes(edit router)
   backend.add_sign_out(edit router, database)
   router.background(() => account_mail.send_codes(database))

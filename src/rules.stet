@@ -56,6 +56,25 @@ pub State is saved_state.Stored {
       history.all_changes(before.history, (_, was, now) => was is none and now?.signed == sign(tx)),
     )
     proved require history_stays
+
+    authors_are_known = tx.keeps_rule(
+      "whoever writes a plan is one of its authors from then on",
+      cases.all_changes(
+        before.cases,
+        (_, was, now) => now is some(later) and credits_authors(was, later, tx.user_id),
+      ),
+    )
+    proved require authors_are_known
+
+    approvals_are_sound = tx.keeps_rule(
+      "an approval is from a manager who isn't an author, and lasts only as long as its plan",
+      cases.all_changes(
+        before.cases,
+        (_, was, now) => now is some(later)
+          and has_sound_approval(was, later, sign(tx), is_manager),
+      ),
+    )
+    proved require approvals_are_sound
   }
 }
 
@@ -72,4 +91,27 @@ fn is_correction(was: Batch, now: Batch, signed: Signature, is_manager: Bool) ->
     and keeps_symptoms
     and was.voiding is none
     and (now.voiding is none or (may_void and now.voiding?.signed == signed))
+}
+
+fn credits_authors(was: Case?, now: Case, user_id: Str) -> Bool {
+  earlier = was else return now.plan() is none
+  is_written =
+    now.plan() is not none and now.plan() != earlier.plan() and not only_dates_fix(earlier, now)
+  earlier.authors.all(author => now.authors.has(author))
+    and (not is_written or now.authors.has(user_id))
+}
+
+fn has_sound_approval(was: Case?, now: Case, signed: Signature, is_manager: Bool) -> Bool {
+  approval = now.approval() else return true
+  earlier = was else return false
+  is_same_plan = now.plan() == earlier.plan()
+  if earlier.approval() == approval { return is_same_plan or only_dates_fix(earlier, now) }
+  is_same_plan and is_manager and approval.signed == signed and not now.authors.has(signed.by)
+}
+
+// Whether all that's new in an approved plan is the day of its fix, which it didn't have before.
+fn only_dates_fix(was: Case, now: Case) -> Bool {
+  was.stage is :approved(undated, _)
+    and now.stage is :approved(dated, _)
+    and undated == Plan { ..dated, fixed_on: none }
 }

@@ -6,7 +6,7 @@ import server/members
 import server/saved_state
 import server/store
 import ./batch { Batch }
-import ./case { Case, Event }
+import ./case { Case, Event, Plan }
 import ./entry { Entry }
 import ./roles { Role }
 import ./signature { Signature, sign }

@@ -1,9 +1,9 @@
 // These tests break each rule in rules.stet on purpose. The mutations never do, so nothing else
 // would notice if a rule were weakened or removed.
 import ./batch { made, signed_by, voided }
-import ./case { Stage }
+import ./case { Approval, Stage }
 import ./evidence { Problem }
-import ./factory { capping, coater, press, specks }
+import ./factory { capping, coater, february, press, specks }
 
 fn is_allowed(before: State, user_id: Str, role: Role, make_edit: fn(edit State)) -> Bool {
   var after = copy before, tx = saved_state.fake_tx(user_id, Moment.epoch(), role.rank())
@@ -54,9 +54,16 @@ test "a logged batch only gains symptoms, or is voided by someone who may" {
 
 // ## Cases
 
-fn case_at(stage: Stage) -> Case {
+fn case_at(stage: Stage, authors: List<Text> = []) -> Case {
   problem = Problem { machine_id: press, symptom_id: capping }
-  Case { number: 1, problem, description: "Tops split off", opened: signed_by("ian"), stage }
+  Case {
+    number: 1,
+    problem,
+    description: "Tops split off",
+    opened: signed_by("ian"),
+    stage,
+    authors,
+  }
 }
 
 fn event_by(user_id: Str) -> Event {
@@ -97,4 +104,29 @@ test "the history is only added to, in the name of whoever is acting" {
   expect not is_allowed(before, "mia", :manager, db => db.history.put((1, 1), event_by("ian")))
   expect not is_allowed(before, "mia", :manager, db => db.history.put((1, 0), event_by("mia")))
   expect not is_allowed(before, "mia", :manager, db => db.history.remove((1, 0)))
+}
+
+const punches = Plan { cause: "Wear", fix: "New punches", fixed_on: february(10) }
+
+fn approval_by(user_id: Str) -> Approval { Approval { target: 2, signed: signed_by(user_id) } }
+
+test "whoever writes a plan is one of its authors from then on" {
+  before = holding(case_at(:proposed(punches), ["ian"]))
+  dies = Stage.proposed(Plan { ..punches, fix: "New dies" })
+  expect may_save(before, "mia", :manager, case_at(dies, ["ian", "mia"]))
+  expect not may_save(before, "mia", :manager, case_at(dies, [each("ian", "mia")]))
+}
+
+test "an approval is from a manager who isn't an author, and lasts only as long as its plan" {
+  proposed = holding(case_at(:proposed(punches), ["ian"]))
+  by_mia = case_at(:approved(punches, approval_by("mia")), ["ian"])
+  by_ian = case_at(:approved(punches, approval_by("ian")), ["ian"])
+  expect may_save(proposed, "mia", :manager, by_mia)
+  expect not may_save(proposed, "mia", :investigator, by_mia)
+  expect not may_save(proposed, "ian", :admin, by_mia)
+    and not may_save(proposed, "ian", :admin, by_ian)
+
+  backdated =
+    case_at(:approved(Plan { ..punches, fixed_on: february(1) }, approval_by("mia")), ["ian"])
+  expect not may_save(holding(by_mia), "ian", :investigator, backdated)
 }

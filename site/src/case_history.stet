@@ -1,8 +1,10 @@
 // A case's history, newest first, and the form for adding a comment to it.
-import ../../src/case { Step }
+import locale
+import ../../src/case { Plan, Step }
 import ../../src/case_file { HistoryLine }
 import ../../src/cases
 import ./parts { Signed }
+import ./wording
 
 pub view History(number: Int, lines: [HistoryLine]) {
   <section>
@@ -36,6 +38,13 @@ view StepText(step: Step) {
   match step {
     :opened(_) => <strong>"Case opened"</strong>
     :commented(text) => <Remark title="Comment" text={text}/>
+    :proposed(plan) => <PlanVersion plan={plan}/>
+    :sent_back(reason) => <Remark title="Plan sent back" text={reason}/>
+    :approved(target) => <Remark
+      title="Plan approved"
+      text="Proof: {wording.clean_batches(target)}"
+    />
+    :fixed(day) => <Remark title="Fix recorded" text="Made on {locale.date(day)}"/>
     :canceled(reason) => <Remark title="Case canceled" text={reason}/>
   }
 }
@@ -43,4 +52,13 @@ view StepText(step: Step) {
 view Remark(title: Str, text: Str) {
   <strong>{title}</strong>
   <p class="prose">{text}</p>
+}
+
+view PlanVersion(plan: Plan) {
+  <details>
+    <summary><strong>"Plan submitted"</strong></summary>
+    <p class="prose">"Cause: {plan.cause}"</p>
+    <p class="prose">"Fix: {plan.fix}"</p>
+    if plan.fixed_on is some(day) { <p>"Made on {locale.date(day)}"</p> }
+  </details>
 }

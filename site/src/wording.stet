@@ -11,8 +11,16 @@ pub table role(of: Role) -> Str {
 }
 
 pub table status(of: Status) -> Str {
-  :investigating => "Investigating"
-  :canceled      => "Canceled"
+  :investigating     => "Investigating"
+  :sent_back         => "Plan sent back"
+  :awaiting_approval => "Awaiting approval"
+  :awaiting_fix      => "Awaiting the fix"
+  :proving           => "Collecting proof"
+  :canceled          => "Canceled"
 }
 
 pub fn title(row: CaseRow) -> Text { "{row.symptom} on {row.machine}" }
+
+pub fn clean_batches(count: Int) -> Text {
+  count.with_noun("trouble-free batch", "trouble-free batches")
+}

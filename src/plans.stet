@@ -1,0 +1,90 @@
+// Writing a case's plan, approving it, and recording the day of the fix.
+import calls { Edit, Seen }
+import time { Date }
+import server/backend { ServerZone, Tx }
+import ./access
+import ./case { Approval, Case, Plan, Target }
+import ./cases { Review }
+import ./prose { Prose }
+import ./signature { sign }
+import ./state { State }
+
+// Saves a first plan or a changed one, and asks for its approval.
+export mutation write(
+  edit db: State,
+  edit tx: Tx,
+  zone: ServerZone,
+  number: Int,
+  change: Edit<Plan?>,
+) -> Plan? {
+  access.permit(tx.role, :investigate)
+  var saved = cases.find_open(db, number)
+  plan = change.over(saved.plan()) else fail calls.invalid("Write the cause and the fix.")
+  if plan.fixed_on is some(day) { check_has_come(day, zone.to_local(tx.now).date) }
+
+  // Saving the same plan again keeps its approval, but one that was sent back is proposed afresh.
+  if saved.plan() == plan and saved.stage is not :sent_back(_, _) { return plan }
+
+  if not saved.authors.has(tx.user_id) { saved.authors.push(tx.user_id) }
+  saved.stage = :proposed(plan)
+  cases.save(edit db, tx, saved, :proposed(plan))
+  plan
+}
+
+export mutation approve(edit db: State, edit tx: Tx, seen: Seen<Review>, target: Target) {
+  access.permit(tx.role, :decide)
+  saved = cases.reviewed(db, seen)
+  :proposed(plan) = saved.stage else fail calls.invalid("There's no plan waiting for approval.")
+  if access.is_author(tx.user_id, saved) {
+    fail calls.forbidden("You worked on this plan, so another quality manager has to approve it.")
+  }
+
+  approval = Approval { target, signed: sign(tx) }
+  cases.save(edit db, tx, Case { ..saved, stage: :approved(plan, approval) }, :approved(target))
+}
+
+// This also withdraws an approval, as when the number of batches has to change.
+export mutation send_back(edit db: State, edit tx: Tx, seen: Seen<Review>, reason: Prose) {
+  access.permit(tx.role, :decide)
+  saved = cases.reviewed(db, seen)
+  plan = match saved.stage {
+    :proposed(current) | :approved(current, _) => current
+    else => fail calls.invalid("There's no plan to send back.")
+  }
+
+  cases.save(edit db, tx, Case { ..saved, stage: :sent_back(plan, reason) }, :sent_back(reason))
+}
+
+// For a plan that was approved before its fix was made. An earlier day would turn batches that the
+// approver took for unfixed into proof, so that takes a new approval.
+export mutation record_fix(
+  edit db: State,
+  edit tx: Tx,
+  zone: ServerZone,
+  seen: Seen<Review>,
+  fixed_on: Date,
+) {
+  access.permit(tx.role, :investigate)
+  saved = cases.reviewed(db, seen)
+  :approved(plan, approval) = saved.stage else fail calls.invalid("The plan hasn't been approved.")
+  if plan.fixed_on is not none {
+    fail calls.invalid("The fix is already recorded. To change its day, revise the plan.")
+  }
+
+  check_has_come(fixed_on, zone.to_local(tx.now).date)
+  if fixed_on < zone.to_local(approval.signed.at).date {
+    fail calls.invalid(
+      "That's before the approval. Put the day in the plan, to have it approved too.",
+      field: "fixed_on",
+    )
+  }
+
+  fixed = Plan { ..plan, fixed_on }
+  cases.save(edit db, tx, Case { ..saved, stage: :approved(fixed, approval) }, :fixed(fixed_on))
+}
+
+fn check_has_come(fixed_on: Date, today: Date) {
+  if fixed_on > today {
+    fail calls.invalid("A fix can't be dated in the future.", field: "fixed_on")
+  }
+}

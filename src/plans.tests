@@ -1,0 +1,76 @@
+import server/scenarios
+import ./account { signed_in }
+import ./factory { february, march, open_case, plan_with, refusal }
+import ./main { play }
+
+const own_plan = "You worked on this plan, so another quality manager has to approve it."
+
+test "nobody approves a plan that they've worked on, even after another's rewrite" with scenarios {
+  play(() => {
+    (site, admin) = (open_case(), signed_in("admin"))
+    _ = admin.send(site.writing(plan_with("New punches")))
+    expect refusal(admin, Server.plans.approve(site.seen(), 3)) == own_plan
+    _ = site.ian.send(site.writing(plan_with("New dies")))
+    expect refusal(admin, Server.plans.approve(site.seen(), 3)) == own_plan
+    site.mia.send(Server.plans.approve(site.seen(), 3))
+    expect site.status() == :awaiting_fix
+  })
+}
+
+test "each step of a plan takes the right role, and the step before it" with scenarios {
+  play(() => {
+    site = open_case()
+    (only_managers, only_investigators) = ("Only a quality manager", "Only an investigator")
+    expect refusal(site.mia, Server.plans.approve(site.seen(), 3))
+      == "There's no plan waiting for approval."
+    expect refusal(site.mia, Server.plans.send_back(site.seen(), "No"))
+      == "There's no plan to send back."
+    expect refusal(site.olga, site.writing(plan_with("Oil it"))).starts_with(only_investigators)
+
+    _ = site.mia.send(site.writing(plan_with("New punches")))
+    recording = Server.plans.record_fix(site.seen(), march(1))
+    expect refusal(site.ian, Server.plans.approve(site.seen(), 3)).starts_with(only_managers)
+    expect refusal(site.ian, Server.plans.send_back(site.seen(), "No")).starts_with(only_managers)
+    expect refusal(site.olga, recording).starts_with(only_investigators)
+    expect refusal(site.ian, recording) == "The plan hasn't been approved."
+  })
+}
+
+test "a plan isn't approved or overwritten from a screen that shows an older one" with scenarios {
+  play(() => {
+    site = open_case()
+    _ = site.ian.send(site.writing(plan_with("New punches")))
+    (old_screen, old_form) = (site.seen(), site.writing(plan_with("Slow the turret")))
+    _ = site.ian.send(site.writing(plan_with("Do nothing")))
+    expect refusal(site.mia, Server.plans.approve(old_screen, 3))
+      .contains("changed since you saw it")
+    expect refusal(site.mia, old_form).contains("changed")
+    expect site.status() == :awaiting_approval and site.file().plan?.fix == "Do nothing"
+  })
+}
+
+test "a changed plan loses its approval, and an unchanged one keeps it" with scenarios {
+  play(() => {
+    site = open_case()
+    site.approve(plan_with("New punches", february(10)), 3)
+    _ = site.ian.send(site.writing(plan_with("New punches", february(10))))
+    expect site.status() == :proving
+    _ = site.ian.send(site.writing(plan_with("New punches", february(2))))
+    expect site.status() == :awaiting_approval
+  })
+}
+
+test "a fix is recorded once, between the day of its approval and today" with scenarios {
+  play(() => {
+    (site, too_late) = (open_case(), "A fix can't be dated in the future.")
+    expect refusal(site.ian, site.writing(plan_with("New punches", march(2)))) == too_late
+    site.approve(plan_with("New punches"), 3)
+    expect refusal(site.ian, Server.plans.record_fix(site.seen(), march(2))) == too_late
+    expect refusal(site.ian, Server.plans.record_fix(site.seen(), february(28)))
+      .starts_with("That's before the approval.")
+    site.ian.send(Server.plans.record_fix(site.seen(), march(1)))
+    expect site.status() == :proving
+    expect refusal(site.ian, Server.plans.record_fix(site.seen(), march(1)))
+      .starts_with("The fix is already recorded.")
+  })
+}
