@@ -15,6 +15,7 @@ test "each route keeps users apart" with scenarios {
     :shared("/_calls/account/join"),
     :shared("/_calls/reset/*"),
     :shared("/_calls/lists/*"),
+    :shared("/_calls/closing/*"),
     :shared("/_calls/cases/* /_calls/case_list/* /_calls/case_file/* /_calls/plans/*"),
     :shared("/_calls/corrections/*"),
     :shared("/_calls/batches/*"),

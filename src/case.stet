@@ -1,6 +1,7 @@
 // A case, as it's saved.
 import time { Date }
-import ./evidence { Problem }
+import ./batch { Batch }
+import ./evidence { Fix, Problem }
 import ./prose { Prose }
 import ./signature { Signature }
 
@@ -12,11 +13,15 @@ pub type Target = Int where 1 <= it <= 500, "Enter a number from 1 to 500."
 
 pub data Approval { target: Target, signed: Signature }
 
+// The batches that proved the fix, and the recurrences that were known when the case was closed.
+pub data Closure { proof_ids: List<Int>, recurrence_ids: List<Int>, signed: Signature }
+
 pub type Stage =
   | investigating
   | proposed(Plan)
   | sent_back(Plan, Prose)
   | approved(Plan, Approval)
+  | closed(Plan, Approval, Closure)
   | canceled
 
 pub data Case {
@@ -29,20 +34,32 @@ pub data Case {
   revision: Int = 0,         // This goes up with each change.
 }
 
-pub fn Case.is_open(self) -> Bool { @stage is not :canceled }
+pub fn Case.is_open(self) -> Bool { not (@stage is :closed(_, _, _) | :canceled) }
 
 pub fn Case.plan(self) -> Plan? {
   match @stage {
-    :proposed(plan) | :sent_back(plan, _) | :approved(plan, _) => plan
+    :proposed(plan) | :sent_back(plan, _) | :approved(plan, _) | :closed(plan, _, _) => plan
     :investigating | :canceled => none
   }
 }
 
 pub fn Case.approval(self) -> Approval? {
   match @stage {
-    :approved(_, approval) => approval
+    :approved(_, approval) | :closed(_, approval, _) => approval
     else => none
   }
+}
+
+pub fn Case.closure(self) -> Closure? {
+  if @stage is :closed(_, _, closure) { closure } else { none }
+}
+
+// This is none until the fix has been made.
+pub fn Case.fix(self) -> Fix? { Fix { problem: @problem, made_on: try @plan()?.fixed_on } }
+
+pub fn Case.recurrences(self, batches: [Batch]) -> List<Batch> {
+  fix = @fix() else return []
+  evidence.recurrences(fix, batches)
 }
 
 // A step keeps all that was written in it, so the history outlasts any later change to the case.
@@ -53,6 +70,7 @@ pub type Step =
   | sent_back(Prose)
   | approved(Target)
   | fixed(Date)
+  | closed(count: Int)
   | canceled(Prose)
 
 pub data Event { step: Step, signed: Signature }

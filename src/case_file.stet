@@ -22,10 +22,11 @@ pub data CaseFile {
 
 export query get(user: User, db: State, number: Int) -> CaseFile {
   saved = cases.find(db, number)
+  batches = db.batches_on(saved.problem.machine_id)
   events = db.history.all().under(number).values()
   CaseFile {
-    row: case_list.row_of(db, saved),
-    review: cases.review(saved),
+    row: case_list.row_of(db, saved, batches),
+    review: cases.review(db, saved),
     is_open: saved.is_open(),
     description: saved.description,
     plan: saved.plan(),

@@ -3,6 +3,7 @@ import fields
 import server/backend { User }
 import ../share/case_names { case_name }
 import ./account { Byline, byline }
+import ./batch { Batch }
 import ./case { Case }
 import ./lists
 import ./progress { Progress }
@@ -21,16 +22,23 @@ pub CaseRow is fields.Fields
 
 // Gives the newest first.
 export query all(_user: User, db: State) -> List<CaseRow> {
-  db.cases.all().reversed().map(row => row_of(db, row.value()))
+  var by_machine = Map<Int, List<Batch>>(), rows = List<CaseRow>()
+  for saved in db.cases.all().reversed().values() {
+    machine_id = saved.problem.machine_id
+    if not by_machine.has(machine_id) { by_machine[machine_id] = db.batches_on(machine_id) }
+    rows.push(row_of(db, saved, by_machine.get(machine_id) else panic("it's just been added")))
+  }
+
+  rows
 }
 
-pub fn row_of(db: State, saved: Case) -> CaseRow {
+pub fn row_of(db: State, saved: Case, batches: [Batch]) -> CaseRow {
   CaseRow {
     number: saved.number,
     name: case_name(saved.number),
     machine: lists.name_of(db, saved.problem.machine_id),
     symptom: lists.name_of(db, saved.problem.symptom_id),
     opened: byline(db, saved.opened),
-    progress: progress.of(saved),
+    progress: progress.of(saved, batches),
   }
 }

@@ -42,15 +42,32 @@ export mutation cancel(edit db: State, edit tx: Tx, seen: Seen<Review>, reason: 
   save(edit db, tx, Case { ..saved, stage: :canceled }, :canceled(reason))
 }
 
-// What a person had in front of them when they decided something about a case.
-pub data Review { key number: Int, revision: Int }
+// What a person had in front of them when they decided something about a case. It leaves out the
+// clean batches, since one more of those is no reason to think again.
+pub data Review { key number: Int, revision: Int, recurrence_ids: List<Int> }
 
-pub fn review(saved: Case) -> Review { Review { number: saved.number, revision: saved.revision } }
+pub fn review(db: State, saved: Case) -> Review {
+  recurrences = saved.recurrences(db.batches_on(saved.problem.machine_id))
+  Review {
+    number: saved.number,
+    revision: saved.revision,
+    recurrence_ids: recurrences.map(it => it.id),
+  }
+}
 
 // Returns the case, if it's still open and still as the person saw it.
 pub fn reviewed(db: State, seen: Seen<Review>) -> Case {
   saved = find_open(db, seen.value.number)
-  seen.check_unchanged(review(saved))
+  current = review(db, saved)
+  if current.revision == seen.value.revision
+      and current.recurrence_ids.any(id => not seen.value.recurrence_ids.has(id)) {
+    seen.check_unchanged(
+      current,
+      "The symptom has come back since you opened this screen. Look at the batches again.",
+    )
+  }
+
+  seen.check_unchanged(current)
   saved
 }
 

@@ -40,6 +40,14 @@ pub fn clean_run(fix: Fix, batches: [Batch]) -> List<Batch> {
   batches.filter(it => follows(fix, it) and it.made_on > start)
 }
 
+// The size of `clean_run`, without copying its batches.
+pub fn clean_count(fix: Fix, batches: [Batch]) -> Int {
+  claim result == clean_run(fix, batches).size
+
+  start = last_reset(fix, batches)
+  batches.count(it => follows(fix, it) and it.made_on > start)
+}
+
 // Whether a batch says anything about the fix, for or against.
 pub fn follows(fix: Fix, made: Batch) -> Bool {
   made.voiding is none and made.machine_id == fix.problem.machine_id and made.made_on > fix.made_on

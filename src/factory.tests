@@ -6,6 +6,7 @@ import ./batches { BatchNumber, NewBatch }
 import ./case { Plan, Target }
 import ./case_file { CaseFile }
 import ./cases { Review }
+import ./closing
 import ./corrections
 import ./lists
 import ./people { invited }
@@ -91,6 +92,19 @@ pub fn Factory.writing(self, plan: Plan, number: Int = 1) -> ExportCall<Plan?> {
 pub fn Factory.approve(self, plan: Plan, target: Target, number: Int = 1) {
   _ = @ian.send(@writing(plan, number))
   @mia.send(Server.plans.approve(@seen(number), target))
+}
+
+// A factory whose case 1 was fixed on the 10th, and has both of the batches that it needs.
+pub fn proved_case() -> Factory {
+  site = open_case()
+  site.approve(plan_with("New punches", february(10)), 2)
+  site.log("B1", february(12))
+  site.log("B2", february(13))
+  site
+}
+
+pub fn Factory.closing(self, number: Int = 1) -> ExportCall<()> {
+  Server.closing.close(@seen(number))
 }
 
 // Returns what the server says in refusing a call, or "" if it accepts it.

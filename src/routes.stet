@@ -8,6 +8,7 @@ import ./batches
 import ./case_file
 import ./case_list
 import ./cases
+import ./closing
 import ./corrections
 import ./lists
 import ./people
@@ -30,6 +31,7 @@ pub fn add(edit router: backend.Router) {
   case_file.add_routes(edit router)
   case_list.add_routes(edit router)
   cases.add_routes(edit router)
+  closing.add_routes(edit router)
   corrections.add_routes(edit router)
   lists.add_routes(edit router)
   people.add_routes(edit router)

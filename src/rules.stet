@@ -37,8 +37,11 @@ pub State is saved_state.Stored {
     proved require batches_stay
 
     endings_are_final = tx.keeps_rule(
-      "a case that's no longer open never changes",
-      cases.all_old_rows(before.cases, was => was.is_open()),
+      "a closed or canceled case never changes",
+      cases.all_old_rows(
+        before.cases,
+        was => was.stage is not :closed(_, _, _) and was.stage is not :canceled,
+      ),
     )
     proved require endings_are_final
 
@@ -75,6 +78,16 @@ pub State is saved_state.Stored {
       ),
     )
     proved require approvals_are_sound
+
+    closures_are_earned = tx.keeps_rule(
+      "a case is closed only by a manager, with an approved plan and enough proof",
+      cases.all_changes(
+        before.cases,
+        (_, was, now) => now is some(later)
+          and has_earned_closure(after, was, later, sign(tx), is_manager),
+      ),
+    )
+    proved require closures_are_earned
   }
 }
 
@@ -114,4 +127,19 @@ fn only_dates_fix(was: Case, now: Case) -> Bool {
   was.stage is :approved(undated, _)
     and now.stage is :approved(dated, _)
     and undated == Plan { ..dated, fixed_on: none }
+}
+
+fn has_earned_closure(
+  db: State,
+  was: Case?,
+  now: Case,
+  signed: Signature,
+  is_manager: Bool,
+) -> Bool {
+  :closed(plan, approval, closure) = now.stage else return true
+  fix = evidence.Fix { problem: now.problem, made_on: plan.fixed_on else return false }
+  was?.stage == some(:approved(plan, approval))
+    and is_manager
+    and closure.signed == signed
+    and evidence.clean_run(fix, db.batches_on(now.problem.machine_id)).size >= approval.target
 }

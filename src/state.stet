@@ -8,6 +8,7 @@ import server/store
 import ./batch { Batch }
 import ./case { Case, Event, Plan }
 import ./entry { Entry }
+import ./evidence
 import ./roles { Role }
 import ./signature { Signature, sign }
 
@@ -43,6 +44,17 @@ pub BatchIndexes is store.Indexes<Int, Batch> {
     @number.add_unique(batch.number_key(row.machine_id, row.number))
     @machine.add(row.machine_id)
   }
+}
+
+// A machine's batches, in the order that they were logged, without the voided ones.
+pub fn State.batches_on(self, machine_id: Int) -> List<Batch> {
+  claim every id: Int {
+    if @batches.row(id) is some(made) and made.machine_id == machine_id and made.voiding is none {
+      result.has(made)
+    }
+  }
+
+  @batches.all_with_key(it => it.machine, machine_id).values()
 }
 
 // The key is the machine and the symptom.

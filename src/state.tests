@@ -1,7 +1,7 @@
 // These tests break each rule in rules.stet on purpose. The mutations never do, so nothing else
 // would notice if a rule were weakened or removed.
 import ./batch { made, signed_by, voided }
-import ./case { Approval, Stage }
+import ./case { Approval, Closure, Stage }
 import ./evidence { Problem }
 import ./factory { capping, coater, february, press, specks }
 
@@ -85,7 +85,10 @@ fn may_save(before: State, user_id: Str, role: Role, changed: Case) -> Bool {
   })
 }
 
-test "a case that's no longer open never changes" {
+test "a closed or canceled case never changes" {
+  closure = Closure { proof_ids: [], recurrence_ids: [], signed: signed_by("mia") }
+  closed = case_at(:closed(punches, approval_by("mia"), closure))
+  expect not may_save(holding(closed), "mia", :manager, case_at(:canceled))
   expect may_save(holding(case_at(:investigating)), "mia", :manager, case_at(:canceled))
   expect not may_save(holding(case_at(:canceled)), "mia", :manager, case_at(:investigating))
 }
@@ -129,4 +132,22 @@ test "an approval is from a manager who isn't an author, and lasts only as long 
   backdated =
     case_at(:approved(Plan { ..punches, fixed_on: february(1) }, approval_by("mia")), ["ian"])
   expect not may_save(holding(by_mia), "ian", :investigator, backdated)
+}
+
+test "a case is closed only by a manager, with an approved plan and enough proof" {
+  closure = Closure { proof_ids: [1, 2], recurrence_ids: [], signed: signed_by("mia") }
+  closed = case_at(:closed(punches, approval_by("mia"), closure))
+  var before = holding(case_at(:approved(punches, approval_by("mia"))))
+  before.batches.put(1, made(1, 11))
+  expect not may_save(before, "mia", :manager, closed)
+  before.batches.put(2, made(2, 12))
+  expect may_save(before, "mia", :manager, closed)
+  expect not may_save(before, "mia", :investigator, closed)
+
+  var unapproved = copy before
+  unapproved.cases.put(1, case_at(:proposed(punches)))
+  expect not may_save(unapproved, "mia", :manager, closed)
+
+  before.batches.put(3, made(3, 13, [capping]))
+  expect not may_save(before, "mia", :manager, closed)
 }

@@ -45,6 +45,7 @@ view StepText(step: Step) {
       text="Proof: {wording.clean_batches(target)}"
     />
     :fixed(day) => <Remark title="Fix recorded" text="Made on {locale.date(day)}"/>
+    :closed(count) => <Remark title="Case closed" text="Proved by {wording.clean_batches(count)}"/>
     :canceled(reason) => <Remark title="Case canceled" text={reason}/>
   }
 }

@@ -7,8 +7,9 @@ pub view StatusBadge(status: Status) {
 }
 
 table tone(status: Status) -> Literal {
-  :investigating => "hue-5"
+  :investigating       => "hue-5"
   :sent_back or :awaiting_approval or :awaiting_fix => "warning"
-  :proving       => "primary"
-  :canceled      => "muted"
+  :proving             => "primary"
+  :ready               => "success"
+  :closed or :canceled => "muted"
 }

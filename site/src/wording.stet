@@ -16,6 +16,8 @@ pub table status(of: Status) -> Str {
   :awaiting_approval => "Awaiting approval"
   :awaiting_fix      => "Awaiting the fix"
   :proving           => "Collecting proof"
+  :ready             => "Ready to close"
+  :closed            => "Closed"
   :canceled          => "Canceled"
 }
 
