@@ -28,3 +28,7 @@ fieldset[name=code] { display: contents }
 .code { font-weight: 600; font-variant-numeric: tabular-nums }
 .void { color: var(--muted-foreground); text-decoration: line-through }
 .prose { white-space: pre-line; overflow-wrap: anywhere }
+.sections { --gap: 2rem }
+.with-aside { display: grid; grid-template-columns: minmax(0, 1fr); gap: 2rem 3rem; align-items: start; margin-top: 2rem }
+
+@media (width >= 68rem) { .with-aside { grid-template-columns: minmax(0, 1fr) 18rem } }

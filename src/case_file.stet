@@ -17,6 +17,7 @@ pub data CaseFile {
   plan: Plan?,
   is_author: Bool,  // whether this user has worked on the plan
   approved: Byline?,
+  objection: Text?,            // why the plan was sent back
   history: List<HistoryLine>,  // oldest first
 }
 
@@ -32,6 +33,7 @@ export query get(user: User, db: State, number: Int) -> CaseFile {
     plan: saved.plan(),
     is_author: access.is_author(user.id, saved),
     approved: saved.approval().map(it => byline(db, it.signed)),
+    objection: if saved.stage is :sent_back(_, reason) { reason } else { none },
     history: events.map(it => HistoryLine { step: it.step, byline: byline(db, it.signed) }),
   }
 }

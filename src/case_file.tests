@@ -1,7 +1,7 @@
 // A case's screen, as each kind of person uses it.
-import test_tabs { css, role }
+import test_tabs { becomes_true, css, role, wait }
 import server/scenarios
-import ./factory { open_factory }
+import ./factory { open_case, open_factory, plan_with }
 import ./main { play }
 
 test "a case is opened, commented on, canceled and listed" with scenarios, test_tabs {
@@ -31,5 +31,66 @@ test "a case is opened, commented on, canceled and listed" with scenarios, test_
     olga.visit("/cases")
     expect olga.texts(css("tbody td")) == ["CA-001", "Specks", "Coater", "Canceled", "Mar 1, 2027"]
     expect not olga.is_visible("Open a case")
+  })
+}
+
+test "a plan is written, sent back, revised, approved and carried out" with scenarios, test_tabs {
+  play(() => {
+    site = open_case()
+    ian = site.ian.open_tab("/cases/1")
+    ian.click("Write the plan")
+    ian.type("Cause", "Worn punches")
+    ian.type("Fix", "Polish them")
+    ian.click("Submit for approval")
+    wait(2s)
+    expect not ian.is_visible("Approve plan")
+
+    mia = site.mia.open_tab("/cases/1")
+    mia.click("Send plan back…")
+    mia.type("Reason", "They're past polishing")
+    mia.click(role(:button, "Send plan back"))
+    wait(2s)
+    expect ian.texts(css(".words > *")) == ["The plan was sent back", "They're past polishing"]
+    ian.click("Revise the plan")
+    ian.type("Fix", "New punches")
+    ian.click("Submit for approval")
+    wait(2s)
+
+    mia.reload()
+    mia.type("Trouble-free batches needed", "0")
+    mia.click("Approve plan")
+    expect mia.is_visible("Enter a number from 1 to 500.")
+    mia.type("Trouble-free batches needed", "4")
+    mia.click("Approve plan")
+    wait(2s)
+    ian.click("Record the fix")
+    expect ian.texts(css(".facts dd"))[..4]
+      == ["Tops split off", "Worn punches", "New punches", "Mar 1, 2027"]
+    expect ian.is_visible("4 trouble-free batches to go on Press.")
+  })
+}
+
+test "a plan's author is told why they can't approve it, and an operator only reads"
+    with scenarios, test_tabs {
+  play(() => {
+    site = open_case()
+    _ = site.mia.send(site.writing(plan_with("New punches")))
+    (mia, olga) = (site.mia.open_tab("/cases/1"), site.olga.open_tab("/cases/1"))
+    expect mia.has_text(css(".words"), "You worked on this plan")
+      and not mia.is_visible("Approve plan")
+    expect olga.texts(css("main button")) == ["Add comment"]
+  })
+}
+
+test "a plan that changes while it's being read isn't approved unread" with scenarios, test_tabs {
+  play(() => {
+    site = open_case()
+    _ = site.ian.send(site.writing(plan_with("New punches")))
+    mia = site.mia.open_tab("/cases/1")
+    mia.type("Trouble-free batches needed", "4")
+    _ = site.ian.send(site.writing(plan_with("Do nothing")))
+    wait(2s)
+    mia.click("Approve plan")
+    expect mia.has_text(css("body"), "has changed since") and site.status() == :awaiting_approval
   })
 }

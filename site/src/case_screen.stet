@@ -1,17 +1,21 @@
 // One case: where it stands, what's to be done next, and all that has happened to it.
 import calls
 import ../../src/account
+import ../../src/batches
 import ../../src/case_file
 import ../../src/cases { Review }
 import ./case_history { History }
 import ./case_parts { StatusBadge }
+import ./case_plan { PlanSection }
 import ./layout { Shell }
+import ./next_step { NextStep }
 import ./parts { ReasonButton }
 import ./wording
 
 view CaseScreen(number: Int) at "/cases/{number}" in Shell {
   live me = await Server.account.me()
   live file = await Server.case_file.get(number)
+  live today = await Server.batches.today()
   live row = @file.row
 
   <title>"{@row.name}: {wording.title(@row)}"</title>
@@ -24,11 +28,15 @@ view CaseScreen(number: Int) at "/cases/{number}" in Shell {
     </hgroup>
     if @file.is_open and @me.duties.has(:decide) { <CancelButton review={@file.review}/> }
   </header>
-  <div class="columns">
-    <section class="wide">
-      <h2>"What was seen"</h2>
-      <p class="prose">{@file.description}</p>
-    </section>
+  <NextStep file={@file} duties={@me.duties} today={@today}/>
+  <div class="with-aside">
+    <div class="stack sections">
+      <PlanSection
+        file={@file}
+        may_write={@file.is_open and @me.duties.has(:investigate)}
+        today={@today}
+      />
+    </div>
     <History number={number} lines={@file.history}/>
   </div>
 }

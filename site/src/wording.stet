@@ -21,6 +21,17 @@ pub table status(of: Status) -> Str {
   :canceled          => "Canceled"
 }
 
+pub table headline(of: Status) -> Str {
+  :investigating     => "This case needs a plan"
+  :sent_back         => "The plan was sent back"
+  :awaiting_approval => "The plan needs approval"
+  :awaiting_fix      => "The fix is still to be made"
+  :proving           => "Waiting for more batches"
+  :ready             => "The proof is in"
+  :closed            => "The fix has held"
+  :canceled          => "This case was canceled"
+}
+
 pub fn title(row: CaseRow) -> Text { "{row.symptom} on {row.machine}" }
 
 pub fn clean_batches(count: Int) -> Text {

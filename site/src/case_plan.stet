@@ -1,0 +1,79 @@
+// A case's problem and its plan, and the form in which an investigator writes that.
+import editing { Draft }
+import locale
+import time { Date }
+import ../../src/case_file { CaseFile }
+import ../../src/plans
+import ./parts { Signed }
+import ./wording
+
+pub view PlanSection(file: CaseFile, may_write: Bool, today: Date) {
+  var is_editing = false
+
+  <section>
+    <header>
+      <h2>"Problem and plan"</h2>
+      if may_write and not @is_editing {
+        <button
+          class.primary={file.row.progress.status is :investigating | :sent_back}
+          on.click={@is_editing = true}
+        >
+          if file.plan is none { "Write the plan" } else { "Revise the plan" }
+        </button>
+      }
+    </header>
+    <dl class="facts">
+      <Fact name="What was seen">{file.description}</Fact>
+      if file.plan is some(plan) and not (may_write and @is_editing) {
+        <Fact name="Cause">{plan.cause}</Fact>
+        <Fact name="Fix">{plan.fix}</Fact>
+        <Fact name="Fix made">{plan.fixed_on.map(day => locale.date(day)) else "Not yet"}</Fact>
+      }
+      if file.approved is some(byline) and file.row.progress.target is some(target) {
+        <Fact name="Proof needed">{wording.clean_batches(target)}<Signed byline={byline}/></Fact>
+      }
+    </dl>
+    if may_write and @is_editing {
+      <PlanForm file={file} today={today} on.close={@is_editing = false}/>
+    }
+  </section>
+}
+
+view Fact(name: Str, children: view()) {
+  <div><dt>{name}</dt><dd class="prose">children()</dd></div>
+}
+
+view PlanForm(file: CaseFile, today: Date, on.close) {
+  var draft = Draft.of(file.plan)
+
+  <form
+    class="card"
+    edits={edit @draft}
+    key={file.row.number}
+    on.submit={
+      await Server.plans.write(file.row.number, form)
+      on.close()
+    }
+  >
+    <div>
+      <label>"Cause" <textarea value={edit @draft.cause} required autofocus></textarea></label>
+    </div>
+    <div><label>"Fix" <textarea value={edit @draft.fix} required></textarea></label></div>
+    <div>
+      <label>
+        "Day the fix was made"
+        <input type="date" value={edit @draft.fixed_on} max="{today}" aria-describedby="fix-hint"/>
+      </label>
+      <small id="fix-hint" class="muted">
+        "Leave this blank if it's still to be made. A new fix needs its own day."
+      </small>
+    </div>
+    if file.approved is not none {
+      <p class="alert warning">"If you change the plan, it has to be approved again."</p>
+    }
+    <footer>
+      <button type="button" on.click={on.close()}>"Cancel"</button>
+      <button class="primary">"Submit for approval"</button>
+    </footer>
+  </form>
+}

@@ -1,0 +1,16 @@
+.next-step {
+  --accent-color: var(--primary);
+  display: flex; flex-wrap: wrap; align-items: center; gap: 1rem 2rem;
+  border-color: color-mix(in srgb, var(--accent-color) 35%, transparent);
+  background: color-mix(in srgb, var(--accent-color) 6%, var(--card));
+}
+.is-ready, .is-closed { --accent-color: var(--proof) }
+.is-canceled { --accent-color: var(--muted-foreground) }
+
+.words { display: grid; flex: 1 1 18rem; gap: .25rem }
+.controls, .controls > form { display: flex; flex-flow: row wrap; align-items: end; gap: .5rem }
+.controls > form { max-width: 24rem }
+.controls > form > button { align-self: end }
+.controls:not(:has(*)) { display: none }
+
+@media print { .controls { display: none } }

@@ -1,0 +1,71 @@
+// What a case is waiting for, with the controls for it if this person can do it.
+import calls { Seen }
+import time { Date }
+import ../../src/access { Duty }
+import ../../src/case_file { CaseFile }
+import ../../src/cases { Review }
+import ../../src/plans
+import ./layout { Field }
+import ./parts { ReasonButton }
+import ./wording
+
+pub view NextStep(file: CaseFile, duties: [Duty], today: Date) {
+  live status = file.row.progress.status
+  live decision = calls.deciding_on(file.review)
+  live may_decide = duties.has(:decide)
+
+  <div class="card next-step is-{@status.name}">
+    <div class="words">
+      <h2>{wording.headline(@status)}</h2>
+      <Explanation file={file} may_decide={@may_decide}/>
+    </div>
+    <div class="controls">
+      if @status is :awaiting_approval and @may_decide and not file.is_author {
+        <form on.submit={await Server.plans.approve(@decision.seen, form)}>
+          <Field label="Trouble-free batches needed" name="target" type="number" required/>
+          <button class="primary">"Approve plan"</button>
+        </form>
+      }
+      if @status is :awaiting_fix and duties.has(:investigate) {
+        <form on.submit={await Server.plans.record_fix(@decision.seen, form)}>
+          <Field
+            label="Fix made on"
+            name="fixed_on"
+            type="date"
+            value="{today}"
+            max="{today}"
+            required
+          />
+          <button class="primary">"Record the fix"</button>
+        </form>
+      }
+      if @may_decide and @status is :awaiting_approval | :awaiting_fix | :proving | :ready {
+        <ReasonButton
+          label="Send plan back"
+          consequence="The plan will have to be submitted and approved again."
+          on.confirm={await Server.plans.send_back(@decision.seen, value)}
+        />
+      }
+    </div>
+  </div>
+}
+
+view Explanation(file: CaseFile, may_decide: Bool) {
+  live progress = file.row.progress
+
+  <p class="prose">
+    match @progress.status {
+      :investigating => "An investigator has to find the cause and write a plan."
+      :sent_back => "{file.objection else ""}"
+      :awaiting_approval
+        if may_decide
+          and file.is_author => "You worked on this plan, so another quality manager has to approve it."
+      :awaiting_approval => "A quality manager sets how many batches will count as proof."
+      :awaiting_fix => "Batches will count from the day after it's made."
+      :proving => "{wording.clean_batches((@progress.target else 0) - @progress.count)} to go on {file.row.machine}."
+      :ready => "A quality manager can now close the case."
+      :closed => "{wording.clean_batches(@progress.count)} proved it, and the symptom hasn't come back."
+      :canceled => "The reason is in its history."
+    }
+  </p>
+}
