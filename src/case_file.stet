@@ -6,6 +6,7 @@ import ./case { Plan, Step }
 import ./case_list { CaseRow }
 import ./cases { Review }
 import ./state { State }
+import ./trail { Mark }
 
 pub data HistoryLine { step: Step, byline: Byline }
 
@@ -17,7 +18,8 @@ pub data CaseFile {
   plan: Plan?,
   is_author: Bool,  // whether this user has worked on the plan
   approved: Byline?,
-  objection: Text?,            // why the plan was sent back
+  objection: Text?,  // why the plan was sent back
+  trail: List<Mark>,
   history: List<HistoryLine>,  // oldest first
 }
 
@@ -34,6 +36,7 @@ export query get(user: User, db: State, number: Int) -> CaseFile {
     is_author: access.is_author(user.id, saved),
     approved: saved.approval().map(it => byline(db, it.signed)),
     objection: if saved.stage is :sent_back(_, reason) { reason } else { none },
+    trail: trail.of(db, saved, batches),
     history: events.map(it => HistoryLine { step: it.step, byline: byline(db, it.signed) }),
   }
 }

@@ -1,5 +1,5 @@
 // A case's screen, as each kind of person uses it.
-import test_tabs { becomes_true, css, role, wait }
+import test_tabs { css, role, wait }
 import server/scenarios
 import ./factory { open_case, open_factory, plan_with }
 import ./main { play }
@@ -29,7 +29,8 @@ test "a case is opened, commented on, canceled and listed" with scenarios, test_
       == ["Case canceled", "It was the press", "Comment", "Only on nights", "Case opened"]
 
     olga.visit("/cases")
-    expect olga.texts(css("tbody td")) == ["CA-001", "Specks", "Coater", "Canceled", "Mar 1, 2027"]
+    expect olga.texts(css("tbody td"))
+      == ["CA-001", "Specks", "Coater", "Canceled", "", "Mar 1, 2027"]
     expect not olga.is_visible("Open a case")
   })
 }

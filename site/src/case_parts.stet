@@ -1,5 +1,5 @@
 // How a case is summed up, wherever it's listed.
-import ../../src/progress { Status }
+import ../../src/progress { Progress, Status }
 import ./wording
 
 pub view StatusBadge(status: Status) {
@@ -12,4 +12,18 @@ table tone(status: Status) -> Literal {
   :proving             => "primary"
   :ready               => "success"
   :closed or :canceled => "muted"
+}
+
+// This draws nothing until the plan is approved.
+pub view Meter(progress: Progress) {
+  target = progress.target else return
+
+  <span class="meter">
+    <progress
+      aria-label="Trouble-free batches"
+      value={min(progress.count, target)}
+      max={target}
+    ></progress>
+    <span>{wording.count(progress)}</span>
+  </span>
 }

@@ -7,6 +7,7 @@ import ../../src/cases { Review }
 import ./case_history { History }
 import ./case_parts { StatusBadge }
 import ./case_plan { PlanSection }
+import ./case_proof { ProofSection }
 import ./layout { Shell }
 import ./next_step { NextStep }
 import ./parts { ReasonButton }
@@ -36,6 +37,7 @@ view CaseScreen(number: Int) at "/cases/{number}" in Shell {
         may_write={@file.is_open and @me.duties.has(:investigate)}
         today={@today}
       />
+      if @file.plan?.fixed_on is some(day) { <ProofSection file={@file} fixed_on={day}/> }
     </div>
     <History number={number} lines={@file.history}/>
   </div>

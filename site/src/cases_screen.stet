@@ -5,7 +5,7 @@ import extra/data_table { DataTable, FilterOption, Query, column }
 import ../../src/account
 import ../../src/case_list { CaseRow }
 import ../../src/progress { Status }
-import ./case_parts { StatusBadge }
+import ./case_parts { Meter, StatusBadge }
 import ./layout { Shell }
 import ./wording
 
@@ -24,6 +24,7 @@ view CasesScreen(
     column("symptom", "Symptom", filter: true),
     column("machine", "Machine", filter: true),
     column("progress.status", "Status", options: @statuses),
+    column("proof", "Proof", has_data: false),
     column("opened.at", "Opened"),
   ]
   live query = Query {
@@ -63,6 +64,7 @@ view CaseCell(row: CaseRow, field: Str) {
     "symptom" => "{row.symptom}"
     "machine" => "{row.machine}"
     "progress.status" => <StatusBadge status={row.progress.status}/>
+    "proof" => <Meter progress={row.progress}/>
     else => "{locale.moment_date(row.opened.at)}"
   }
 }

@@ -1,9 +1,10 @@
 // What a case is waiting for, with the controls for it if this person can do it.
-import calls { Seen }
+import calls
 import time { Date }
+import widgets/dialog
 import ../../src/access { Duty }
 import ../../src/case_file { CaseFile }
-import ../../src/cases { Review }
+import ../../src/closing
 import ../../src/plans
 import ./layout { Field }
 import ./parts { ReasonButton }
@@ -14,10 +15,20 @@ pub view NextStep(file: CaseFile, duties: [Duty], today: Date) {
   live decision = calls.deciding_on(file.review)
   live may_decide = duties.has(:decide)
 
+  fn close() {
+    detail = "{wording.clean_batches(file.row.progress.count)} will be kept as its proof. A closed case can't be changed."
+    if await dialog.confirm("Close {file.row.name}?", detail: detail, accept: "Close case") {
+      await Server.closing.close(@decision.seen)
+    }
+  }
+
   <div class="card next-step is-{@status.name}">
     <div class="words">
       <h2>{wording.headline(@status)}</h2>
       <Explanation file={file} may_decide={@may_decide}/>
+      if file.is_open and not file.review.recurrence_ids.is_empty() {
+        <p class="danger">"The symptom has been seen again since the day of this fix."</p>
+      }
     </div>
     <div class="controls">
       if @status is :awaiting_approval and @may_decide and not file.is_author {
@@ -38,6 +49,9 @@ pub view NextStep(file: CaseFile, duties: [Duty], today: Date) {
           />
           <button class="primary">"Record the fix"</button>
         </form>
+      }
+      if @status is :ready and @may_decide {
+        <button class="primary" on.click={await close()}>"Close case…"</button>
       }
       if @may_decide and @status is :awaiting_approval | :awaiting_fix | :proving | :ready {
         <ReasonButton

@@ -1,7 +1,8 @@
 // What things are called on the screen.
 import ../../src/case_list { CaseRow }
-import ../../src/progress { Status }
+import ../../src/progress { Progress, Status }
 import ../../src/roles { Role }
+import ../../src/trail { Verdict }
 
 pub table role(of: Role) -> Str {
   :operator     => "Operator"
@@ -30,6 +31,16 @@ pub table headline(of: Status) -> Str {
   :ready             => "The proof is in"
   :closed            => "The fix has held"
   :canceled          => "This case was canceled"
+}
+
+pub table verdict(of: Verdict) -> Str {
+  :counts     => "Counts"
+  :recurrence => "Recurrence"
+  :discounted => "Lost to a reset"
+}
+
+pub fn count(progress: Progress) -> Text {
+  if progress.target is some(target) { "{progress.count} of {target}" } else { "{progress.count}" }
 }
 
 pub fn title(row: CaseRow) -> Text { "{row.symptom} on {row.machine}" }

@@ -1,0 +1,87 @@
+// What a case's screen shows of its proof, and closing it from there.
+import test_tabs { css, role, wait }
+import server/scenarios
+import ./factory { capping, coater, february, open_case, plan_with, proved_case, specks }
+import ./main { play }
+
+test "the count, the tiles and the table show a run that was reset" with scenarios, test_tabs {
+  play(() => {
+    site = open_case()
+    site.approve(plan_with("New punches", february(10)), 5)
+    site.log("E", february(16), [specks])
+    site.log("before", february(9), [capping])
+    site.log("A", february(11))
+    site.log("B", february(13), [capping])
+    site.log("C", february(13))
+    site.log("D", february(14))
+    site.log("elsewhere", february(20), [capping], coater)
+
+    tab = site.mia.open_tab("/cases/1")
+    expect tab.texts(css(".tally > *")) == ["2 of 5", "trouble-free", "1 recurrence"]
+    expect tab.texts(css("tbody .code")) == ["E", "D", "C", "B", "A"]
+    expect tab.texts(css("tbody .status"))
+      == ["Counts", "Counts", "Lost to a reset", "Recurrence", "Lost to a reset"]
+    tiles = ["is-counts", "is-recurrence", "is-discounted", "to-come"]
+    expect tiles.map(kind => tab.count(css(".tile.{kind}"))) == [2, 1, 2, 3]
+    expect tab.is_visible("3 trouble-free batches to go on Press.")
+      and not tab.is_visible("Close case…")
+
+    tab.visit("/cases")
+    expect tab.texts(css(".meter span")) == ["2 of 5"]
+    expect tab.attribute(css("progress"), "max") == "5"
+  })
+}
+
+test "a manager watches the last batch come in, and closes the case" with scenarios, test_tabs {
+  play(() => {
+    site = open_case()
+    site.approve(plan_with("New punches", february(10)), 1)
+    tab = site.mia.open_tab("/cases/1")
+    site.log("B1", february(11))
+    wait(2s)
+    expect not site.ian.open_tab("/cases/1").is_visible("Close case…")
+    tab.click("Close case…")
+    tab.click(role(:button, "Close case"))
+    site.log("B2", february(12))
+    wait(2s)
+    expect tab.is_visible("The fix has held") and tab.texts(css("tbody .code")) == ["B1"]
+    expect tab.texts(css(".tally strong")) == ["1 of 1"]
+  })
+}
+
+test "a recurrence withdraws the question of whether to close" with scenarios, test_tabs {
+  play(() => {
+    site = proved_case()
+    tab = site.mia.open_tab("/cases/1")
+    tab.click("Close case…")
+    expect tab.is_visible("Close CA-001?")
+    site.log("B3", february(20), [capping])
+    wait(2s)
+    expect tab.is_visible("This page changed before you could answer “Close CA-001?”")
+    expect site.status() == :proving and tab.texts(css(".tally strong")) == ["0 of 2"]
+  })
+}
+
+test "a recurrence stops a close that's already on its way" with scenarios, test_tabs {
+  play(() => {
+    site = proved_case()
+    tab = site.mia.open_tab("/cases/1")
+    tab.click("Close case…")
+    tab.set_network(:late_request(5s), only: "closing")
+    tab.click(role(:button, "Close case"))
+    site.log("B3", february(20), [capping])
+    wait(6s)
+    expect tab.has_text(css("body"), "The symptom has come back since you opened this screen.")
+    expect site.status() == :proving
+  })
+}
+
+test "an approver is warned if the fix has already failed" with scenarios, test_tabs {
+  play(() => {
+    site = open_case()
+    _ = site.ian.send(site.writing(plan_with("New punches", february(10))))
+    site.log("B1", february(11), [capping])
+    expect site.mia.open_tab("/cases/1")
+      .is_visible("The symptom has been seen again since the day of this fix.")
+  })
+}
