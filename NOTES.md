@@ -28,9 +28,9 @@
 ## Other rules
 - A batch can have several symptoms, and one that's found later can be added to it. A symptom is never taken off a batch.
 - A batch number is logged once for each machine, whatever its capitals. Voiding the batch frees the number. A voided batch is neither proof nor a recurrence.
-- A symptom on a machine has one open case at a time. If it comes back after a case has closed, an investigator opens a follow-up case. The closed one stays flagged, and links to it.
+- A symptom on a machine has one open case at a time. If it comes back after a case has closed, an investigator opens a follow-up case. The closed one stays flagged, with a count of zero, and links to it.
 - A plan can be approved before the fix is made. The day of the fix is then recorded later, and can't be earlier than the day of the approval. A fix is never dated in the future.
 - A manager asks for 1 to 500 trouble-free batches.
-- A closed case is also flagged if voided batches leave it short of its proof.
+- A closed case is also flagged if voided batches leave it short of its proof, until later clean ones make up for them.
 - A machine or a symptom can be renamed until a batch or a case uses it. After that it can only be retired, which takes it off the forms. It can't be retired while it has an open case.
 - "Today" is the date in the server's time zone.

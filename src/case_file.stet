@@ -14,6 +14,7 @@ pub data CaseFile {
   row: CaseRow,
   review: Review,
   is_open: Bool,
+  follows: Int?,  // the last case about the same problem
   description: Text,
   plan: Plan?,
   is_author: Bool,  // whether this user has worked on the plan
@@ -26,17 +27,19 @@ pub data CaseFile {
 export query get(user: User, db: State, number: Int) -> CaseFile {
   saved = cases.find(db, number)
   batches = db.batches_on(saved.problem.machine_id)
+  row = case_list.row_of(db, saved, batches)
   events = db.history.all().under(number).values()
   CaseFile {
-    row: case_list.row_of(db, saved, batches),
+    row,
     review: cases.review(db, saved),
     is_open: saved.is_open(),
+    follows: db.cases_about(saved.problem).last_where(other => other < number),
     description: saved.description,
     plan: saved.plan(),
     is_author: access.is_author(user.id, saved),
     approved: saved.approval().map(it => byline(db, it.signed)),
     objection: if saved.stage is :sent_back(_, reason) { reason } else { none },
-    trail: trail.of(db, saved, batches),
+    trail: trail.of(db, saved, batches, row.progress.count),
     history: events.map(it => HistoryLine { step: it.step, byline: byline(db, it.signed) }),
   }
 }

@@ -5,6 +5,7 @@ import ../share/case_names { case_name }
 import ./account { Byline, byline }
 import ./batch { Batch }
 import ./case { Case }
+import ./evidence { Problem }
 import ./lists
 import ./progress { Progress }
 import ./state { State }
@@ -12,10 +13,12 @@ import ./state { State }
 pub data CaseRow {
   key number: Int,
   name: Text,
+  problem: Problem,
   machine: Text,
   symptom: Text,
   opened: Byline,
   progress: Progress,
+  follow_up: Int?,  // the next case about the same problem
 }
 
 pub CaseRow is fields.Fields
@@ -36,9 +39,11 @@ pub fn row_of(db: State, saved: Case, batches: [Batch]) -> CaseRow {
   CaseRow {
     number: saved.number,
     name: case_name(saved.number),
+    problem: saved.problem,
     machine: lists.name_of(db, saved.problem.machine_id),
     symptom: lists.name_of(db, saved.problem.symptom_id),
     opened: byline(db, saved.opened),
     progress: progress.of(saved, batches),
+    follow_up: db.cases_about(saved.problem).first_where(number => number > saved.number),
   }
 }

@@ -58,13 +58,19 @@ pub fn State.batches_on(self, machine_id: Int) -> List<Batch> {
 }
 
 // The key is the machine and the symptom.
-pub data CaseIndexes { open: store.Index<(Int, Int)> }
+pub data CaseIndexes { open: store.Index<(Int, Int)>, not_canceled: store.Index<(Int, Int)> }
 
 pub CaseIndexes is store.Indexes<Int, Case> {
   fn add_keys(edit self, _number: Int, row: Case) {
     problem = (row.problem.machine_id, row.problem.symptom_id)
     if row.is_open() { @open.add_unique(problem) }
+    if row.stage is not :canceled { @not_canceled.add(problem) }
   }
+}
+
+// The numbers of a problem's cases, oldest first, without the canceled ones.
+pub fn State.cases_about(self, problem: evidence.Problem) -> List<Int> {
+  @cases.all_with_key(it => it.not_canceled, (problem.machine_id, problem.symptom_id)).keys()
 }
 
 pub const database = saved_state.Database<State>.new()

@@ -10,32 +10,44 @@ pub type Verdict =
   | counts
   | recurrence
   | discounted  // It was clean, but a recurrence on that day or a later one reset the count.
+  | lapsed      // The case was closed on it, but it has been voided, or the symptom has come back.
 
 pub data Mark { batch: BatchRow, verdict: Verdict }
 
 pub Mark is fields.Fields
 
-// Gives them in the order that they were made. Once a case is closed, only recurrences are added.
-pub fn of(db: State, saved: Case, batches: [Batch]) -> List<Mark> {
+// Gives them in the order that they were made. `count` is the case's, which stops rising when it
+// closes, so that a closed case doesn't list every clean batch that its machine goes on to make.
+pub fn of(db: State, saved: Case, batches: [Batch], count: Int) -> List<Mark> {
   fix = saved.fix() else return []
   closure = saved.closure()
-  proof_ids = Set.of(closure?.proof_ids else evidence.clean_run(fix, batches).map(it => it.id))
+  closed_on = Set.of(closure?.proof_ids else [])
+  counted = Set.of(evidence.clean_run(fix, batches)[..count].map(it => it.id))
   var marks = List<Mark>()
-  for made in batches {
-    if not evidence.follows(fix, made) { continue }
-    verdict = judge(made.shows(fix.problem.symptom_id), proof_ids.has(made.id))
-    if verdict is :discounted and closure is some(end) and made.logged.at > end.signed.at {
-      continue
-    }
-
+  for made in batches.filter(it => evidence.follows(fix, it)) {
+    is_later = closure is some(end) and made.logged.at > end.signed.at
+    verdict = judge(
+      made.shows(fix.problem.symptom_id),
+      counted.has(made.id),
+      closed_on.has(made.id),
+      is_later,
+    ) else continue
     marks.push(Mark { batch: batch_log.row_of(db, made), verdict })
+  }
+
+  for id in closed_on {
+    if db.batches.get(id) is some(made) and made.voiding is not none {
+      marks.push(Mark { batch: batch_log.row_of(db, made), verdict: :lapsed })
+    }
   }
 
   marks.sorted_by(mark => (mark.batch.made_on.day_number(), mark.batch.id))
 }
 
-table judge(has_symptom: Bool, is_proof: Bool) -> Verdict {
-  true  | _     => :recurrence
-  false | true  => :counts
-  false | false => :discounted
+table judge(has_symptom: Bool, is_counted: Bool, was_closed_on: Bool, is_later: Bool) -> Verdict? {
+  true | _    | _    | _     => :recurrence
+  _    | true | _    | _     => :counts
+  _    | _    | true | _     => :lapsed
+  _    | _    | _    | false => :discounted
+  _    | _    | _    | true  => none
 }

@@ -1,4 +1,6 @@
 // How a case is summed up, wherever it's listed.
+import ../../src/case_list { CaseRow }
+import ../../src/evidence { Problem }
 import ../../src/progress { Progress, Status }
 import ./wording
 
@@ -7,11 +9,12 @@ pub view StatusBadge(status: Status) {
 }
 
 table tone(status: Status) -> Literal {
-  :investigating       => "hue-5"
+  :investigating              => "hue-5"
   :sent_back or :awaiting_approval or :awaiting_fix => "warning"
-  :proving             => "primary"
-  :ready               => "success"
-  :closed or :canceled => "muted"
+  :proving                    => "primary"
+  :ready                      => "success"
+  :came_back or :proof_voided => "danger"
+  :closed or :canceled        => "muted"
 }
 
 // This draws nothing until the plan is approved.
@@ -26,4 +29,12 @@ pub view Meter(progress: Progress) {
     ></progress>
     <span>{wording.count(progress)}</span>
   </span>
+}
+
+pub fn needs_follow_up(row: CaseRow) -> Bool {
+  row.progress.status is :came_back | :proof_voided and row.follow_up is none
+}
+
+pub fn new_case_link(problem: Problem) -> Href {
+  "/cases/new?machine={problem.machine_id}&symptom={problem.symptom_id}"
 }

@@ -1,5 +1,6 @@
 // One case: where it stands, what's to be done next, and all that has happened to it.
 import calls
+import ../../share/case_names { case_name }
 import ../../src/account
 import ../../src/batches
 import ../../src/case_file
@@ -25,6 +26,9 @@ view CaseScreen(number: Int) at "/cases/{number}" in Shell {
       <h1>{wording.title(@row)}</h1>
       <p class="row" id="standing">
         <span class="code">{@row.name}</span><StatusBadge status={@row.progress.status}/>
+        if @file.follows is some(earlier) {
+          <a href="/cases/{earlier}">"Follows {case_name(earlier)}"</a>
+        }
       </p>
     </hgroup>
     if @file.is_open and @me.duties.has(:decide) { <CancelButton review={@file.review}/> }

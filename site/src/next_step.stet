@@ -1,11 +1,14 @@
 // What a case is waiting for, with the controls for it if this person can do it.
 import calls
+import locale
 import time { Date }
 import widgets/dialog
+import ../../share/case_names { case_name }
 import ../../src/access { Duty }
 import ../../src/case_file { CaseFile }
 import ../../src/closing
 import ../../src/plans
+import ./case_parts { needs_follow_up, new_case_link }
 import ./layout { Field }
 import ./parts { ReasonButton }
 import ./wording
@@ -50,6 +53,12 @@ pub view NextStep(file: CaseFile, duties: [Duty], today: Date) {
           <button class="primary">"Record the fix"</button>
         </form>
       }
+      if needs_follow_up(file.row) and duties.has(:investigate) {
+        <a class="button primary" href={new_case_link(file.row.problem)}>"Open a follow-up case"</a>
+      }
+      if file.row.follow_up is some(number) {
+        <a class="button" href="/cases/{number}">"Followed up in {case_name(number)}"</a>
+      }
       if @status is :ready and @may_decide {
         <button class="primary" on.click={await close()}>"Close case…"</button>
       }
@@ -79,6 +88,10 @@ view Explanation(file: CaseFile, may_decide: Bool) {
       :proving => "{wording.clean_batches((@progress.target else 0) - @progress.count)} to go on {file.row.machine}."
       :ready => "A quality manager can now close the case."
       :closed => "{wording.clean_batches(@progress.count)} proved it, and the symptom hasn't come back."
+      :came_back => if @progress.came_back_on is some(day) {
+        "It was last seen in a batch made on {locale.date(day)}."
+      }
+      :proof_voided => "This closed case is short of its proof, until more trouble-free batches make up for it."
       :canceled => "The reason is in its history."
     }
   </p>

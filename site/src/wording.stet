@@ -19,6 +19,8 @@ pub table status(of: Status) -> Str {
   :proving           => "Collecting proof"
   :ready             => "Ready to close"
   :closed            => "Closed"
+  :came_back         => "Came back"
+  :proof_voided      => "Proof voided"
   :canceled          => "Canceled"
 }
 
@@ -30,6 +32,8 @@ pub table headline(of: Status) -> Str {
   :proving           => "Waiting for more batches"
   :ready             => "The proof is in"
   :closed            => "The fix has held"
+  :came_back         => "The symptom has come back"
+  :proof_voided      => "Part of the proof has been voided"
   :canceled          => "This case was canceled"
 }
 
@@ -37,6 +41,7 @@ pub table verdict(of: Verdict) -> Str {
   :counts     => "Counts"
   :recurrence => "Recurrence"
   :discounted => "Lost to a reset"
+  :lapsed     => "No longer counts"
 }
 
 pub fn count(progress: Progress) -> Text {
