@@ -14,12 +14,7 @@ test "each route keeps users apart" with scenarios {
   access_test.run(play, set_up_users, [
     :shared("/_calls/account/join"),
     :shared("/_calls/reset/*"),
-    :shared("/_calls/lists/*"),
-    :shared("/_calls/closing/*"),
-    :shared("/_calls/cases/* /_calls/case_list/* /_calls/case_file/* /_calls/plans/*"),
-    :shared("/_calls/corrections/*"),
-    :shared("/_calls/batches/*"),
-    :shared("/_calls/batch_log/*"),
+    :shared(the_log),
   ])
 }
 
@@ -37,6 +32,11 @@ test "only staff can tell what a member's email address is" with scenarios {
     )
   })
 }
+
+const the_log = """
+  /_calls/lists/* /_calls/machines/* /_calls/batches/* /_calls/batch_log/* /_calls/corrections/*
+  /_calls/cases/* /_calls/case_list/* /_calls/case_file/* /_calls/plans/* /_calls/closing/*
+  """
 
 // List what a lower role may use after `except`, so that a route that's added later is refused too.
 const only_for_admins = """

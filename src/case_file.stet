@@ -13,7 +13,6 @@ pub data HistoryLine { step: Step, byline: Byline }
 pub data CaseFile {
   row: CaseRow,
   review: Review,
-  is_open: Bool,
   follows: Int?,  // the last case about the same problem
   description: Text,
   plan: Plan?,
@@ -32,7 +31,6 @@ export query get(user: User, db: State, number: Int) -> CaseFile {
   CaseFile {
     row,
     review: cases.review(db, saved),
-    is_open: saved.is_open(),
     follows: db.cases_about(saved.problem).last_where(other => other < number),
     description: saved.description,
     plan: saved.plan(),

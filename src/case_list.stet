@@ -2,6 +2,7 @@
 import fields
 import server/backend { User }
 import ../share/case_names { case_name }
+import ./access
 import ./account { Byline, byline }
 import ./batch { Batch }
 import ./case { Case }
@@ -17,6 +18,7 @@ pub data CaseRow {
   machine: Text,
   symptom: Text,
   opened: Byline,
+  is_open: Bool,
   progress: Progress,
   follow_up: Int?,  // the next case about the same problem
 }
@@ -35,6 +37,13 @@ export query all(_user: User, db: State) -> List<CaseRow> {
   rows
 }
 
+// The open cases whose plans this user has worked on. With this apart, `all` is the same for
+// everyone, and the server runs it once for all the screens that follow it.
+export query authored(user: User, db: State) -> List<Int> {
+  open = db.cases.all_by(it => it.open).values()
+  open.filter(saved => access.is_author(user.id, saved)).map(saved => saved.number)
+}
+
 pub fn row_of(db: State, saved: Case, batches: [Batch]) -> CaseRow {
   CaseRow {
     number: saved.number,
@@ -43,6 +52,7 @@ pub fn row_of(db: State, saved: Case, batches: [Batch]) -> CaseRow {
     machine: lists.name_of(db, saved.problem.machine_id),
     symptom: lists.name_of(db, saved.problem.symptom_id),
     opened: byline(db, saved.opened),
+    is_open: saved.is_open(),
     progress: progress.of(saved, batches),
     follow_up: db.cases_about(saved.problem).first_where(number => number > saved.number),
   }

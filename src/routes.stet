@@ -11,6 +11,7 @@ import ./cases
 import ./closing
 import ./corrections
 import ./lists
+import ./machines
 import ./people
 import ./plans
 import ./reset
@@ -34,6 +35,7 @@ pub fn add(edit router: backend.Router) {
   closing.add_routes(edit router)
   corrections.add_routes(edit router)
   lists.add_routes(edit router)
+  machines.add_routes(edit router)
   people.add_routes(edit router)
   plans.add_routes(edit router)
   reset.add_routes(edit router)

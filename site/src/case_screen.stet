@@ -31,14 +31,14 @@ view CaseScreen(number: Int) at "/cases/{number}" in Shell {
         }
       </p>
     </hgroup>
-    if @file.is_open and @me.duties.has(:decide) { <CancelButton review={@file.review}/> }
+    if @row.is_open and @me.duties.has(:decide) { <CancelButton review={@file.review}/> }
   </header>
   <NextStep file={@file} duties={@me.duties} today={@today}/>
   <div class="with-aside">
     <div class="stack sections">
       <PlanSection
         file={@file}
-        may_write={@file.is_open and @me.duties.has(:investigate)}
+        may_write={@row.is_open and @me.duties.has(:investigate)}
         today={@today}
       />
       if @file.plan?.fixed_on is some(day) { <ProofSection file={@file} fixed_on={day}/> }

@@ -31,6 +31,7 @@ pub view Shell(children: view()) in Layout {
     <header>
       <Brand/>
       <nav>
+        <NavLink section=""><Icon name={icons.gauge}/>"Overview"</NavLink>
         <NavLink section="batches"><Icon name={icons.pill}/>"Batches"</NavLink>
         <NavLink section="cases"><Icon name={icons.folder_search}/>"Cases"</NavLink>
         if @me.duties.has(:keep_lists) {

@@ -29,7 +29,7 @@ pub view NextStep(file: CaseFile, duties: [Duty], today: Date) {
     <div class="words">
       <h2>{wording.headline(@status)}</h2>
       <Explanation file={file} may_decide={@may_decide}/>
-      if file.is_open and not file.review.recurrence_ids.is_empty() {
+      if file.row.is_open and not file.review.recurrence_ids.is_empty() {
         <p class="danger">"The symptom has been seen again since the day of this fix."</p>
       }
     </div>
