@@ -7,7 +7,7 @@ pub type Kind = machine | symptom
 pub type EntryName = Text
   where not it.is_blank() and it.char_count() <= 60, "Enter a name of up to 60 characters."
 
-pub data Entry { kind: Kind, name: Text, is_retired: Bool = false }
+pub data Entry { kind: Kind, name: EntryName, is_retired: Bool = false }
 
 // Names that differ only in their capitals, or in the spaces around them, are the same name.
 pub fn name_key(kind: Kind, name: Str) -> (Int, Text) { (Int(kind), unicode.name_key(name)) }

@@ -1,5 +1,8 @@
 import test_tabs { css }
 import server/scenarios
+import ./factory {
+  capping, coater, february, logging, open_case, open_factory, press, refusal, specks,
+}
 import ./main { play }
 import ./people { invited }
 
@@ -19,10 +22,42 @@ test "a manager's machines are listed by name, and none twice" with scenarios, t
   })
 }
 
-test "an investigator can't add to the lists" with scenarios {
+test "an investigator can't change the lists" with scenarios {
   play(() => {
-    (ian, _) = invited("ian", :investigator)
-    expect ian.send(Server.lists.add(:machine, "Press")) fails e
-      and e.message == "Only a quality manager can do that."
+    (site, why) = (open_factory(), "Only a quality manager can do that.")
+    expect refusal(site.ian, Server.lists.add(:machine, "Mixer")) == why
+    expect refusal(site.ian, Server.lists.rename(press, Edit.of("Press", "Mixer"))) == why
+    expect refusal(site.ian, Server.lists.set_retired(press, true)) == why
+  })
+}
+
+test "a name can be corrected until it's in the records" with scenarios, test_tabs {
+  play(() => {
+    site = open_factory()
+    site.log("B1", february(1), [capping])
+    tab = site.mia.open_tab("/lists")
+    expect not tab.is_visible("Rename Press") and not tab.is_visible("Rename Capping")
+    tab.click("Rename Coater")
+    tab.type("Name", "Coater 2")
+    tab.click("Save")
+    expect tab.texts(css("#list-machine .name")) == ["Coater 2", "Press"]
+    expect refusal(site.mia, Server.lists.rename(capping, Edit.of("Capping", "Fine")))
+      == "Capping is already in the records, so it can't be renamed."
+  })
+}
+
+test "what's retired can't be chosen, and an open case's symptom can't be retired"
+    with scenarios, test_tabs {
+  play(() => {
+    site = open_case()
+    tab = site.mia.open_tab("/lists")
+    for name in ["Coater", "Specks", "Capping"] { tab.click("Retire {name}") }
+    expect tab.has_text(css("body"), "Capping can't be retired while CA-001 is open.")
+    expect refusal(site.olga, logging("B1", february(1), [specks]))
+      .starts_with("Specks has been retired.")
+    expect site.olga.open_tab("/batches").texts(css(".batch-form option, .checklist label"))
+      == ["Choose…", "Press", "Capping"]
+    tab.click("Restore Coater")
+    site.log("B1", february(1), [], coater)
   })
 }
