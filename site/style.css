@@ -22,6 +22,7 @@ fieldset[name=code] { display: contents }
 .lobby > .brand { display: flex; justify-content: center; align-items: center; gap: .5rem; font-size: 1.4rem; font-weight: 650; text-decoration: none }
 .me { flex-wrap: nowrap }
 .me > a { display: grid; min-width: 0; color: inherit; line-height: 1.25; text-decoration: none; overflow-wrap: anywhere }
+.full-width { max-width: none }
 .short-form { max-width: 28rem }
 .fields { display: grid; grid-template-columns: repeat(auto-fit, minmax(11rem, 1fr)); gap: 1rem }
 .badges { display: inline-flex; flex-wrap: wrap; gap: .25rem }

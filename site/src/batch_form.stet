@@ -17,7 +17,7 @@ pub view BatchForm(known: Lists, today: Date) {
 
   // allow(unchecked-edit): This adds a batch, and only suggests its machine and its date.
   <form
-    class="card batch-form"
+    class="card full-width batch-form"
     aria-label="Log a batch"
     on.submit={
       await save(form)
