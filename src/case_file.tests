@@ -1,7 +1,7 @@
 // A case's screen, as each kind of person uses it.
 import test_tabs { css, role, wait }
 import server/scenarios
-import ./factory { open_case, open_factory, plan_with }
+import ./factory { february, open_case, open_factory, plan_with, proved_case }
 import ./main { play }
 
 test "a case is opened, commented on, canceled and listed" with scenarios, test_tabs {
@@ -93,5 +93,20 @@ test "a plan that changes while it's being read isn't approved unread" with scen
     wait(2s)
     mia.click("Approve plan")
     expect mia.has_text(css("body"), "has changed since") and site.status() == :awaiting_approval
+  })
+}
+
+test "a manager withdraws an approval, to ask for more proof" with scenarios, test_tabs {
+  play(() => {
+    site = proved_case()
+    site.olga.send(site.voiding(1))
+    mia = site.mia.open_tab("/cases/1")
+    mia.click("Send plan back…")
+    mia.type("Reason", "Two are too few")
+    mia.click(role(:button, "Send plan back"))
+    expect site.status() == :sent_back
+    site.approve(plan_with("New punches", february(10)), 6)
+    wait(2s)
+    expect mia.texts(css(".tally strong")) == ["1 of 6"]
   })
 }

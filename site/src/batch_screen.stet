@@ -29,7 +29,7 @@ view BatchScreen(id: Int) at "/batches/{id}" in Shell {
 }
 
 view Entries(record: BatchRecord) {
-  <section class="wide">
+  <section>
     <h2>"Record"</h2>
     <ul class="list" id="record">
       <li>

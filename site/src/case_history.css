@@ -7,6 +7,7 @@
 .history li:last-child { border-color: transparent }
 .history li::before { content: ""; position: absolute; top: .35rem; left: -.3rem; width: .55rem; height: .55rem; border-radius: 50%; background: var(--muted-foreground) }
 .history details, .history summary { min-height: 0; margin: 0; padding: 0; border: 0 }
+.history p { margin: 0 }
 .history strong { font-weight: 600 }
 
 @media print { .comment { display: none } }

@@ -9,7 +9,7 @@ pub view StatusBadge(status: Status) {
 }
 
 table tone(status: Status) -> Literal {
-  :investigating              => "hue-5"
+  :investigating              => "hue-4"
   :sent_back or :awaiting_approval or :awaiting_fix => "warning"
   :proving                    => "primary"
   :ready                      => "success"

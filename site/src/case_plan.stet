@@ -47,7 +47,7 @@ view PlanForm(file: CaseFile, today: Date, on.close) {
   var draft = Draft.of(file.plan)
 
   <form
-    class="card"
+    class="card full-width"
     edits={edit @draft}
     key={file.row.number}
     on.submit={

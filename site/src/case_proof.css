@@ -1,4 +1,4 @@
-.tally { display: flex; flex-wrap: wrap; align-items: baseline; gap: .5rem }
+.tally { display: flex; flex-wrap: wrap; align-items: baseline; gap: .5rem; margin-block: 1rem .75rem }
 .tally strong { font-size: 2rem; line-height: 1; letter-spacing: -.02em }
 
 .strip { display: flex; flex-wrap: wrap; align-items: center; gap: .3rem; print-color-adjust: exact }
