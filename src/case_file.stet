@@ -2,6 +2,7 @@
 import server/backend { User }
 import ./access
 import ./account { Byline, byline }
+import ./batch_log { BatchRow }
 import ./case { Plan, Step }
 import ./case_list { CaseRow }
 import ./cases { Review }
@@ -19,6 +20,7 @@ pub data CaseFile {
   is_author: Bool,  // whether this user has worked on the plan
   approved: Byline?,
   objection: Text?,  // why the plan was sent back
+  lead_up: List<BatchRow>,
   trail: List<Mark>,
   history: List<HistoryLine>,  // oldest first
 }
@@ -37,6 +39,7 @@ export query get(user: User, db: State, number: Int) -> CaseFile {
     is_author: access.is_author(user.id, saved),
     approved: saved.approval().map(it => byline(db, it.signed)),
     objection: if saved.stage is :sent_back(_, reason) { reason } else { none },
+    lead_up: trail.lead_up(db, saved, batches),
     trail: trail.of(db, saved, batches, row.progress.count),
     history: events.map(it => HistoryLine { step: it.step, byline: byline(db, it.signed) }),
   }

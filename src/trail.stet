@@ -1,4 +1,4 @@
-// The batches that were made since a case's fix, and what each one means for the case.
+// The batches that bear on a case, and what each one means for it.
 import fields
 import ./batch { Batch }
 import ./batch_log { BatchRow }
@@ -42,6 +42,15 @@ pub fn of(db: State, saved: Case, batches: [Batch], count: Int) -> List<Mark> {
   }
 
   marks.sorted_by(mark => (mark.batch.made_on.day_number(), mark.batch.id))
+}
+
+// The batches that had the symptom up to the day of the fix, or so far if there's none, latest
+// first.
+pub fn lead_up(db: State, saved: Case, batches: [Batch]) -> List<BatchRow> {
+  var found = batches.filter(it => it.shows(saved.problem.symptom_id))
+  if saved.fix() is some(fix) { found.retain(it => not evidence.follows(fix, it)) }
+  found.sort_by(it => it.made_on.day_number())
+  found.reversed().map(it => batch_log.row_of(db, it))
 }
 
 table judge(has_symptom: Bool, is_counted: Bool, was_closed_on: Bool, is_later: Bool) -> Verdict? {

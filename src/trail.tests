@@ -17,6 +17,7 @@ test "the count, the tiles and the table show a run that was reset" with scenari
     site.log("elsewhere", february(20), [capping], coater)
 
     tab = site.mia.open_tab("/cases/1")
+    expect tab.texts(css("#lead-up a")) == ["before, Feb 9, 2027"]
     expect tab.texts(css(".tally > *")) == ["2 of 5", "trouble-free", "1 recurrence"]
     expect tab.texts(css("tbody .code")) == ["E", "D", "C", "B", "A"]
     expect tab.texts(css("tbody .status"))
@@ -83,5 +84,20 @@ test "an approver is warned if the fix has already failed" with scenarios, test_
     site.log("B1", february(11), [capping])
     expect site.mia.open_tab("/cases/1")
       .is_visible("The symptom has been seen again since the day of this fix.")
+  })
+}
+
+test "a long run is cut short on the screen, but not in the count" with scenarios, test_tabs {
+  play(() => {
+    site = open_case()
+    site.approve(plan_with("New punches", february(10)), 500)
+    for day in 1..=10 { site.log("F{day}", february(day), [capping]) }
+    for i in 0..42 { site.log("B{i}", february(11)) }
+    tab = site.olga.open_tab("/cases/1")
+    expect tab.texts(css(".tally strong, .strip small"))
+      == ["42 of 500", "2 earlier", "and 418 more"]
+    expect tab.count(css(".tile")) == 80
+    expect tab.texts(css("#lead-up a"))[0] == "F10, Feb 10, 2027"
+      and tab.is_visible("and 2 earlier")
   })
 }

@@ -2,6 +2,7 @@
 import editing { Draft }
 import locale
 import time { Date }
+import ../../src/batch_log { BatchRow }
 import ../../src/case_file { CaseFile }
 import ../../src/plans
 import ./parts { Signed }
@@ -24,6 +25,7 @@ pub view PlanSection(file: CaseFile, may_write: Bool, today: Date) {
     </header>
     <dl class="facts">
       <Fact name="What was seen">{file.description}</Fact>
+      if not file.lead_up.is_empty() { <Fact name="Seen in"><LeadUp batches={file.lead_up}/></Fact> }
       if file.plan is some(plan) and not (may_write and @is_editing) {
         <Fact name="Cause">{plan.cause}</Fact>
         <Fact name="Fix">{plan.fix}</Fact>
@@ -41,6 +43,17 @@ pub view PlanSection(file: CaseFile, may_write: Bool, today: Date) {
 
 view Fact(name: Str, children: view()) {
   <div><dt>{name}</dt><dd class="prose">children()</dd></div>
+}
+
+view LeadUp(batches: [BatchRow]) {
+  live shown = min(batches.size, 8)
+
+  <span class="badges" id="lead-up">
+    for batch in batches[..@shown] {
+      <a class="badge danger" href="/batches/{batch.id}">"{batch.number}, {locale.date(batch.made_on)}"</a>
+    }
+    if batches.size > @shown { <span class="muted">"and {batches.size - @shown} earlier"</span> }
+  </span>
 }
 
 view PlanForm(file: CaseFile, today: Date, on.close) {
