@@ -31,7 +31,6 @@ view CaseScreen(number: Int) at "/cases/{number}" in Shell {
         }
       </p>
     </hgroup>
-    if @row.is_open and @me.duties.has(:decide) { <CancelButton review={@file.review}/> }
   </header>
   <NextStep file={@file} duties={@me.duties} today={@today}/>
   <div class="with-aside">
@@ -42,6 +41,7 @@ view CaseScreen(number: Int) at "/cases/{number}" in Shell {
         today={@today}
       />
       if @file.plan?.fixed_on is some(day) { <ProofSection file={@file} fixed_on={day}/> }
+      if @row.is_open and @me.duties.has(:decide) { <div><CancelButton review={@file.review}/></div> }
     </div>
     <History number={number} lines={@file.history}/>
   </div>
