@@ -1,0 +1,112 @@
+#!/usr/bin/env python3
+"""Fills the built server with years of a factory's work, and checks its answers at that size."""
+import datetime
+import http.client
+import json
+import os
+import re
+import subprocess
+import time
+import uuid
+from concurrent.futures import ThreadPoolExecutor
+
+MACHINES, SYMPTOMS, DAYS = 10, 20, 1500
+FIRST_DAY = datetime.date(2020, 1, 1)
+PORT, PASSWORD = int(os.environ["PORT"]), "a-long-password"
+
+
+class Person:
+    def __init__(self, email=None):
+        self.cookie = ""
+        if email:
+            self.call("account/sign_in", email=email, password=PASSWORD)
+
+    def call(self, export, **arguments):
+        connection = http.client.HTTPConnection("127.0.0.1", PORT, timeout=60)
+        connection.request("POST", f"/_calls/{export}", json.dumps(arguments), {
+            "content-type": "application/json",
+            "origin": f"http://127.0.0.1:{PORT}",
+            "cookie": self.cookie,
+            "idempotency-key": str(uuid.uuid4()),
+        })
+        reply = connection.getresponse()
+        body = reply.read()
+        connection.close()
+        assert reply.status < 300, (export, reply.status, body)
+        if cookies := reply.headers.get_all("set-cookie"):
+            self.cookie = "; ".join(cookie.split(";")[0] for cookie in cookies)
+        return json.loads(body or "null")
+
+
+def eventually(attempt):
+    for _ in range(300):
+        try:
+            if result := attempt():
+                return result
+        except ConnectionError:
+            pass
+        time.sleep(0.1)
+    raise TimeoutError(open("server.log").read()[-2000:])
+
+
+def invite_investigator(admin):
+    admin.call("people/invite", name="Ian", email="ian@example.com", role="investigator")
+    link = eventually(lambda: re.search(r"/reset#([\w.-]+)", open("server.log").read()))
+    Person().call("reset/set_password", code=link[1], password=PASSWORD)
+    return Person("ian@example.com")
+
+
+def log_batches(person, machine, symptoms):
+    """Logs one for each day. The nth symptom is seen once, on day 50n."""
+    for day in range(DAYS):
+        person.call("batches/log", new={
+            "number": f"B{day}",
+            "machine_id": machine,
+            "made_on": str(FIRST_DAY + datetime.timedelta(day)),
+            "symptom_ids": [symptom for n, symptom in enumerate(symptoms) if day == 50 * n],
+            "note": "",
+        })
+
+
+def open_approved_case(admin, ian, machine, symptom):
+    number = ian.call("cases/open", machine_id=machine, symptom_id=symptom, description="Seen")
+    plan = {"cause": "c" * 2000, "fix": "f" * 2000, "fixed_on": str(FIRST_DAY)}
+    ian.call("plans/write", number=number, change={"was": None, "now": plan})
+    admin.call("plans/approve", seen=admin.call("case_file/get", number=number)["review"], target=500)
+
+
+def timed(person, export, **arguments):
+    start = time.monotonic()
+    result = person.call(export, **arguments)
+    print(f"{export}: {(time.monotonic() - start) * 1000:.0f} ms")
+    return result
+
+
+def check():
+    admin = eventually(lambda: Person("admin@example.com"))
+    ian = invite_investigator(admin)
+    machines = [admin.call("lists/add", kind="machine", name=f"M{n}") for n in range(MACHINES)]
+    symptoms = [admin.call("lists/add", kind="symptom", name=f"S{n}") for n in range(SYMPTOMS)]
+    for machine in machines:
+        for symptom in symptoms:
+            open_approved_case(admin, ian, machine, symptom)
+    with ThreadPoolExecutor(MACHINES) as pool:
+        list(pool.map(lambda machine: log_batches(ian, machine, symptoms), machines))
+
+    counts = [case["progress"]["count"] for case in reversed(timed(admin, "case_list/all"))]
+    assert counts == [DAYS - 1 - 50 * n for n in range(SYMPTOMS)] * MACHINES
+    assert timed(admin, "batch_log/page", query={})["total"] == MACHINES * DAYS
+    assert timed(admin, "batch_log/page", query={"search": f"b{DAYS - 1}"})["total"] == MACHINES
+    assert [len(run["recent"]) for run in timed(admin, "machines/runs")] == [30] * MACHINES
+    timed(admin, "closing/close", seen=timed(admin, "case_file/get", number=2)["review"])
+    assert admin.call("case_file/get", number=2)["row"]["progress"]["status"] == "closed"
+
+
+settings = {"ADMIN_EMAIL": "admin@example.com", "ADMIN_PASSWORD": PASSWORD, "SMTP": "log"}
+with open("server.log", "w") as log:
+    server = subprocess.Popen(os.environ["PROGRAM"], env=os.environ | settings, stdout=log, stderr=log)
+try:
+    check()
+finally:
+    server.terminate()
+    server.wait()
