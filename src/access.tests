@@ -1,11 +1,12 @@
 import server/access_test { Customer }
-import server/scenarios { anonymous }
+import server/scenarios { anonymous, served_routes }
 import server/two_worlds
 import ./account { joined, signed_in }
-import ./factory { february, logging, opening }
+import ./factory { february, logging, opening, proved_case }
 import ./main { play }
 import ./people { invited }
 import ./lists
+import ./case_file
 
 // This fails if a user can see or change what's another's, or use what's only for staff. It finds
 // each export by itself. The factory's log is meant for everyone who works there, so it's shared.
@@ -18,15 +19,30 @@ test "each route keeps users apart" with scenarios {
   ])
 }
 
-// The test above lets a `:shared` route send anything. This one plays a scene twice, changing only
+test "a stranger can read none of the log" with scenarios {
+  play(() => {
+    _ = proved_case()
+    for (_, path) in served_routes() {
+      if not path.starts_with("/_calls/") or not the_log.contains("{path.cut_last('/').0}/*") {
+        continue
+      }
+
+      expect anonymous().post(path, "\{\}").status() == 401
+    }
+
+    expect anonymous().send(Server.case_file.get(1)) fails e and e.kind is :signed_out
+  })
+}
+
+// The first test lets a `:shared` route send anything. This one plays a scene twice, changing only
 // a secret, and fails if any route then sends an outsider something different.
 test "only staff can tell what a member's email address is" with scenarios {
   set_time_limit(5m)
   two_worlds.run(play, worlds => {
-    (admin, (bo, _)) = (signed_in("admin"), invited("bo"))
+    (admin, site) = (signed_in("admin"), proved_case())
     _ = worlds.secretly_either(
       owner: admin,
-      outsiders: [bo, anonymous()],
+      outsiders: [copy site.olga, copy site.ian, anonymous()],
       () => admin.post_call(Server.people.invite("Ann", "ann@example.com", :operator)),
       () => admin.post_call(Server.people.invite("Ann", "amy@example.com", :operator)),
     )

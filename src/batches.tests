@@ -1,10 +1,11 @@
+import tasks
 import extra/data_table { Query }
-import server/scenarios { anonymous, kill, start }
+import server/scenarios { anonymous, kill, start, wait }
 import ./batch_log
 import ./factory {
   Factory, capping, coater, february, logging, march, open_factory, press, refusal,
 }
-import ./main { play }
+import ./main { play, play_in_zone }
 
 fn numbers(site: Factory) -> List<Text> {
   site.olga.send(Server.batch_log.page(Query {})).rows.map(row => row.number)
@@ -44,5 +45,24 @@ test "a batch is logged once, even if it's sent again after the server is killed
     start([])
     expect same_call.send(logging("B1", march(1))) == id
     expect numbers(site) == ["B1"]
+  })
+}
+
+test "two people who log the same batch at once log it once" with scenarios {
+  play(() => {
+    site = open_factory()
+    people = [copy site.olga, copy site.ian]
+    answers = tasks.map_index(2, i => refusal(people[i], logging("B1", march(1))))
+    expect answers.sorted() == ["", "B1 is already logged on Press."]
+  })
+}
+
+test "today is the factory's, and not the date in UTC" with scenarios {
+  play_in_zone("JST-9", () => {
+    site = open_factory()
+    wait(7h)  // It's then 1 a.m. on the 2nd in Japan.
+    expect site.olga.send(Server.batches.today()) == march(2)
+    site.log("B1", march(2))
+    expect refusal(site.olga, logging("B2", march(3))) == "A batch can't be dated in the future."
   })
 }

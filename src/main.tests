@@ -3,11 +3,14 @@ import server/scenarios
 import ./factory  // so that stet eval has it
 
 // Starts the server and runs a scene.
-pub fn play(scene: fn()) {
+pub fn play(scene: fn()) { play_in_zone("UTC0", scene) }
+
+pub fn play_in_zone(zone: Str, scene: fn()) {
   settings: [Str] = [
     "ADMIN_EMAIL=admin@example.com",
     "ADMIN_PASSWORD=a-password",
     "SMTP={scenarios.mail_relay_address("smtp")}",
+    "TZ={zone}",
     "MAIL_FROM=app@example.com",
     "SITE_URL=https://app.example",
   ]

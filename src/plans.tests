@@ -1,7 +1,9 @@
+import tasks
 import server/scenarios
 import ./account { signed_in }
 import ./factory { february, march, open_case, plan_with, refusal }
 import ./main { play }
+import ./people { invited }
 
 const own_plan = "You worked on this plan, so another quality manager has to approve it."
 
@@ -72,5 +74,28 @@ test "a fix is recorded once, between the day of its approval and today" with sc
     expect site.status() == :proving
     expect refusal(site.ian, Server.plans.record_fix(site.seen(), march(1)))
       .starts_with("The fix is already recorded.")
+  })
+}
+
+test "of two managers who approve at once, one sets the number and the other is told"
+    with scenarios {
+  play(() => {
+    site = open_case()
+    _ = site.ian.send(site.writing(plan_with("New punches")))
+    (managers, seen) = ([copy site.mia, signed_in("admin")], site.seen())
+    answers = tasks.map_index(2, i => refusal(managers[i], Server.plans.approve(seen, 10 + i)))
+    winner = answers.find("") else panic("both were refused")
+    expect answers[1 - winner].contains("changed since you saw it")
+    expect site.file().row.progress.target == 10 + winner
+  })
+}
+
+test "a manager who has been demoted can't approve from their old screen" with scenarios {
+  play(() => {
+    (site, (mo, mo_id)) = (open_case(), invited("mo", :manager))
+    _ = site.ian.send(site.writing(plan_with("New punches")))
+    approving = Server.plans.approve(site.seen(), 3)
+    signed_in("admin").send(Server.people.set_role(mo_id, :investigator))
+    expect refusal(mo, approving) == "Only a quality manager can do that."
   })
 }

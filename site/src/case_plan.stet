@@ -25,7 +25,9 @@ pub view PlanSection(file: CaseFile, may_write: Bool, today: Date) {
     </header>
     <dl class="facts">
       <Fact name="What was seen">{file.description}</Fact>
-      if not file.lead_up.is_empty() { <Fact name="Seen in"><LeadUp batches={file.lead_up}/></Fact> }
+      if not file.lead_up.is_empty() {
+        <Fact name="Seen in"><LeadUp batches={file.lead_up}/></Fact>
+      }
       if file.plan is some(plan) and not (may_write and @is_editing) {
         <Fact name="Cause">{plan.cause}</Fact>
         <Fact name="Fix">{plan.fix}</Fact>
@@ -50,9 +52,13 @@ view LeadUp(batches: [BatchRow]) {
 
   <span class="badges" id="lead-up">
     for batch in batches[..@shown] {
-      <a class="badge danger" href="/batches/{batch.id}">"{batch.number}, {locale.date(batch.made_on)}"</a>
+      <a class="badge danger" href="/batches/{batch.id}">
+        "{batch.number}, {locale.date(batch.made_on)}"
+      </a>
     }
-    if batches.size > @shown { <span class="muted">"and {batches.size - @shown} earlier"</span> }
+    if batches.size > @shown {
+      <span class="muted">"and {batches.size - @shown} earlier"</span>
+    }
   </span>
 }
 

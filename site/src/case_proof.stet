@@ -13,7 +13,12 @@ const most_tiles = 40
 
 pub view ProofSection(file: CaseFile, fixed_on: Date) {
   live progress = file.row.progress
-  live to_come = if @progress.status is :came_back { 0 } else { max(0, (@progress.target else 0) - @progress.count) }
+  live to_come = if @progress.status is :came_back {
+    0
+  } else {
+    max(0, (@progress.target else 0) - @progress.count)
+  }
+
   live recurrences = file.review.recurrence_ids.size
 
   <section>
@@ -25,14 +30,12 @@ pub view ProofSection(file: CaseFile, fixed_on: Date) {
         <span class="badge danger">{@recurrences.with_noun("recurrence", "recurrences")}</span>
       }
     </p>
-    <Strip
-      fixed_on={fixed_on}
-      marks={file.trail}
-      to_come={@to_come}
-    />
+    <Strip fixed_on={fixed_on} marks={file.trail} to_come={@to_come}/>
     <p class="muted">
       "Only batches made on {file.row.machine} after {locale.date(fixed_on)} count, and the same symptom resets the count to zero."
-      if not file.row.is_open { " Clean batches from after the closing are left out, unless they're needed as proof." }
+      if not file.row.is_open {
+        " Clean batches from after the closing are left out, unless they're needed as proof."
+      }
     </p>
     if not file.trail.is_empty() { <MarkTable marks={file.trail}/> }
   </section>

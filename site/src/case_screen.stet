@@ -41,7 +41,9 @@ view CaseScreen(number: Int) at "/cases/{number}" in Shell {
         today={@today}
       />
       if @file.plan?.fixed_on is some(day) { <ProofSection file={@file} fixed_on={day}/> }
-      if @row.is_open and @me.duties.has(:decide) { <div><CancelButton review={@file.review}/></div> }
+      if @row.is_open and @me.duties.has(:decide) {
+        <div><CancelButton review={@file.review}/></div>
+      }
     </div>
     <History number={number} lines={@file.history}/>
   </div>
