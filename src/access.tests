@@ -19,17 +19,15 @@ test "each route keeps users apart" with scenarios {
   ])
 }
 
-test "a stranger can read none of the log" with scenarios {
+test "a stranger can neither read nor change the log" with scenarios {
   play(() => {
     _ = proved_case()
-    for (_, path) in served_routes() {
-      if not path.starts_with("/_calls/") or not the_log.contains("{path.cut_last('/').0}/*") {
-        continue
-      }
+    paths = served_routes().map(route => route.1).filter(path => {
+      path.starts_with("/_calls/") and the_log.contains("{path.cut_last('/').0}/*")
+    })
 
-      expect anonymous().post(path, "\{\}").status() == 401
-    }
-
+    expect paths.has("/_calls/closing/close")
+    for path in paths { expect anonymous().post(path, "\{\}").status() == 401 }
     expect anonymous().send(Server.case_file.get(1)) fails e and e.kind is :signed_out
   })
 }

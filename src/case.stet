@@ -62,6 +62,24 @@ pub fn Case.recurrences(self, batches: [Batch]) -> List<Batch> {
   evidence.recurrences(fix, batches)
 }
 
+// The rules and the code both read a case through the methods above, so only this would notice a
+// slip in one.
+pub proof fn methods_match_the_stage(
+  saved: Case,
+  plan: Plan,
+  approval: Approval,
+  closure: Closure,
+) {
+  spec is_closed = saved.stage == :closed(plan, approval, closure)
+  spec is_approved = is_closed or saved.stage == :approved(plan, approval)
+  claim if is_closed { saved.closure() == closure and not saved.is_open() }
+  claim if is_approved { saved.approval() == approval }
+  claim if is_approved or saved.stage == :proposed(plan) { saved.plan() == plan }
+  claim if is_approved and plan.fixed_on is some(day) {
+    saved.fix() == Fix { problem: saved.problem, made_on: day }
+  }
+}
+
 // A step keeps all that was written in it, so the history outlasts any later change to the case.
 pub type Step =
   | opened(Prose)

@@ -31,6 +31,12 @@ pub fn of(saved: Case, batches: [Batch]) -> Progress {
       evidence.is_recurrence(fix_made, made) and not end.recurrence_ids.has(made.id)
     })
 
+  // A case is shown as ready exactly when it has the proof that its approver asked for.
+  claim (result.status is :ready)
+    == (saved.stage is :approved(_, approval)
+      and saved.fix() is some(fix_made)
+      and evidence.clean_run(fix_made, batches).size >= approval.target)
+
   target: Int? = saved.approval()?.target
   if latest_since_closing(saved, batches) is some(day) {
     return Progress { status: :came_back, count: 0, target, came_back_on: day }

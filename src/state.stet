@@ -54,6 +54,10 @@ pub fn State.batches_on(self, machine_id: Int) -> List<Batch> {
     }
   }
 
+  claim every made in result {
+    any id: Int { @batches.row(id) == made }
+  }
+
   @batches.all_with_key(it => it.machine, machine_id).values()
 }
 
