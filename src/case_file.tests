@@ -67,7 +67,12 @@ test "a plan is written, sent back, revised, approved and carried out" with scen
     ian.click("Record the fix")
     expect ian.texts(css(".facts dd"))[..4]
       == ["Tops split off", "Worn punches", "New punches", "Mar 1, 2027"]
+    expect ian.texts(css(".facts dd"))[4].starts_with("4 trouble-free batches")
     expect ian.is_visible("4 trouble-free batches to go on Press.")
+    expect ian.texts(css(".history li > p"))
+      == ["Made on Mar 1, 2027", "Proof: 4 trouble-free batches", "They're past polishing"]
+    ian.click(css(".history li:nth-child(5) summary"))
+    expect ian.is_visible("Fix: Polish them")
   })
 }
 

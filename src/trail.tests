@@ -30,6 +30,7 @@ test "the count, the tiles and the table show a run that was reset" with scenari
     tab.visit("/cases")
     expect tab.texts(css(".meter span")) == ["2 of 5"]
     expect tab.attribute(css("progress"), "max") == "5"
+    expect tab.attribute(css("progress"), "value") == "2"
   })
 }
 
@@ -47,6 +48,8 @@ test "a manager watches the last batch come in, and closes the case" with scenar
     wait(2s)
     expect tab.is_visible("The fix has held") and tab.texts(css("tbody .code")) == ["B1"]
     expect tab.texts(css(".tally strong")) == ["1 of 1"]
+    expect tab.is_visible("Proved by 1 trouble-free batch")
+    expect tab.is_visible("1 trouble-free batch proved it, and the symptom hasn't come back.")
   })
 }
 
