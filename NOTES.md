@@ -31,6 +31,7 @@
 - A symptom on a machine has one open case at a time. If it comes back after a case has closed, an investigator opens a follow-up case. The closed one stays flagged, with a count of zero, and links to it.
 - A plan can be approved before the fix is made. The day of the fix is then recorded later, and can't be earlier than the day of the approval. A fix is never dated in the future.
 - A manager asks for 1 to 500 trouble-free batches.
-- A closed case is also flagged if voided batches leave it short of its proof, until later clean ones make up for them.
+- A closed case is also flagged if voided batches leave it short of its proof, until other trouble-free ones make up for them.
+- A batch that a case was closed on reads "No longer counts" only if it has been voided, or the symptom has come back. Another trouble-free batch is listed only to take a voided one's place.
 - A machine or a symptom can be renamed until a batch or a case uses it. After that it can only be retired, which takes it off the forms. It can't be retired while it has an open case.
 - "Today" is the date in the server's time zone.

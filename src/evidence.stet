@@ -54,7 +54,7 @@ pub fn follows(fix: Fix, made: Batch) -> Bool {
 }
 
 // The day of the latest recurrence, or else of the fix.
-fn last_reset(fix: Fix, batches: [Batch]) -> Date {
+pub fn last_reset(fix: Fix, batches: [Batch]) -> Date {
   claim result >= fix.made_on
   claim every it in batches {
     if is_recurrence(fix, it) { it.made_on <= result }

@@ -22,16 +22,20 @@ pub fn of(db: State, saved: Case, batches: [Batch], count: Int) -> List<Mark> {
   fix = saved.fix() else return []
   closure = saved.closure()
   closed_on = Set.of(closure?.proof_ids else [])
-  counted = Set.of(evidence.clean_run(fix, batches)[..count].map(it => it.id))
+  reset_on = evidence.last_reset(fix, batches)
+  since_fix = batches.filter(it => evidence.follows(fix, it))
+
+  // The batches that the case was closed on come first, and others make up the rest of its count.
+  var places_left = count - since_fix.count(it => it.made_on > reset_on and closed_on.has(it.id))
   var marks = List<Mark>()
-  for made in batches.filter(it => evidence.follows(fix, it)) {
+  for made in since_fix {
+    (is_in_run, was_closed_on) = (made.made_on > reset_on, closed_on.has(made.id))
+    is_counted = is_in_run and if was_closed_on { count > 0 } else { places_left > 0 }
+    if is_counted and not was_closed_on { places_left -= 1 }
     is_later = closure is some(end) and made.logged.at > end.signed.at
-    verdict = judge(
-      made.shows(fix.problem.symptom_id),
-      counted.has(made.id),
-      closed_on.has(made.id),
-      is_later,
-    ) else continue
+    is_spare = is_in_run or is_later
+    verdict =
+      judge(made.shows(fix.problem.symptom_id), is_counted, was_closed_on, is_spare) else continue
     marks.push(Mark { batch: batch_log.row_of(db, made), verdict })
   }
 
@@ -53,7 +57,7 @@ pub fn lead_up(db: State, saved: Case, batches: [Batch]) -> List<BatchRow> {
   found.reversed().map(it => batch_log.row_of(db, it))
 }
 
-table judge(has_symptom: Bool, is_counted: Bool, was_closed_on: Bool, is_later: Bool) -> Verdict? {
+table judge(has_symptom: Bool, is_counted: Bool, was_closed_on: Bool, is_spare: Bool) -> Verdict? {
   true | _    | _    | _     => :recurrence
   _    | true | _    | _     => :counts
   _    | _    | true | _     => :lapsed

@@ -1,7 +1,7 @@
 // What a case's screen shows of its proof, and closing it from there.
 import test_tabs { css, role, wait }
 import server/scenarios
-import ./factory { capping, coater, february, open_case, plan_with, proved_case, specks }
+import ./factory { Factory, capping, coater, february, open_case, plan_with, proved_case, specks }
 import ./main { play }
 
 test "the count, the tiles and the table show a run that was reset" with scenarios, test_tabs {
@@ -102,5 +102,27 @@ test "a long run is cut short on the screen, but not in the count" with scenario
     expect tab.count(css(".tile")) == 80
     expect tab.texts(css("#lead-up a"))[0] == "F10, Feb 10, 2027"
       and tab.is_visible("and 2 earlier")
+  })
+}
+
+fn verdicts(site: Factory) -> List<Text> {
+  site.file().trail.map(mark => "{mark.batch.number} {mark.verdict.name}")
+}
+
+test "voiding an old recurrence leaves a closed case with the batches that it was closed on"
+    with scenarios {
+  play(() => {
+    site = open_case()
+    site.approve(plan_with("New punches", february(10)), 2)
+    site.log("A", february(11))
+    site.log("B", february(12), [capping])
+    site.log("C", february(13))
+    site.log("D", february(14))
+    site.mia.send(site.closing())
+    expect verdicts(site) == ["A discounted", "B recurrence", "C counts", "D counts"]
+    site.mia.send(site.voiding(2))
+    expect verdicts(site) == ["C counts", "D counts"]
+    site.mia.send(site.voiding(4))
+    expect verdicts(site) == ["A counts", "C counts", "D lapsed"] and site.status() == :closed
   })
 }

@@ -34,7 +34,7 @@ pub view ProofSection(file: CaseFile, fixed_on: Date) {
     <p class="muted">
       "Only batches made on {file.row.machine} after {locale.date(fixed_on)} count, and the same symptom resets the count to zero."
       if not file.row.is_open {
-        " Clean batches from after the closing are left out, unless they're needed as proof."
+        " Spare clean batches, such as those from after the closing, are left out until they're needed as proof."
       }
     </p>
     if not file.trail.is_empty() { <MarkTable marks={file.trail}/> }
