@@ -48,5 +48,7 @@ test "a batch isn't voided by someone who hasn't seen its new symptom" with scen
     for _ in 0..2 { site.ian.send(Server.corrections.add_symptom(1, capping)) }
     expect refusal(site.mia, from_old_screen).contains("changed since you saw it")
     expect site.mia.send(Server.corrections.record(1)).row.symptoms == ["Capping"]
+    expect site.mia.send(Server.corrections.record(1)).sightings.map(it => it.byline.name)
+      == ["ian"]
   })
 }

@@ -22,13 +22,15 @@ pub State is saved_state.Stored {
     proved require lists_are_kept
 
     batches_are_signed = tx.keeps_rule(
-      "a batch is signed by whoever logs it",
-      batches.all_new_values(before.batches, row => row.logged, logged => logged == sign(tx)),
+      "a new batch and its symptoms are signed by whoever logs it, and it isn't void",
+      batches.all_changes(before.batches, (_, was, now) => {
+        was is not none or (now is some(new) and is_new_batch(new, sign(tx)))
+      }),
     )
     proved require batches_are_signed
 
     batches_stay = tx.keeps_rule(
-      "a logged batch only gains symptoms, or is voided by someone who may",
+      "a logged batch only gains signed symptoms, or is voided by someone who may",
       batches.all_changes(before.batches, (_, was, now) => {
         earlier = was else return true
         now is some(later) and is_correction(earlier, later, sign(tx), is_manager)
@@ -91,6 +93,10 @@ pub State is saved_state.Stored {
   }
 }
 
+fn is_new_batch(new: Batch, signed: Signature) -> Bool {
+  new.logged == signed and new.sightings.all(it => it.signed == signed) and new.voiding is none
+}
+
 fn is_correction(was: Batch, now: Batch, signed: Signature, is_manager: Bool) -> Bool {
   is_same_batch = now.id == was.id
     and now.number == was.number
@@ -99,9 +105,11 @@ fn is_correction(was: Batch, now: Batch, signed: Signature, is_manager: Bool) ->
     and now.note == was.note
     and now.logged == was.logged
   keeps_symptoms = was.sightings.all(sighting => now.sightings.has(sighting))
+  signs_new_symptoms = now.sightings.all(it => was.sightings.has(it) or it.signed == signed)
   may_void = is_manager or (was.logged.by == signed.by and now.sightings.is_empty())
   is_same_batch
     and keeps_symptoms
+    and signs_new_symptoms
     and was.voiding is none
     and (now.voiding is none or (may_void and now.voiding?.signed == signed))
 }

@@ -27,20 +27,23 @@ test "only a manager changes the lists, and nothing is taken off them" {
   expect not is_allowed(before, "mia", :manager, db => db.entries.remove(1))
 }
 
-test "a batch is signed by whoever logs it" {
-  expect is_allowed(State {}, "olga", :operator, db => db.batches.put(1, made(1, 3)))
+test "a new batch and its symptoms are signed by whoever logs it, and it isn't void" {
+  expect is_allowed(State {}, "olga", :operator, db => db.batches.put(1, made(1, 3, [capping])))
   expect not is_allowed(State {}, "mia", :manager, db => db.batches.put(1, made(1, 3)))
+
+  with_olgas_symptom = Batch { ..made(1, 3, [capping]), logged: signed_by("mia") }
+  expect not is_allowed(State {}, "mia", :manager, db => db.batches.put(1, with_olgas_symptom))
+  expect not is_allowed(State {}, "olga", :operator, db => db.batches.put(1, voided(made(1, 3))))
 }
 
-test "a logged batch only gains symptoms, or is voided by someone who may" {
-  (clean, faulty) = (made(1, 3), made(2, 3, [capping]))
+test "a logged batch only gains signed symptoms, or is voided by someone who may" {
+  (clean, faulty, worse) = (made(1, 3), made(2, 3, [capping]), made(2, 3, [capping, specks]))
   var before = State {}
   before.batches.put(1, clean)
   before.batches.put(2, faulty)
-  expect is_allowed(before, "ian", :operator, db => db.batches.put(2, made(2, 3, [
-    capping,
-    specks,
-  ])))
+  expect is_allowed(before, "olga", :operator, db => db.batches.put(2, worse))
+  expect not is_allowed(before, "ian", :admin, db => db.batches.put(2, worse))
+  expect not is_allowed(before, "olga", :admin, db => db.batches.put(2, made(2, 3)))
   expect not is_allowed(before, "mia", :manager, db => db.batches.put(2, made(2, 3, [specks])))
   expect not is_allowed(before, "mia", :manager, db => db.batches.put(1, made(1, 4)))
   expect not is_allowed(before, "mia", :manager, db => db.batches.remove(1))
