@@ -11,6 +11,7 @@ pub State is saved_state.Stored {
     // A new table won't compile until it's listed here.
     State { names, entries, batches, cases, history } = after
     is_manager = tx.role >= Role.manager.rank()
+    is_investigator = tx.role >= Role.investigator.rank()
 
     own_name = names.all_changes(before.names, (id, _, _) => id == tx.user_id)
     tx.guard_rule("only a manager can set someone else's name", own_name or is_manager)
@@ -47,11 +48,32 @@ pub State is saved_state.Stored {
     )
     proved require endings_are_final
 
+    cases_stay = tx.keeps_rule(
+      "a case keeps what it was opened with, and each change to it raises its revision",
+      cases.all_changes(before.cases, (_, was, now) => {
+        later = now else return false
+        if was is some(earlier) { is_revision(earlier, later) } else { later.opened == sign(tx) }
+      }),
+    )
+    proved require cases_stay
+
+    steps_take_roles = tx.keeps_rule(
+      "no operator changes a case, and only a manager sends its plan back or cancels it",
+      cases.all_changes(before.cases, (_, _, now) => match now?.stage {
+        some(:sent_back(_, _) | :canceled) => is_manager
+        else => is_investigator
+      }),
+    )
+    proved require steps_take_roles
+
     steps_are_recorded = tx.keeps_rule(
-      "a case keeps its machine and its symptom, and each change to it is in its history",
+      "each change to a case adds a line to its history, which says what was done",
       cases.all_changes(before.cases, (number, was, now) => {
-        (was is none or was?.problem == now?.problem)
-          and history.count_under(number) > before.history.count_under(number)
+        lines_before = before.history.count_under(number)
+        history.count_under(number) > lines_before
+          and history.get((number, lines_before)) is some(line)
+          and now is some(later)
+          and describes(line.step, was, later)
       }),
     )
     proved require steps_are_recorded
@@ -112,6 +134,29 @@ fn is_correction(was: Batch, now: Batch, signed: Signature, is_manager: Bool) ->
     and signs_new_symptoms
     and was.voiding is none
     and (now.voiding is none or (may_void and now.voiding?.signed == signed))
+}
+
+// So a case that has the revision that a screen showed is just as that screen showed it.
+fn is_revision(was: Case, now: Case) -> Bool {
+  now.number == was.number
+    and now.problem == was.problem
+    and now.description == was.description
+    and now.opened == was.opened
+    and now.revision > was.revision
+}
+
+fn describes(step: Step, was: Case?, now: Case) -> Bool {
+  earlier = was else return now.stage is :investigating and step == :opened(now.description)
+  match now.stage {
+    :investigating => false
+    :proposed(plan) => step == :proposed(plan)
+    :sent_back(_, reason) => step == :sent_back(reason)
+    :approved(plan, approval) if earlier.approval() == approval =>
+      step is :fixed(day) and plan.fixed_on == day
+    :approved(_, approval) => step == :approved(approval.target)
+    :closed(_, _, closure) => step == :closed(closure.proof_ids.size)
+    :canceled => step is :canceled(_)
+  }
 }
 
 fn credits_authors(was: Case?, now: Case, user_id: Str) -> Bool {

@@ -6,7 +6,7 @@ import server/members
 import server/saved_state
 import server/store
 import ./batch { Batch }
-import ./case { Case, Event, Plan }
+import ./case { Case, Event, Plan, Step }
 import ./entry { Entry }
 import ./evidence
 import ./roles { Role }

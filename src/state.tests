@@ -80,12 +80,24 @@ fn holding(saved: Case) -> State {
   db
 }
 
-// Whether this user may save the case, along with a line in its history.
-fn may_save(before: State, user_id: Str, role: Role, changed: Case) -> Bool {
+// Whether this user may save the case, with a new revision and a fitting line in its history.
+fn may_save(before: State, user_id: Str, role: Role, changed: Case, step: Step? = none) -> Bool {
+  line = Event { step: step else step_to(changed), signed: signed_by(user_id) }
   is_allowed(before, user_id, role, db => {
-    db.cases.put(1, changed)
-    db.history.put((1, 1), event_by(user_id))
+    db.cases.put(1, Case { ..changed, revision: changed.revision + 1 })
+    db.history.put((1, before.history.size()), line)
   })
+}
+
+fn step_to(changed: Case) -> Step {
+  match changed.stage {
+    :investigating => :opened(changed.description)
+    :proposed(plan) => :proposed(plan)
+    :sent_back(_, reason) => :sent_back(reason)
+    :approved(_, approval) => :approved(approval.target)
+    :closed(_, _, closure) => :closed(closure.proof_ids.size)
+    :canceled => :canceled("A mistake")
+  }
 }
 
 test "a closed or canceled case never changes" {
@@ -94,14 +106,62 @@ test "a closed or canceled case never changes" {
   expect not may_save(holding(closed), "mia", :manager, case_at(:canceled))
   expect may_save(holding(case_at(:investigating)), "mia", :manager, case_at(:canceled))
   expect not may_save(holding(case_at(:canceled)), "mia", :manager, case_at(:investigating))
+  revived = case_at(:proposed(punches), ["mia"])
+  expect not may_save(holding(case_at(:canceled)), "mia", :manager, revived)
 }
 
-test "a case keeps its machine and its symptom, and each change to it is in its history" {
-  before = holding(case_at(:investigating))
-  var moved = case_at(:investigating)
-  moved.problem.machine_id = coater
-  expect not may_save(before, "mia", :manager, moved)
-  expect not is_allowed(before, "mia", :manager, db => db.cases.put(1, case_at(:canceled)))
+test "a case keeps what it was opened with, and each change to it raises its revision" {
+  (before, canceled) = (holding(case_at(:investigating)), case_at(:canceled))
+  expect may_save(before, "mia", :manager, canceled)
+  for altered in [
+    Case { ..canceled, number: 2 },
+    Case { ..canceled, problem: Problem { machine_id: coater, symptom_id: capping } },
+    Case { ..canceled, description: "Nothing much" },
+    Case { ..canceled, opened: signed_by("mia") },
+    Case { ..canceled, revision: -1 },
+  ] {
+    expect not may_save(before, "mia", :manager, altered)
+  }
+
+  expect not may_save(State {}, "mia", :manager, case_at(:investigating))  // in Ian's name
+}
+
+test "no operator changes a case, and only a manager sends its plan back or cancels it" {
+  (opened, proposed) = (case_at(:investigating), case_at(:proposed(punches), ["ian"]))
+  for role in Role.all {
+    expect may_save(State {}, "ian", role, opened) == (role != :operator)
+    expect may_save(holding(opened), "ian", role, proposed) == (role != :operator)
+    for stage in [Stage.sent_back(punches, "No"), :canceled] {
+      expect may_save(holding(proposed), "ian", role, case_at(stage, ["ian"]))
+        == (role is :manager | :admin)
+    }
+  }
+}
+
+test "each change to a case adds a line to its history, which says what was done" {
+  undated = Plan { ..punches, fixed_on: none }
+  (proposed, approved) = (Stage.proposed(undated), Stage.approved(undated, approval_by("mia")))
+  changes: List<(Text, Stage, Stage, Step, Step)> = [
+    ("ian", :investigating, proposed, :proposed(undated), :proposed(punches)),
+    ("mia", proposed, :sent_back(undated, "No"), :sent_back("No"), :sent_back("Nearly")),
+    ("mia", proposed, approved, :approved(2), :approved(20)),
+    (
+      "ian",
+      approved,
+      :approved(punches, approval_by("mia")),
+      :fixed(february(10)),
+      :fixed(february(9)),
+    ),
+    ("mia", approved, :canceled, :canceled("A mistake"), :closed(2)),
+  ]
+
+  for (user_id, from, to, right, wrong) in changes {
+    (before, changed) = (holding(case_at(from, ["ian"])), case_at(to, ["ian"]))
+    expect may_save(before, user_id, :manager, changed, right)
+    expect not may_save(before, user_id, :manager, changed, wrong)
+    unrecorded = Case { ..changed, revision: 1 }
+    expect not is_allowed(before, user_id, :manager, db => db.cases.put(1, unrecorded))
+  }
 }
 
 test "the history is only added to, in the name of whoever is acting" {
@@ -134,7 +194,7 @@ test "an approval is from a manager who isn't an author, and lasts only as long 
 
   backdated =
     case_at(:approved(Plan { ..punches, fixed_on: february(1) }, approval_by("mia")), ["ian"])
-  expect not may_save(holding(by_mia), "ian", :investigator, backdated)
+  expect not may_save(holding(by_mia), "ian", :investigator, backdated, :fixed(february(1)))
 }
 
 test "a case is closed only by a manager, with an approved plan and enough proof" {
