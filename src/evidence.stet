@@ -19,6 +19,9 @@ pub fn recurrences(fix: Fix, batches: [Batch]) -> List<Batch> {
 pub fn clean_run(fix: Fix, batches: [Batch]) -> List<Batch> {
   claim result == batches.filter(it => is_proof(fix, it, batches))
 
+  // No batch counts twice.
+  claim if batches.all_distinct(it => it.id) { result.all_distinct(it => it.id) }
+
   // A faulty batch is never offered as proof.
   claim every counted in result {
     every sighting in counted.sightings { sighting.symptom_id != fix.problem.symptom_id }

@@ -113,6 +113,15 @@ pub State is saved_state.Stored {
     )
     proved require closures_are_earned
   }
+
+  fn invariants(before: State, after: State, edit checks: saved_state.Checks) {
+    // A start has an empty `before`, and tests every row. A change relies on the proof instead.
+    starts_valid = before.batches.size() > 0 or after.has_valid_rows()
+    checks.guard_rule("the saved rows are valid", starts_valid)
+    proved require if before.is_valid() and starts_valid and checks.have_passed() {
+      after.is_valid()
+    }
+  }
 }
 
 fn is_new_batch(new: Batch, signed: Signature) -> Bool {

@@ -1,5 +1,6 @@
 // What the server saves. Rows are held in memory, and each change is synced to a log on disk before
 // the reply is sent. rules.stet says how they may change.
+part invariants
 part rules
 
 import server/members
@@ -55,10 +56,16 @@ pub fn State.batches_on(self, machine_id: Int) -> List<Batch> {
   }
 
   claim every made in result {
-    any id: Int { @batches.row(id) == made }
+    made.machine_id == machine_id
+      and made.voiding is none
+      and any id: Int { @batches.row(id) == made }
   }
 
-  @batches.all_with_key(it => it.machine, machine_id).values()
+  // No batch is listed twice.
+  claim if @has_numbered_batches() { result.all_distinct(made => made.id) }
+
+  ids = @batches.all_with_key(it => it.machine, machine_id).keys()
+  ids.map(id => @batches.get(id) else panic("an index only has saved rows"))
 }
 
 // The key is the machine and the symptom.

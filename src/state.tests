@@ -214,3 +214,16 @@ test "a case is closed only by a manager, with an approved plan and enough proof
   before.batches.put(3, made(3, 13, [capping]))
   expect not may_save(before, "mia", :manager, closed)
 }
+
+// ## The rows that a server starts on
+
+test "a batch or a case that isn't under its own number is invalid" {
+  var valid = holding(case_at(:investigating))
+  valid.batches.put(1, made(1, 11))
+  expect valid.has_valid_rows()
+
+  var batch_twice = copy valid, case_twice = copy valid
+  batch_twice.batches.put(2, Batch { ..made(1, 11), number: "Again" })
+  case_twice.cases.put(2, case_at(:canceled))
+  expect not batch_twice.has_valid_rows() and not case_twice.has_valid_rows()
+}
