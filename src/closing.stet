@@ -24,7 +24,8 @@ export mutation close(edit db: State, edit tx: Tx, seen: Seen<Review>) {
   saved = cases.reviewed(db, seen)
   :approved(plan, approval) = saved.stage else fail calls.invalid("The plan hasn't been approved.")
   fix = saved.fix() else fail calls.invalid("The fix hasn't been recorded.")
-  clean_run = evidence.clean_run(fix, db.batches_on(saved.problem.machine_id))
+  batches = db.batches_on(saved.problem.machine_id)
+  clean_run = evidence.clean_run(fix, batches)
   if clean_run.size < approval.target {
     fail calls.invalid(
       "The proof isn't in yet. The count is {clean_run.size} of {approval.target}."
@@ -33,7 +34,7 @@ export mutation close(edit db: State, edit tx: Tx, seen: Seen<Review>) {
 
   closure = Closure {
     proof_ids: clean_run.map(it => it.id),
-    recurrence_ids: seen.value.recurrence_ids,
+    recurrence_ids: evidence.recurrences(fix, batches).map(it => it.id),
     signed: sign(tx),
   }
 

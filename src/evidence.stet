@@ -83,9 +83,12 @@ pub spec fn is_after_fix(fix: Fix, made: Batch) -> Bool {
   fix.problem.machine_id == made.machine_id and fix.made_on < made.made_on and made.voiding is none
 }
 
+pub spec fn has_symptom(fix: Fix, made: Batch) -> Bool {
+  any sighting in made.sightings { sighting.symptom_id == fix.problem.symptom_id }
+}
+
 pub spec fn is_recurrence(fix: Fix, made: Batch) -> Bool {
-  is_after_fix(fix, made)
-    and any sighting in made.sightings { sighting.symptom_id == fix.problem.symptom_id }
+  is_after_fix(fix, made) and has_symptom(fix, made)
 }
 
 pub spec fn is_proof(fix: Fix, made: Batch, batches: [Batch]) -> Bool {

@@ -2,7 +2,9 @@
 // starts on another release's rows, and `stet prove` shows that every change keeps it.
 part of state
 
-pub spec fn State.is_valid(self) -> Bool { @has_numbered_batches() and @has_numbered_cases() }
+pub spec fn State.is_valid(self) -> Bool {
+  @has_numbered_batches() and @has_numbered_cases() and @has_sound_closures()
+}
 
 pub spec fn State.has_numbered_batches(self) -> Bool {
   every id: Int {
@@ -16,11 +18,56 @@ pub spec fn State.has_numbered_cases(self) -> Bool {
   }
 }
 
+pub spec fn State.has_sound_closures(self) -> Bool {
+  every number: Int {
+    if @cases.row(number) is some(saved) and saved.stage is :closed(plan, approval, closure) {
+      closure.proof_ids.size >= approval.target
+        and plan.fixed_on is some(day)
+        and @bears_out(closure, Fix { problem: saved.problem, made_on: day })
+    }
+  }
+}
+
+// A closing record names only batches that are in the log. Its recurrences have the symptom, so it
+// can't excuse one that's still to be found. Its proof was made after them, and after the fix.
+pub spec fn State.bears_out(self, closure: Closure, fix: Fix) -> Bool {
+  (every bad_id in closure.recurrence_ids {
+    @batches.row(bad_id) is some(bad) and evidence.has_symptom(fix, bad)
+  })
+    and every id in closure.proof_ids {
+      @batches.row(id) is some(made)
+        and made.machine_id == fix.problem.machine_id
+        and made.made_on > fix.made_on
+        and every bad_id in closure.recurrence_ids {
+          @batches.row(bad_id) is some(bad) and bad.made_on < made.made_on
+        }
+    }
+}
+
 pub proof fn new_state_is_valid() { claim State {}.is_valid() }
 
 fn State.has_valid_rows(self) -> Bool {
   claim if result { @is_valid() }
 
   @batches.all().to_list().all(((id, made)) => made.id == id)
-    and @cases.all().to_list().all(((number, saved)) => saved.number == number)
+    and @cases.all()
+      .to_list()
+      .all(((number, saved)) => saved.number == number and @has_sound_closure(saved))
+}
+
+fn State.has_sound_closure(self, saved: Case) -> Bool {
+  :closed(plan, approval, closure) = saved.stage else return true
+  fixed_on = plan.fixed_on else return false
+  closure.proof_ids.size >= approval.target
+    and closure.recurrence_ids.all(
+      id => @batches.get(id) is some(bad) and bad.shows(saved.problem.symptom_id)
+    )
+    and closure.proof_ids.all(id => {
+      @batches.get(id) is some(made)
+        and made.machine_id == saved.problem.machine_id
+        and made.made_on > fixed_on
+        and closure.recurrence_ids.all(
+          bad_id => @batches.get(bad_id) is some(bad) and bad.made_on < made.made_on
+        )
+    })
 }

@@ -104,7 +104,7 @@ pub State is saved_state.Stored {
     proved require approvals_are_sound
 
     closures_are_earned = tx.keeps_rule(
-      "a case is closed only by a manager, with an approved plan and enough proof",
+      "a case is closed only by a manager, with an approved plan and a true record of enough proof",
       cases.all_changes(
         before.cases,
         (_, was, now) => now is some(later)
@@ -199,9 +199,12 @@ fn has_earned_closure(
   is_manager: Bool,
 ) -> Bool {
   :closed(plan, approval, closure) = now.stage else return true
-  fix = evidence.Fix { problem: now.problem, made_on: plan.fixed_on else return false }
+  fix = Fix { problem: now.problem, made_on: plan.fixed_on else return false }
+  batches = db.batches_on(now.problem.machine_id)
   was?.stage == some(:approved(plan, approval))
     and is_manager
     and closure.signed == signed
-    and evidence.clean_run(fix, db.batches_on(now.problem.machine_id)).size >= approval.target
+    and closure.proof_ids == evidence.clean_run(fix, batches).map(it => it.id)
+    and closure.proof_ids.size >= approval.target
+    and closure.recurrence_ids == evidence.recurrences(fix, batches).map(it => it.id)
 }

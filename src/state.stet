@@ -7,9 +7,9 @@ import server/members
 import server/saved_state
 import server/store
 import ./batch { Batch }
-import ./case { Case, Event, Plan, Step }
+import ./case { Case, Closure, Event, Plan, Step }
 import ./entry { Entry }
-import ./evidence
+import ./evidence { Fix }
 import ./roles { Role }
 import ./signature { Signature, sign }
 

@@ -1,7 +1,7 @@
 // These tests break each rule in rules.stet on purpose. The mutations never do, so nothing else
 // would notice if a rule were weakened or removed.
 import ./batch { made, signed_by, voided }
-import ./case { Approval, Closure, Stage }
+import ./case { Approval, Stage }
 import ./evidence { Problem }
 import ./factory { capping, coater, february, press, specks }
 
@@ -215,6 +215,37 @@ test "a case is closed only by a manager, with an approved plan and enough proof
   expect not may_save(before, "mia", :manager, closed)
 }
 
+// An approved case whose first batch was lost to a recurrence, and whose last three prove it.
+fn reset_and_proved() -> State {
+  var db = holding(case_at(:approved(punches, approval_by("mia"))))
+  for row in [made(1, 11), made(2, 12, [capping]), made(3, 13), made(4, 14), made(5, 15)] {
+    db.batches.put(row.id, row)
+  }
+
+  db
+}
+
+fn closed_on(proof_ids: List<Int>, recurrence_ids: List<Int>, user_id: Str = "mia") -> Case {
+  closure = Closure { proof_ids, recurrence_ids, signed: signed_by(user_id) }
+  case_at(:closed(punches, approval_by("mia"), closure))
+}
+
+test "a closing record has just the proof and the recurrences that are in the log" {
+  before = reset_and_proved()
+  expect may_save(before, "mia", :manager, closed_on([3, 4, 5], [2]))
+  expect not may_save(before, "mia", :manager, closed_on([3, 4, 5], [2]), :closed(2))
+  for untrue in [
+    closed_on([3, 4, 5], [2, 6]),  // This would excuse the next batch that's logged.
+    closed_on([3, 4, 5], []),
+    closed_on([3, 4], [2]),
+    closed_on([1, 4, 5], [2]),
+    closed_on([3, 3, 5], [2]),
+    closed_on([3, 4, 5], [2], "mo"),
+  ] {
+    expect not may_save(before, "mia", :manager, untrue)
+  }
+}
+
 // ## The rows that a server starts on
 
 test "a batch or a case that isn't under its own number is invalid" {
@@ -226,4 +257,26 @@ test "a batch or a case that isn't under its own number is invalid" {
   batch_twice.batches.put(2, Batch { ..made(1, 11), number: "Again" })
   case_twice.cases.put(2, case_at(:canceled))
   expect not batch_twice.has_valid_rows() and not case_twice.has_valid_rows()
+}
+
+fn is_valid_record(proof_ids: List<Int>, recurrence_ids: List<Int>) -> Bool {
+  var db = reset_and_proved()
+  db.batches.put(6, made(6, 16, [], coater))
+  db.batches.put(7, made(7, 10))
+  db.batches.put(8, voided(made(8, 16)))
+  db.batches.put(9, made(9, 17, [capping]))
+  db.cases.put(1, closed_on(proof_ids, recurrence_ids))
+  db.has_valid_rows()
+}
+
+test is_valid_record {
+  [3, 4], [2]     => true
+  [8, 9], [2]     => true  // Its proof may since have been voided, or found faulty.
+  [3], [2]        => false
+  [3, 4], [2, 10] => false
+  [3, 4], [1, 2]  => false
+  [1, 4], [2]     => false
+  [3, 6], [2]     => false
+  [3, 7], []      => false
+  [3, 10], [2]    => false
 }
