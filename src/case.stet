@@ -75,9 +75,17 @@ pub proof fn methods_match_the_stage(
   claim if is_closed { saved.closure() == closure and not saved.is_open() }
   claim if is_approved { saved.approval() == approval }
   claim if is_approved or saved.stage == :proposed(plan) { saved.plan() == plan }
-  claim if is_approved and plan.fixed_on is some(day) {
+  claim if saved.stage is :sent_back(refused, _) { saved.plan() == refused }
+  claim if saved.plan()?.fixed_on is some(day) {
     saved.fix() == Fix { problem: saved.problem, made_on: day }
+  } else {
+    saved.fix() is none
   }
+
+  claim (saved.plan() is none) == (saved.stage is :investigating | :canceled)
+  claim (saved.approval() is not none) == (saved.stage is :approved(_, _) | :closed(_, _, _))
+  claim (saved.closure() is not none) == (saved.stage is :closed(_, _, _))
+  claim saved.is_open() == (saved.closure() is none and saved.stage != :canceled)
 }
 
 // A step keeps all that was written in it, so the history outlasts any later change to the case.

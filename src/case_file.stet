@@ -26,6 +26,13 @@ pub data CaseFile {
 }
 
 export query get(user: User, db: State, number: Int) -> CaseFile {
+  claim succeeds == (db.cases.row(number) is not none)
+
+  // The screen has the case's true status and count.
+  claim if db.cases.row(number) is some(stored) {
+    succeeds and case_list.sums_up(result.row, db, stored)
+  }
+
   saved = cases.find(db, number)
   batches = db.batches_on(saved.problem.machine_id)
   row = case_list.row_of(db, saved, batches)

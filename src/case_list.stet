@@ -27,6 +27,20 @@ pub CaseRow is fields.Fields
 
 // Gives the newest first.
 export query all(_user: User, db: State) -> List<CaseRow> {
+  // Every case is listed once, as it really stands.
+  claim succeeds and result.size == db.cases.size()
+  claim succeeds and every row in result {
+    any number: Int {
+      db.cases.row(number) is some(saved) and sums_up(row, db, saved)
+    }
+  }
+
+  claim succeeds and every number: Int {
+    if db.cases.row(number) is some(saved) {
+      any row in result { sums_up(row, db, saved) }
+    }
+  }
+
   var by_machine = Map<Int, List<Batch>>(), rows = List<CaseRow>()
   for saved in db.cases.all().reversed().values() {
     machine_id = saved.problem.machine_id
@@ -45,6 +59,9 @@ export query authored(user: User, db: State) -> List<Int> {
 }
 
 pub fn row_of(db: State, saved: Case, batches: [Batch]) -> CaseRow {
+  proved require batches == db.batches_on(saved.problem.machine_id)
+  claim sums_up(result, db, saved)
+
   CaseRow {
     number: saved.number,
     name: case_name(saved.number),
@@ -56,4 +73,21 @@ pub fn row_of(db: State, saved: Case, batches: [Batch]) -> CaseRow {
     progress: progress.of(saved, batches),
     follow_up: db.cases_about(saved.problem).first_where(number => number > saved.number),
   }
+}
+
+// Whether the row has the case's true status and count, going by the whole log.
+pub spec fn sums_up(row: CaseRow, db: State, saved: Case) -> Bool {
+  row.number == saved.number
+    and row.problem == saved.problem
+    and row.is_open == saved.is_open()
+    and progress.is_true_of(row.progress, saved, db.batches_on(saved.problem.machine_id))
+    and if row.follow_up is some(number) { is_follow_up(db, number, saved) }
+}
+
+// A follow-up takes a flag off the overview, so it has to be a real one.
+spec fn is_follow_up(db: State, number: Int, saved: Case) -> Bool {
+  number > saved.number
+    and db.cases.row(number) is some(later)
+    and later.problem == saved.problem
+    and later.stage != :canceled
 }

@@ -25,17 +25,12 @@ pub data Progress {
 
 // `batches` has to have all that were made on the case's machine.
 pub fn of(saved: Case, batches: [Batch]) -> Progress {
-  // A closed case is flagged exactly when there's a recurrence that its closer didn't know of.
-  claim (result.status is :came_back)
-    == (saved.closure() is some(end) and saved.fix() is some(fix_made) and any made in batches {
-      evidence.is_recurrence(fix_made, made) and not end.recurrence_ids.has(made.id)
-    })
+  claim is_true_of(result, saved, batches)
 
-  // A case is shown as ready exactly when it has the proof that its approver asked for.
-  claim (result.status is :ready)
-    == (saved.stage is :approved(_, approval)
-      and saved.fix() is some(fix_made)
-      and evidence.clean_run(fix_made, batches).size >= approval.target)
+  // No case is shown as ready, or as having held, without the proof that its approver asked for.
+  claim if result.status is :ready | :closed {
+    saved.approval() is some(approval) and proof_count(saved, batches) >= approval.target
+  }
 
   target: Int? = saved.approval()?.target
   if latest_since_closing(saved, batches) is some(day) {
@@ -63,4 +58,61 @@ fn status(saved: Case, count: Int) -> Status {
     :closed(_, approval, _) => if count < approval.target { :proof_voided } else { :closed }
     :canceled => :canceled
   }
+}
+
+// ## What people have to be shown
+
+pub spec fn is_true_of(shown: Progress, saved: Case, batches: [Batch]) -> Bool {
+  shown.status == true_status(saved, batches)
+    and shown.count == true_count(saved, batches)
+    and shown.target == saved.approval()?.target
+    and if shown.came_back_on is some(day) {
+      (any made in batches { is_news(saved, made) and made.made_on == day })
+        and every made in batches {
+          if is_news(saved, made) { made.made_on <= day }
+        }
+    } else {
+      not has_come_back(saved, batches)
+    }
+}
+
+spec fn true_status(saved: Case, batches: [Batch]) -> Status {
+  has_proof = saved.approval() is some(approval) and true_count(saved, batches) >= approval.target
+  match saved.stage {
+    :closed(_, _, _) if has_come_back(saved, batches) => :came_back
+    :closed(_, _, _) => if has_proof { :closed } else { :proof_voided }
+    :approved(_, _) if has_proof => :ready
+    :approved(plan, _) => if plan.fixed_on is none { :awaiting_fix } else { :proving }
+    :proposed(_) => :awaiting_approval
+    :sent_back(_, _) => :sent_back
+    :investigating => :investigating
+    :canceled => :canceled
+  }
+}
+
+// A closed case's count never rises past the number of batches that it was closed on.
+pub spec fn true_count(saved: Case, batches: [Batch]) -> Int {
+  :closed(_, _, closure) = saved.stage else return proof_count(saved, batches)
+  if has_come_back(saved, batches) {
+    0
+  } else {
+    min(proof_count(saved, batches), closure.proof_ids.size)
+  }
+}
+
+spec fn proof_count(saved: Case, batches: [Batch]) -> Int {
+  fix = saved.fix() else return 0
+  batches.count(made => evidence.is_proof(fix, made, batches))
+}
+
+pub spec fn has_come_back(saved: Case, batches: [Batch]) -> Bool {
+  any made in batches { is_news(saved, made) }
+}
+
+// Whether this is a recurrence that the case's closer didn't know of.
+pub spec fn is_news(saved: Case, made: Batch) -> Bool {
+  saved.stage is :closed(_, _, closure)
+    and saved.fix() is some(fix)
+    and evidence.is_recurrence(fix, made)
+    and not closure.recurrence_ids.has(made.id)
 }
