@@ -4,7 +4,9 @@ import time { Date }
 import unicode
 import server/backend { Now, ServerZone, Tx, User }
 import ./batch { Batch, Sighting }
+import ./evidence
 import ./lists
+import ./progress
 import ./prose { Note }
 import ./signature { sign }
 import ./state { State }
@@ -24,6 +26,28 @@ pub data NewBatch {
 export query today(_user: User, now: Now, zone: ServerZone) -> Date { zone.to_local(now).date }
 
 export mutation log(edit db: State, edit tx: Tx, zone: ServerZone, new: NewBatch) -> Int {
+  // No batch is dated in the future.
+  claim if succeeds { new.made_on <= zone.to_local(tx.now).date }
+
+  // It's saved as it was reported.
+  claim if succeeds {
+    db.batches.row(result) is some(made)
+      and made.machine_id == new.machine_id
+      and made.made_on == new.made_on
+      and every symptom: Int { made.shows(symptom) == new.symptom_ids.has(symptom) }
+  }
+
+  // No closing record can hide a recurrence that's logged after it.
+  claim if succeeds and (old db).is_valid() and db.batches.row(result) is some(made) {
+    every case_number: Int {
+      if db.cases.row(case_number) is some(closed)
+          and closed.closure() is not none
+          and closed.fix() is some(fix) {
+        progress.is_news(closed, made) == evidence.is_recurrence(fix, made)
+      }
+    }
+  }
+
   lists.check_in_use(db, :machine, new.machine_id)
   if new.made_on > zone.to_local(tx.now).date {
     fail calls.invalid("A batch can't be dated in the future.", field: "made_on")

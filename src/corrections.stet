@@ -5,7 +5,9 @@ import ./access
 import ./account { Byline, byline }
 import ./batch { Batch, Sighting, Voiding }
 import ./batch_log { BatchRow, row_of }
+import ./evidence
 import ./lists { Listed }
+import ./progress
 import ./prose { Prose }
 import ./signature { sign }
 import ./state { State }
@@ -40,6 +42,23 @@ export query record(user: User, db: State, id: Int) -> BatchRecord {
 
 // For a symptom that turns up after the batch was logged, as in the lab.
 export mutation add_symptom(edit db: State, edit tx: Tx, id: Int, symptom_id: Int) {
+  claim if succeeds { db.batches.row(id) is some(made) and made.shows(symptom_id) }
+
+  // No closing record can hide a recurrence that's found after it.
+  claim if succeeds
+      and (old db).is_valid()
+      and (old db).batches.row(id) is some(was)
+      and db.batches.row(id) is some(made) {
+    every number: Int {
+      if db.cases.row(number) is some(closed)
+          and closed.closure() is not none
+          and closed.fix() is some(fix)
+          and not evidence.has_symptom(fix, was) {
+        progress.is_news(closed, made) == evidence.is_recurrence(fix, made)
+      }
+    }
+  }
+
   var saved = find(db, id)
   if saved.voiding is not none { fail calls.invalid("This batch has been voided.") }
   lists.check_in_use(db, :symptom, symptom_id)

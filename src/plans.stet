@@ -17,6 +17,11 @@ export mutation write(
   number: Int,
   change: Edit<Plan?>,
 ) -> Plan? {
+  // No fix is dated in the future.
+  claim if succeeds and db.cases.row(number) is some(written) and written.fix() is some(fix) {
+    fix.made_on <= zone.to_local(tx.now).date
+  }
+
   access.permit(tx.role, :investigate)
   var saved = cases.find_open(db, number)
   plan = change.over(saved.plan()) else fail calls.invalid("Write the cause and the fix.")
@@ -64,6 +69,13 @@ export mutation record_fix(
   seen: Seen<Review>,
   fixed_on: Date,
 ) {
+  // The day that's saved is from that of the approval up to today.
+  claim if succeeds {
+    db.cases.row(seen.value.number)?.stage is some(:approved(dated, given))
+      and dated.fixed_on == fixed_on
+      and zone.to_local(given.signed.at).date <= fixed_on <= zone.to_local(tx.now).date
+  }
+
   access.permit(tx.role, :investigate)
   saved = cases.reviewed(db, seen)
   :approved(plan, approval) = saved.stage else fail calls.invalid("The plan hasn't been approved.")
