@@ -33,6 +33,13 @@ export query get(user: User, db: State, number: Int) -> CaseFile {
     succeeds and case_list.sums_up(result.row, db, stored)
   }
 
+  // The plan that it shows belongs to the revision that it will send back with a decision.
+  claim if succeeds {
+    result.review.number == number
+      and cases.is_current(result.review, db)
+      and result.plan == db.cases.row(number)?.plan()
+  }
+
   saved = cases.find(db, number)
   batches = db.batches_on(saved.problem.machine_id)
   row = case_list.row_of(db, saved, batches)

@@ -4,8 +4,10 @@ import server/backend { Tx }
 import ./access
 import ./case { Case, Closure }
 import ./cases { Review }
-import ./evidence
-import ./signature { sign }
+import ./evidence { Fix }
+import ./progress
+import ./roles { Role }
+import ./signature { Signature, sign }
 import ./state { State }
 
 export mutation close(edit db: State, edit tx: Tx, seen: Seen<Review>) {
@@ -20,24 +22,39 @@ export mutation close(edit db: State, edit tx: Tx, seen: Seen<Review>) {
     }
   }
 
+  // A manager can close a case exactly when it's ready, and their screen is up to date.
+  claim succeeds
+    == (tx.role >= Role.manager.rank()
+      and cases.is_current(seen.value, old db)
+      and (old db).cases.row(seen.value.number) is some(was)
+      and progress.true_status(was, (old db).batches_on(was.problem.machine_id)) == :ready)
+
   access.permit(tx.role, :decide)
   saved = cases.reviewed(db, seen)
   :approved(plan, approval) = saved.stage else fail calls.invalid("The plan hasn't been approved.")
   fix = saved.fix() else fail calls.invalid("The fix hasn't been recorded.")
-  batches = db.batches_on(saved.problem.machine_id)
-  clean_run = evidence.clean_run(fix, batches)
-  if clean_run.size < approval.target {
-    fail calls.invalid(
-      "The proof isn't in yet. The count is {clean_run.size} of {approval.target}."
-    )
-  }
-
-  closure = Closure {
-    proof_ids: clean_run.map(it => it.id),
-    recurrence_ids: evidence.recurrences(fix, batches).map(it => it.id),
-    signed: sign(tx),
+  closure = closing_record(db, fix, sign(tx))
+  count = closure.proof_ids.size
+  if count < approval.target {
+    fail calls.invalid("The proof isn't in yet. The count is {count} of {approval.target}.")
   }
 
   closed = Case { ..saved, stage: :closed(plan, approval, closure) }
-  cases.save(edit db, tx, closed, :closed(clean_run.size))
+  cases.save(edit db, tx, closed, :closed(count))
+}
+
+fn closing_record(db: State, fix: Fix, signed: Signature) -> Closure {
+  spec logged = db.batches_on(fix.problem.machine_id)
+  claim result.proof_ids.size == logged.count(it => evidence.is_proof(fix, it, logged))
+  claim if db.has_numbered_batches() { db.bears_out(result, fix) }
+
+  // No batch counts twice.
+  claim if db.has_numbered_batches() { result.proof_ids.all_distinct(id => id) }
+
+  batches = db.batches_on(fix.problem.machine_id)
+  Closure {
+    proof_ids: evidence.clean_run(fix, batches).map(it => it.id),
+    recurrence_ids: evidence.recurrences(fix, batches).map(it => it.id),
+    signed,
+  }
 }

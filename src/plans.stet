@@ -6,6 +6,7 @@ import ./access
 import ./case { Approval, Case, Plan, Target }
 import ./cases { Review }
 import ./prose { Prose }
+import ./roles { Role }
 import ./signature { sign }
 import ./state { State }
 
@@ -37,6 +38,23 @@ export mutation write(
 }
 
 export mutation approve(edit db: State, edit tx: Tx, seen: Seen<Review>, target: Target) {
+  spec was = (old db).cases.row(seen.value.number)
+  claim succeeds
+    == (tx.role >= Role.manager.rank()
+      and cases.is_current(seen.value, old db)
+      and was is some(waiting)
+      and waiting.stage is :proposed(_)
+      and not waiting.authors.has(tx.user_id))
+
+  // What's approved is the plan of the revision that the manager saw, with the number that they
+  // set.
+  claim if succeeds {
+    was?.revision == seen.value.revision
+      and was?.stage is some(:proposed(shown))
+      and db.cases.row(seen.value.number)?.stage
+        == some(:approved(shown, Approval { target, signed: sign(tx) }))
+  }
+
   access.permit(tx.role, :decide)
   saved = cases.reviewed(db, seen)
   :proposed(plan) = saved.stage else fail calls.invalid("There's no plan waiting for approval.")

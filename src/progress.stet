@@ -76,7 +76,7 @@ pub spec fn is_true_of(shown: Progress, saved: Case, batches: [Batch]) -> Bool {
     }
 }
 
-spec fn true_status(saved: Case, batches: [Batch]) -> Status {
+pub spec fn true_status(saved: Case, batches: [Batch]) -> Status {
   has_proof = saved.approval() is some(approval) and true_count(saved, batches) >= approval.target
   match saved.stage {
     :closed(_, _, _) if has_come_back(saved, batches) => :came_back
