@@ -33,6 +33,12 @@ export query get(user: User, db: State, number: Int) -> CaseFile {
     succeeds and case_list.sums_up(result.row, db, stored)
   }
 
+  // What it says beside each batch is true, and adds up to that count.
+  claim if db.is_valid() and db.cases.row(number) is some(stored) {
+    succeeds
+      and trail.is_true_of(result.trail, db, stored, db.batches_on(stored.problem.machine_id))
+  }
+
   // The plan that it shows belongs to the revision that it will send back with a decision.
   claim if succeeds {
     result.review.number == number

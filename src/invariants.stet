@@ -6,6 +6,11 @@ pub spec fn State.is_valid(self) -> Bool {
   @has_numbered_batches() and @has_numbered_cases() and @has_sound_closures()
 }
 
+// Whether the rows are valid, and this case is one of them.
+pub spec fn State.holds(self, saved: Case) -> Bool {
+  @is_valid() and @cases.row(saved.number) == saved
+}
+
 pub spec fn State.has_numbered_batches(self) -> Bool {
   every id: Int {
     if @batches.row(id) is some(made) { made.id == id }

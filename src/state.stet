@@ -49,23 +49,27 @@ pub BatchIndexes is store.Indexes<Int, Batch> {
 
 // A machine's batches, in the order that they were logged, without the voided ones.
 pub fn State.batches_on(self, machine_id: Int) -> List<Batch> {
-  claim every id: Int {
+  claim @has_just(result, machine_id)
+
+  ids = @batches.all_with_key(it => it.machine, machine_id).keys()
+  ids.map(id => @batches.get(id) else panic("an index only has saved rows"))
+}
+
+// Whether these are all of the machine's batches that aren't voided, with none listed twice.
+pub spec fn State.has_just(self, listed: [Batch], machine_id: Int) -> Bool {
+  has_all = every id: Int {
     if @batches.row(id) is some(made) and made.machine_id == machine_id and made.voiding is none {
-      result.has(made)
+      listed.has(made)
     }
   }
 
-  claim every made in result {
+  has_no_others = every made in listed {
     made.machine_id == machine_id
       and made.voiding is none
       and any id: Int { @batches.row(id) == made }
   }
 
-  // No batch is listed twice.
-  claim if @has_numbered_batches() { result.all_distinct(made => made.id) }
-
-  ids = @batches.all_with_key(it => it.machine, machine_id).keys()
-  ids.map(id => @batches.get(id) else panic("an index only has saved rows"))
+  has_all and has_no_others and if @has_numbered_batches() { listed.all_distinct(made => made.id) }
 }
 
 // The key is the machine and the symptom.
