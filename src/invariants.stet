@@ -27,6 +27,7 @@ pub spec fn State.has_sound_closures(self) -> Bool {
   every number: Int {
     if @cases.row(number) is some(saved) and saved.stage is :closed(plan, approval, closure) {
       closure.proof_ids.size >= approval.target
+        and closure.proof_ids.all_distinct(id => id)
         and plan.fixed_on is some(day)
         and @bears_out(closure, Fix { problem: saved.problem, made_on: day })
     }
@@ -64,6 +65,7 @@ fn State.has_sound_closure(self, saved: Case) -> Bool {
   :closed(plan, approval, closure) = saved.stage else return true
   fixed_on = plan.fixed_on else return false
   closure.proof_ids.size >= approval.target
+    and has_no_repeats(closure.proof_ids)
     and closure.recurrence_ids.all(
       id => @batches.get(id) is some(bad) and bad.shows(saved.problem.symptom_id)
     )
@@ -75,4 +77,16 @@ fn State.has_sound_closure(self, saved: Case) -> Bool {
           bad_id => @batches.get(bad_id) is some(bad) and bad.made_on < made.made_on
         )
     })
+}
+
+fn has_no_repeats(ids: [Int]) -> Bool {
+  claim if result { ids.all_distinct(id => id) }
+
+  var seen = Set<Int>()
+  for id in ids {
+    if seen.has(id) { return false }
+    seen.add(id)
+  }
+
+  true
 }

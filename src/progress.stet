@@ -3,6 +3,7 @@ import time { Date }
 import ./batch { Batch }
 import ./case { Case }
 import ./evidence
+import ./state { State }
 
 pub type Status =
   | investigating
@@ -115,4 +116,29 @@ pub spec fn is_news(saved: Case, made: Batch) -> Bool {
     and saved.fix() is some(fix)
     and evidence.is_recurrence(fix, made)
     and not closure.recurrence_ids.has(made.id)
+}
+
+pub proof fn proof_voided_is_no_false_alarm(db: State, saved: Case, batches: [Batch]) {
+  require db.holds(saved) and db.has_just(batches, saved.problem.machine_id)
+
+  spec closed_on = saved.closure()?.proof_ids else []
+  spec has_lost_one = any id in closed_on { db.batches.row(id)?.voiding is not none }
+
+  // A case reads "Proof voided" only if a batch that it was closed on has been voided.
+  claim if true_status(saved, batches) is :proof_voided { has_lost_one }
+
+  if saved.fix() is some(fix) and not has_lost_one and not has_come_back(saved, batches) {
+    run = batches.filter(made => evidence.is_proof(fix, made, batches))
+    prove every id in closed_on {
+      db.batches.row(id) is some(made)
+        and batches.has(made)
+        and evidence.is_proof(fix, made, batches)
+    }
+
+    prove every id in closed_on {
+      db.batches.row(id) is some(made) and run.has(made) and made.id == id
+    }
+
+    pigeonhole(closed_on, id => id, run.map(made => made.id))
+  }
 }

@@ -85,6 +85,10 @@ pub CaseIndexes is store.Indexes<Int, Case> {
 
 // The numbers of a problem's cases, oldest first, without the canceled ones.
 pub fn State.cases_about(self, problem: evidence.Problem) -> List<Int> {
+  claim every number in result {
+    @cases.row(number) is some(found) and found.problem == problem and found.stage != :canceled
+  }
+
   @cases.all_with_key(it => it.not_canceled, (problem.machine_id, problem.symptom_id)).keys()
 }
 

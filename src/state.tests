@@ -273,6 +273,7 @@ test is_valid_record {
   [3, 4], [2]     => true
   [8, 9], [2]     => true  // Its proof may since have been voided, or found faulty.
   [3], [2]        => false
+  [3, 3], [2]     => false
   [3, 4], [2, 10] => false
   [3, 4], [1, 2]  => false
   [1, 4], [2]     => false
