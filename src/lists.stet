@@ -4,6 +4,7 @@ import unicode
 import server/backend { Tx, User }
 import ../share/case_names { case_name }
 import ./access
+import ./case { Case }
 import ./entry { Entry, EntryName, Kind }
 import ./state { State }
 
@@ -50,13 +51,47 @@ export query used(user: User, db: State) -> Set<Int> {
 }
 
 fn used_ids(db: State) -> Set<Int> {
-  var ids = Set<Int>()
-  for row in db.batches.all() {
-    ids.add(row.value().machine_id)
-    for sighting in row.value().sightings { ids.add(sighting.symptom_id) }
+  claim every id: Int {
+    if is_in_records(db, id) { result.has(id) }
   }
 
+  var ids = Set<Int>()
+  for row in db.batches.all() {
+    invariant every key: Int {
+      if db.batches.row(key) is some(made) and _rest.rows_left().get(key) is none {
+        ids.has(made.machine_id) and made.sightings.all(it => ids.has(it.symptom_id))
+      }
+    }
+
+    ids.add(row.value().machine_id)
+    spec so_far = ids
+    for sighting in row.value().sightings {
+      invariant every id: Int {
+        if so_far.has(id) { ids.has(id) }
+      }
+
+      ids.add(sighting.symptom_id)
+    }
+  }
+
+  prove every key: Int {
+    if db.batches.row(key) is some(made) {
+      ids.has(made.machine_id) and made.sightings.all(it => ids.has(it.symptom_id))
+    }
+  }
+
+  spec in_batches = ids
   for row in db.cases.all() {
+    invariant every id: Int {
+      if in_batches.has(id) { ids.has(id) }
+    }
+
+    invariant every key: Int {
+      if db.cases.row(key) is some(saved) and _rest.rows_left().get(key) is none {
+        ids.has(saved.problem.machine_id) and ids.has(saved.problem.symptom_id)
+      }
+    }
+
     ids.add(row.value().problem.machine_id)
     ids.add(row.value().problem.symptom_id)
   }
@@ -66,6 +101,8 @@ fn used_ids(db: State) -> Set<Int> {
 
 // This is for a slip in typing. Renaming one that has been used would rewrite the records.
 export mutation rename(edit db: State, edit tx: Tx, id: Int, name: Edit<EntryName>) -> EntryName {
+  claim if succeeds { not is_in_records(old db, id) }
+
   access.permit(tx.role, :keep_lists)
   var saved = find(db, id)
   if used_ids(db).has(id) {
@@ -78,6 +115,12 @@ export mutation rename(edit db: State, edit tx: Tx, id: Int, name: Edit<EntryNam
 }
 
 export mutation set_retired(edit db: State, edit tx: Tx, id: Int, is_retired: Bool) {
+  claim if succeeds and is_retired {
+    every number: Int {
+      if db.cases.row(number) is some(found) and found.is_open() { not is_about(found, id) }
+    }
+  }
+
   access.permit(tx.role, :keep_lists)
   saved = find(db, id)
 
@@ -90,6 +133,17 @@ export mutation set_retired(edit db: State, edit tx: Tx, id: Int, is_retired: Bo
   }
 
   db.entries.put(id, Entry { ..saved, is_retired })
+}
+
+spec fn is_in_records(db: State, id: Int) -> Bool {
+  any key: Int {
+    (db.batches.row(key) is some(made) and (made.machine_id == id or made.shows(id)))
+      or (db.cases.row(key) is some(saved) and is_about(saved, id))
+  }
+}
+
+spec fn is_about(saved: Case, id: Int) -> Bool {
+  saved.problem.machine_id == id or saved.problem.symptom_id == id
 }
 
 fn find(db: State, id: Int) -> Entry {

@@ -1,7 +1,9 @@
 import test_tabs { css }
 import server/scenarios
+import ./cases
+import ./corrections
 import ./factory {
-  capping, coater, february, logging, open_case, open_factory, press, refusal, specks,
+  capping, coater, february, logging, open_case, open_factory, opening, press, refusal, specks,
 }
 import ./main { play }
 import ./people { invited }
@@ -59,5 +61,30 @@ test "what's retired can't be chosen, and an open case's symptom can't be retire
       == ["Choose…", "Press", "Capping"]
     tab.click("Restore Coater")
     site.log("B1", february(1), [], coater)
+  })
+}
+
+test "a case holds on to both its machine and its symptom" with scenarios {
+  (id, name) = each((press, "Press"), (capping, "Capping"))
+  play(() => {
+    (site, retiring) = (open_case(), Server.lists.set_retired(id, true))
+    expect refusal(site.mia, retiring) == "{name} can't be retired while CA-001 is open."
+    site.mia.send(Server.cases.cancel(site.seen(), "A mistake"))
+    expect refusal(site.mia, Server.lists.rename(id, Edit.of(name, "Other")))
+      == "{name} is already in the records, so it can't be renamed."
+    site.mia.send(retiring)
+    expect refusal(site.ian, opening()).starts_with("{name} has been retired.")
+  })
+}
+
+test "a symptom that's found later has to be one from the list" with scenarios {
+  play(() => {
+    site = open_factory()
+    site.log("B1", february(1))
+    site.mia.send(Server.lists.set_retired(specks, true))
+    expect refusal(site.olga, Server.corrections.add_symptom(1, specks))
+      .starts_with("Specks has been retired.")
+    expect refusal(site.olga, Server.corrections.add_symptom(1, coater))
+      == "Choose a symptom from the list."
   })
 }
