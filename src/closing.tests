@@ -1,8 +1,12 @@
 import tasks
 import server/scenarios { kill, start }
-import ./factory { capping, coater, february, open_case, plan_with, proved_case, refusal, specks }
+import ./factory {
+  Factory, capping, coater, february, open_case, plan_with, proved_case, refusal, specks,
+}
 import ./main { play }
+import ./case_list
 import ./corrections
+import ./progress { Status }
 
 test "a case closes only with an approval, a fix and enough proof" with scenarios {
   play(() => {
@@ -51,5 +55,86 @@ test "another clean batch doesn't stop a close, but a voided one can" with scena
     expect refusal(site.mia, from_old_screen) == "The proof isn't in yet. The count is 1 of 2."
     site.log("B3", february(20))
     site.mia.send(from_old_screen)
+  })
+}
+
+// ## The server against a tally on paper
+// The proofs take the store on trust, and their rules could be misstated. This relies on neither.
+
+type Day = Int where 10 <= it <= 15  // The fix was made on the 10th.
+type Action = clean(Day) | faulty(Day) | find_fault(u8) | void(u8) | look | close
+type Actions = List<Action> where 8 <= it.size <= 14
+
+data Line { day: Int, is_faulty: Bool = false, is_void: Bool = false }
+
+data Paper {
+  lines: List<Line>,
+  faults_seen: List<Int> = [],  // by the manager, who stops looking once the case is closed
+  closed_at: Int? = none,       // the count when it closed
+}
+
+fn Paper.faults(self) -> List<Int> {
+  var found = List<Int>()
+  for at, line in @lines {
+    if line.is_faulty and not line.is_void and line.day > 10 { found.push(at) }
+  }
+
+  found
+}
+
+fn Paper.standing(self) -> (Status, Int) {
+  var count = 0
+  for day in 11..=15 {
+    made = @lines.filter(line => line.day == day and not line.is_void)
+    count = if made.any(line => line.is_faulty) { 0 } else { count + made.size }
+  }
+
+  closed_at = @closed_at else return (if count < 2 { :proving } else { :ready }, count)
+  if @faults().any(at => not @faults_seen.has(at)) { return (:came_back, 0) }
+  (if count < 2 { :proof_voided } else { :closed }, min(count, closed_at))
+}
+
+fn log_on_both(site: Factory, edit paper: Paper, line: Line) {
+  site.log("N{paper.lines.size}", february(line.day), if line.is_faulty { [capping] } else { [] })
+  paper.lines.push(line)
+}
+
+test "a case's status and count agree with a tally on paper" (actions: Actions) with scenarios {
+  set_time_limit(5m)
+  play(() => {
+    site = proved_case()
+    var paper = Paper { lines: [Line { day: 12 }, Line { day: 13 }] }, closing = site.closing()
+    for action in actions {
+      match action {
+        :clean(day) => log_on_both(site, edit paper, Line { day })
+        :faulty(day) => log_on_both(site, edit paper, Line { day, is_faulty: true })
+        :find_fault(pick) | :void(pick) => {
+          at = Int(pick) % paper.lines.size
+          call = if action is :void(_) {
+            site.voiding(at + 1)
+          } else {
+            Server.corrections.add_symptom(at + 1, capping)
+          }
+
+          edit line = paper.lines[at]
+          expect refusal(site.mia, call)
+            == if line.is_void { "This batch has been voided." } else { "" }
+          if action is :void(_) { line.is_void = true } else { line.is_faulty = true }
+        }
+        :look => if paper.closed_at is none {
+          (closing, paper.faults_seen) = (site.closing(), paper.faults())
+        }
+        :close => {
+          is_due = paper.standing().0 == :ready and paper.faults() == paper.faults_seen
+          expect (refusal(site.mia, closing) == "") == is_due
+          if is_due { paper.closed_at = paper.standing().1 }
+        }
+      }
+
+      (file, listed) = (site.file(), site.olga.send(Server.case_list.all()))
+      expect (file.row.progress.status, file.row.progress.count) == paper.standing()
+      expect file.trail.count(mark => mark.verdict is :counts) == paper.standing().1
+      expect listed == [file.row]
+    }
   })
 }
