@@ -2,11 +2,13 @@ import server/access_test { Customer }
 import server/scenarios { anonymous, served_routes }
 import server/two_worlds
 import ./account { joined, signed_in }
-import ./factory { february, logging, opening, proved_case }
+import ./factory { coater, february, logging, march, opening, plan_with, proved_case }
 import ./main { play }
 import ./people { invited }
 import ./lists
 import ./case_file
+import ./plans
+import ./closing
 
 // This fails if a user can see or change what's another's, or use what's only for staff. It finds
 // each export by itself. The factory's log is meant for everyone who works there, so it's shared.
@@ -32,6 +34,16 @@ test "a stranger can neither read nor change the log" with scenarios {
   })
 }
 
+test "someone who has been disabled can neither read nor change the log" with scenarios {
+  play(() => {
+    (site, (leaver, id)) = (proved_case(), invited("mo", :manager))
+    expect leaver.send(Server.case_file.get(1)).row.progress.status == :ready
+    signed_in("admin").send(Server.people.set_disabled(id, true))
+    expect leaver.send(Server.case_file.get(1)) fails e and e.kind is :signed_out
+    expect leaver.send(site.closing()) fails e and e.kind is :signed_out
+  })
+}
+
 // The first test lets a `:shared` route send anything. This one plays a scene twice, changing only
 // a secret, and fails if any route then sends an outsider something different.
 test "only staff can tell what a member's email address is" with scenarios {
@@ -44,6 +56,15 @@ test "only staff can tell what a member's email address is" with scenarios {
       () => admin.post_call(Server.people.invite("Ann", "ann@example.com", :operator)),
       () => admin.post_call(Server.people.invite("Ann", "amy@example.com", :operator)),
     )
+
+    // The test can't make up what a screen showed, which these need.
+    site.approve(plan_with("New filter"), 2, site.ian.send(opening(coater)))
+    seen = site.seen()
+    for outsider in [copy site.olga, copy site.ian, anonymous()] {
+      _ = outsider.post_call(Server.plans.send_back(seen, "No"))
+      _ = outsider.post_call(Server.plans.record_fix(site.seen(2), march(1)))
+      _ = outsider.post_call(Server.closing.close(seen))
+    }
   })
 }
 

@@ -99,3 +99,24 @@ test "a manager who has been demoted can't approve from their old screen" with s
     expect refusal(mo, approving) == "Only a quality manager can do that."
   })
 }
+
+test "an approval that races a rewrite never lands on the new plan" with scenarios {
+  play(() => {
+    site = open_case()
+    _ = site.ian.send(site.writing(plan_with("New punches")))
+    approving = Server.plans.approve(site.seen(), 3)
+    rewriting = site.writing(plan_with("Do nothing"))
+    simulate(only: [], () => {
+      answers = tasks.map_index(2, i => if i == 0 {
+        refusal(site.mia, approving)
+      } else {
+        refusal(site.ian, rewriting)
+      })
+
+      history = site.file().history.map(line => line.step)
+      expect answers[1] == "" and site.status() == :awaiting_approval
+      expect history.has(:approved(3)) == (answers[0] == "")
+      expect history.last() == some(:proposed(plan_with("Do nothing")))
+    })
+  })
+}
