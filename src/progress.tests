@@ -3,7 +3,9 @@ import tasks
 import test_tabs { css }
 import server/scenarios
 import ./corrections
-import ./factory { capping, coater, february, logging, proved_case, refusal, specks }
+import ./factory {
+  capping, coater, february, logging, opening, plan_with, proved_case, refusal, specks,
+}
 import ./main { play }
 import ./cases
 
@@ -59,6 +61,8 @@ test "a closed case is flagged while voided batches leave it short" with scenari
     expect tab.is_visible("Proof voided")
       and tab.texts(css("tbody .status")) == ["Counts", "No longer counts"]
     expect tab.texts(css(".tally strong")) == ["1 of 2"]
+    expect site.ian.open_tab("/").texts(css(".flag strong"))
+      == ["Capping on Press has lost part of its proof"]
     site.log("B1", february(14))
     tab.reload()
     expect tab.is_visible("The fix has held") and tab.texts(css(".tally strong")) == ["2 of 2"]
@@ -76,6 +80,7 @@ test "a case that has come back leads to a follow-up, and links to it" with scen
     expect tab.texts(css(".words > *"))
       == ["The symptom has come back", "It was last seen in a batch made on Feb 25, 2027."]
     expect tab.texts(css(".tally > *")) == ["0 of 2", "trouble-free", "2 recurrences"]
+    expect tab.count(css(".tile.to-come")) == 0
     expect tab.texts(css("tbody .status"))
       == ["Recurrence", "Recurrence", "No longer counts", "No longer counts"]
     tab.click("Open a follow-up case")
@@ -88,5 +93,22 @@ test "a case that has come back leads to a follow-up, and links to it" with scen
     site.mia.send(Server.cases.cancel(site.seen(2), "Opened too soon"))
     tab.reload()
     expect tab.is_visible("Open a follow-up case")
+  })
+}
+
+test "in a chain of follow-ups, each case links to its neighbors" with scenarios {
+  play(() => {
+    site = proved_case()
+    site.mia.send(site.closing())
+    site.log("B3", february(14), [capping])
+    site.approve(plan_with("New dies", february(15)), 1, site.ian.send(opening()))
+    site.log("B4", february(16))
+    site.mia.send(site.closing(2))
+    expect (site.status(1), site.status(2)) == (:came_back, :closed)
+
+    site.log("B5", february(17), [capping])
+    files = [1, 2, site.ian.send(opening())].map(number => site.file(number))
+    expect files.map(it => it.follows) == [none, some(1), some(2)]
+    expect files.map(it => it.row.follow_up) == [some(2), some(3), none]
   })
 }

@@ -55,6 +55,23 @@ test "a logged batch only gains signed symptoms, or is voided by someone who may
   expect not is_allowed(before, "mia", :manager, db => db.batches.put(1, voided(clean, "olga")))
 }
 
+test "nothing else about a batch changes, and a voided one stays void" {
+  var before = State {}
+  before.batches.put(1, made(1, 3))
+  before.batches.put(2, voided(made(2, 3)))
+  for altered in [
+    Batch { ..made(1, 3), id: 3 },
+    Batch { ..made(1, 3), number: "B3" },
+    Batch { ..made(1, 3), machine_id: coater },
+    Batch { ..made(1, 3), note: "All was well" },
+    Batch { ..made(1, 3), logged: signed_by("mia") },
+  ] {
+    expect not is_allowed(before, "mia", :admin, db => db.batches.put(1, altered))
+  }
+
+  expect not is_allowed(before, "mia", :admin, db => db.batches.put(2, made(2, 3)))
+}
+
 // ## Cases
 
 fn case_at(stage: Stage, authors: List<Text> = []) -> Case {
@@ -164,6 +181,13 @@ test "each change to a case adds a line to its history, which says what was done
   }
 }
 
+test "a case begins with an investigation, and never goes back to one" {
+  opened = case_at(:investigating)
+  expect not may_save(State {}, "ian", :admin, opened, :opened("Something else"))
+  expect not may_save(State {}, "ian", :admin, case_at(:canceled), step_to(opened))
+  expect not may_save(holding(case_at(:proposed(punches))), "ian", :admin, opened)
+}
+
 test "the history is only added to, in the name of whoever is acting" {
   before = holding(case_at(:investigating))
   expect is_allowed(before, "mia", :manager, db => db.history.put((1, 1), event_by("mia")))
@@ -197,12 +221,24 @@ test "an approval is from a manager who isn't an author, and lasts only as long 
   expect not may_save(holding(by_mia), "ian", :investigator, backdated, :fixed(february(1)))
 }
 
+test "no other plan slips in with an approval or a day, and nobody signs for the approver" {
+  undated = Plan { ..punches, fixed_on: none }
+  proposed = holding(case_at(:proposed(punches)))
+  expect not may_save(proposed, "mo", :manager, case_at(:approved(punches, approval_by("mia"))))
+
+  awaiting_fix = holding(case_at(:approved(undated, approval_by("mia"))))
+  expect not may_save(awaiting_fix, "mo", :manager, case_at(:approved(punches, approval_by("mo"))))
+  swapped = case_at(:approved(Plan { ..punches, fix: "Do nothing" }, approval_by("mia")), ["ian"])
+  expect not may_save(awaiting_fix, "ian", :investigator, swapped, :fixed(february(10)))
+}
+
 test "a case is closed only by a manager, with an approved plan and enough proof" {
   closure = Closure { proof_ids: [1, 2], recurrence_ids: [], signed: signed_by("mia") }
   closed = case_at(:closed(punches, approval_by("mia"), closure))
   var before = holding(case_at(:approved(punches, approval_by("mia"))))
   before.batches.put(1, made(1, 11))
   expect not may_save(before, "mia", :manager, closed)
+  expect not may_save(before, "mia", :manager, closed_on([1], []))
   before.batches.put(2, made(2, 12))
   expect may_save(before, "mia", :manager, closed)
   expect not may_save(before, "mia", :investigator, closed)
@@ -213,6 +249,7 @@ test "a case is closed only by a manager, with an approved plan and enough proof
 
   before.batches.put(3, made(3, 13, [capping]))
   expect not may_save(before, "mia", :manager, closed)
+  expect not may_save(before, "mia", :manager, closed_on([1, 2], [3]))
 }
 
 // An approved case whose first batch was lost to a recurrence, and whose last three prove it.
