@@ -135,10 +135,6 @@ pub proof fn proof_voided_is_no_false_alarm(db: State, saved: Case, batches: [Ba
         and evidence.is_proof(fix, made, batches)
     }
 
-    prove every id in closed_on {
-      db.batches.row(id) is some(made) and run.has(made) and made.id == id
-    }
-
     pigeonhole(closed_on, id => id, run.map(made => made.id))
   }
 }

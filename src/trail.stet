@@ -42,6 +42,7 @@ pub fn of(db: State, saved: Case, batches: [Batch], count: Int) -> List<Mark> {
   marks
 }
 
+// The marks of the batches that haven't been voided.
 fn mark_standing(db: State, saved: Case, fix: Fix, batches: [Batch], count: Int) -> List<Mark> {
   proved require saved.fix() == fix and count == progress.true_count(saved, batches)
   claim is_standing_half(result, saved, fix, batches)
@@ -53,6 +54,8 @@ fn mark_standing(db: State, saved: Case, fix: Fix, batches: [Batch], count: Int)
 
   // The batches that the case was closed on come first, and others make up the rest of its count.
   kept = since_fix.count(it => it.made_on > reset_on and closed_on.has(it.id))
+
+  // The count has room for all that are kept, since each has an id of its own on the record.
   prove if batches.all_distinct(it => it.id) { since_fix.all_distinct(it => it.id) }
   prove if batches.all_distinct(it => it.id) and closure is some(end) {
     kept <= end.proof_ids.size
@@ -64,14 +67,17 @@ fn mark_standing(db: State, saved: Case, fix: Fix, batches: [Batch], count: Int)
     )
   }
 
+  // And there are enough others to fill it.
   prove since_fix.count(it => it.made_on > reset_on)
     == batches.count(it => evidence.is_proof(fix, it, batches))
   prove since_fix.count(it => it.made_on > reset_on)
     == kept + since_fix.count(it => it.made_on > reset_on and not closed_on.has(it.id))
+
   var marks = List<Mark>(), others = 0
   for at, made in since_fix {
     spec done = since_fix[..at]
 
+    // The marks so far are fair, and none is missing or repeated.
     invariant if keeps_its_proof(saved, fix, batches) {
       every mark in marks {
         any it in batches {
@@ -91,6 +97,8 @@ fn mark_standing(db: State, saved: Case, fix: Fix, batches: [Batch], count: Int)
     }
 
     invariant if since_fix.all_distinct(it => it.id) { marks.all_distinct(mark => mark.batch.id) }
+
+    // Those that count are the kept ones, and as many others as there has been room for.
     invariant others == min(
       max(count - kept, 0),
       done.count(it => it.made_on > reset_on and not closed_on.has(it.id)),
@@ -110,6 +118,8 @@ fn mark_standing(db: State, saved: Case, fix: Fix, batches: [Batch], count: Int)
     is_spare = is_in_run or is_later
     verdict =
       judge(made.shows(fix.problem.symptom_id), is_counted, is_on_record, is_spare) else continue
+
+    // This is why the verdict is fair.
     prove is_on_record == was_closed_on(saved, made)
     prove is_in_run == evidence.is_proof(fix, made, batches)
     prove batches.has(made)
@@ -120,6 +130,7 @@ fn mark_standing(db: State, saved: Case, fix: Fix, batches: [Batch], count: Int)
   marks
 }
 
+// The marks of the voided batches that the case was closed on.
 fn mark_voided(db: State, saved: Case) -> List<Mark> {
   claim is_voided_half(result, db, saved)
 

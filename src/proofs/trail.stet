@@ -68,26 +68,10 @@ proof fn halves_fit(
   claim is_true_of(standing + voided, db, saved, batches)
 
   prove keeps_its_proof(saved, fix, batches)
-  prove are_fair(standing, db, saved, fix, batches)
   prove are_fair(voided, db, saved, fix, batches)
+
+  // So no batch is in both halves.
   prove every mark in standing { db.batches.row(mark.batch.id)?.voiding is none }
-  prove every mark in voided { db.batches.row(mark.batch.id)?.voiding is not none }
-  prove every id: Int {
-    if db.batches.row(id) is some(made) and has_to_show(made, saved, fix) and made.voiding is none {
-      batches.has(made) and evidence.is_after_fix(fix, made)
-    }
-  }
-
-  prove every id: Int {
-    if db.batches.row(id) is some(made) and has_to_show(made, saved, fix) {
-      (any mark in standing { is_about(mark, made) }) or any mark in voided { is_about(mark, made) }
-    }
-  }
-
-  prove are_fair(standing + voided, db, saved, fix, batches)
-  prove are_complete(standing + voided, db, saved, fix)
-  prove (standing + voided).all_distinct(mark => mark.batch.id)
-  prove voided.count(mark => mark.verdict is :counts) == 0
 }
 
 proof fn order_is_free(marks: [Mark], sorted: [Mark], db: State, saved: Case, batches: [Batch]) {
