@@ -9,13 +9,13 @@
 ## Rules that always hold
 1. Only batches made on the case's machine, on a later day than the fix, count as proof.
 2. The same symptom on that machine resets the count to zero.
-3. A case closes only with an approved plan, and as many trouble-free batches as its approver asked for.
+3. A case closes only with an approved plan, and as many trouble-free batches as its approver asked for. Its closing record lists just those that counted, and the recurrences that were then in the log.
 4. Nobody approves a plan that they wrote or edited, whatever their role.
 5. An approval is for the plan that the manager saw. A plan that changes has to be approved again.
 6. A case can't be closed from a screen that didn't show every recurrence.
 7. A closed case whose symptom has come back is flagged.
 8. No batch counts twice, and none is dated in the future.
-9. Nothing is erased. A wrong batch is voided, with a reason. A closed case never changes, and each step of a case stays in its history, with who took it and when.
+9. Nothing is erased. A wrong batch is voided, with a reason. A closed case never changes, and each step of a case stays in its history, with who took it and when. Nothing is signed in someone else's name.
 10. Only people who were invited can see anything, and each can do only what their role allows:
 
 | Role | May |

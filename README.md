@@ -14,31 +14,54 @@ To check a change, run `stet prove --thorough` and `stet test --thorough --scrip
 
 ## What's proved
 
-- The batches that count as proof are exactly those that aren't voided, and were made on the case's machine, on a later day than the fix and than every recurrence.
-- A case is closed only by a manager or an admin, with an approved plan and at least as many such batches as were asked for.
-- Closing is refused unless the screen that it came from had every recurrence in the log.
-- Nobody approves a plan that they've written or edited. A changed plan loses its approval, except that the day of the fix can be filled in once.
-- Given its machine's batches, a case is rated "Ready to close" exactly when it's approved and has its proof, and "Came back" exactly when it's closed and has a recurrence that isn't on its closing record.
-- A closed or canceled case never changes. Each change to a case adds a signed line to its history, and no line is edited or removed.
-- A logged batch is never removed or edited, except that it can gain a symptom or be voided. Only a manager or an admin voids one that has a symptom.
+Of every change to the saved data, whichever call makes it:
 
-The proofs take Stet's store on trust. They're about accounts, so they can't stop an admin from inviting a second account of their own.
+- A case is closed only by a manager or an admin, with an approved plan and at least as many batches of proof as were asked for. Those are exactly the batches that aren't voided, and were made on its machine, on a later day than the fix and than every recurrence. No logged batch counts twice.
+- The closing record lists exactly that proof, and exactly the recurrences that were then in the log.
+- Only a manager or an admin approves a plan, and never one that they've written or edited. A changed plan loses its approval, except that the day of the fix can be filled in once, which doesn't count as editing it.
+- No operator opens or changes a case, and only a manager or an admin sends a plan back or cancels a case.
+- A closed or canceled case never changes. Each change to an open one raises its revision, and adds a signed line to its history that says which step was taken. No line is edited or removed.
+- A logged batch is never removed or edited, except that it can gain a symptom or be voided. The batch, each symptom and the voiding are signed by whoever made them. Only a manager or an admin voids one that has a symptom, or that someone else logged.
+
+Of today's calls, so a new call needs claims of its own:
+
+- Approving goes through exactly when a plan is waiting, the caller may approve it, and their screen has the case's latest revision and recurrences. What's approved is the plan that was sent to that screen.
+- Closing goes through exactly when the case is "Ready to close", the caller may close it, and their screen is as fresh.
+- No batch or fix is dated after the server's today. A fix that's recorded on an approved plan isn't dated before the approval.
+- A machine or a symptom isn't renamed once a batch or a case uses it, or retired while it has an open case.
+
+Of what the server sends to a case's screen, the list of cases and the overview:
+
+- Every case is listed, with its true status, count and target. An open case's count is the number of its batches of proof. A closed one's stops at the number that it was closed on, and is zero if the symptom has come back.
+- A closed case reads "Came back" exactly when it has a recurrence that isn't on its closing record. One that's logged or found after the closing is never on it.
+- Otherwise it reads "Proof voided" exactly when its count is short of its target, and then a batch that it was closed on has been voided.
+- A follow-up that's linked to is a later case about the same problem, and isn't canceled.
+- A case's screen has every recurrence, every batch that it was closed on, and while it's open, every batch from its machine since the fix that isn't voided. None is there twice.
+- Just the recurrences read "Recurrence". Those that read "Counts" are proof, and are as many as the count. "Lost to a reset" takes a recurrence on that day or a later one. "No longer counts" is only for a batch that the case was closed on, once it's voided or the symptom has come back.
+
+The proofs take Stet's store, sign-in and time zones on trust, and say nothing of a call that panics, which saves nothing. They're about accounts, so they can't stop an admin from inviting a second account of their own. Nor can they tell that two batch numbers mean the same batch.
+
+## What's checked as it runs
+
+- On every save, the store checks that no batch number is logged twice on a machine, that no symptom has two open cases on one, and that only a manager or an admin sets someone else's name.
+- Some proofs need each batch and case to be saved under its own number, and each closing record to agree with the log. Every change is proved to keep that true. If another release saved the data, the server checks it first, and won't start if it's false.
 
 ## What's only tested
 
-- That a step which is allowed does go through, and what its line in the history says.
-- All that the page shows and sends, and handing each case its machine's batches for the screens.
-- The limits on dates, the rules for renaming and retiring, who may open, plan, send back or cancel a case, and that strangers see nothing.
+- That the other steps go through when they're allowed, and save the words that were typed.
+- All that the page draws from the server's answers, and all that it sends, including which flags the overview shows.
+- The order of a case's batches, which clean ones a closed case leaves out, the batches that led to a case, and that a follow-up is found if there is one.
+- The log's search, each machine's recent run, and that what's retired can't be chosen.
+- That strangers and disabled people see nothing, that only managers and admins see email addresses, and who may invite people or change their roles.
 - Lost replies, restarts, and people acting at once.
+- That the whole server agrees with a plain tally, on generated histories.
 - The built server, with 15,000 batches and 200 cases.
-
-The store checks on every save that no batch number is logged twice on a machine, and that no symptom has two open cases on one.
 
 This isn't a validated system: a signature is just the signed-in account and the time.
 
 ## Reading the code
 
-Start with src/evidence.stet, which decides what counts as proof. src/case.stet, src/batch.stet and src/state.stet are what's saved, src/rules.stet says how that may change, and src/access.stet says who may do what. Most other files in src/ export what the screens in site/src/ call. No table is private, since everyone who is signed in may read the whole log.
+Start with src/evidence.stet, which decides what counts as proof. src/case.stet, src/batch.stet and src/state.stet are what's saved, src/rules.stet says how that may change, src/invariants.stet says what stays true of it, and src/access.stet says who may do what. src/progress.stet and src/trail.stet each end with what people have to be shown. Most other files in src/ export what the screens in site/src/ call. No table is private, since everyone who is signed in may read the whole log.
 
 The page uses Stet's look, data tables, dialogs, menus, toasts, tooltips and icons. It leaves two parts that might fit. Symptoms are checkboxes and machines a plain select, and not a combobox or its MultiSelect, so that an operator sees the whole checklist and types nothing. A case has no tabs, so that a manager sees its plan, proof and history together when deciding.
 
