@@ -1,8 +1,9 @@
 // A case's screen, as each kind of person uses it.
 import test_tabs { css, role, wait }
 import server/scenarios
-import ./factory { february, open_case, open_factory, plan_with, proved_case }
+import ./factory { capping, february, open_case, open_factory, plan_with, proved_case }
 import ./main { play }
+import ./plans
 
 test "a case is opened, commented on, canceled and listed" with scenarios, test_tabs {
   play(() => {
@@ -113,5 +114,27 @@ test "a manager withdraws an approval, to ask for more proof" with scenarios, te
     site.approve(plan_with("New punches", february(10)), 6)
     wait(2s)
     expect mia.texts(css(".tally strong")) == ["1 of 6"]
+  })
+}
+
+test "a new fix isn't proved by batches that were made under the failed one"
+    with scenarios, test_tabs {
+  play(() => {
+    site = open_case()
+    site.approve(plan_with("Polish the punches", february(10)), 2)
+    site.log("again", february(11), [capping])
+    site.log("B1", february(12))
+    site.log("B2", february(13))
+
+    ian = site.ian.open_tab("/cases/1")
+    ian.click("Revise the plan")
+    ian.type("Fix", "Fit new punches next week")
+    ian.click("Submit for approval")
+    expect site.file().plan == plan_with("Polish the punches", february(10))
+
+    ian.type("Day the fix was made", "")
+    ian.click("Submit for approval")
+    site.mia.send(Server.plans.approve(site.seen(), 2))
+    expect site.status() == :awaiting_fix and site.file().row.progress.count == 0
   })
 }
