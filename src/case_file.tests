@@ -4,6 +4,7 @@ import server/scenarios
 import ./factory { capping, february, open_case, open_factory, plan_with, proved_case }
 import ./main { play }
 import ./plans
+import ./progress { Status }
 
 test "a case is opened, commented on, canceled and listed" with scenarios, test_tabs {
   play(() => {
@@ -136,5 +137,34 @@ test "a new fix isn't proved by batches that were made under the failed one"
     ian.click("Submit for approval")
     site.mia.send(Server.plans.approve(site.seen(), 2))
     expect site.status() == :awaiting_fix and site.file().row.progress.count == 0
+  })
+}
+
+test "a fix is only ever saved with a day that someone gave for it" with scenarios, test_tabs {
+  set_time_limit(2m)
+  stage = each(Status.awaiting_approval, :sent_back, :proving)
+  (fix, day) = (each("Polish", "Replace"), each(some(february(10)), some(february(20)), none))
+  play(() => {
+    (site, first) = (open_case(), plan_with("Polish", february(10)))
+    _ = site.ian.send(site.writing(first))
+    if stage is :sent_back { site.mia.send(Server.plans.send_back(site.seen(), "No")) }
+    if stage is :proving { site.mia.send(Server.plans.approve(site.seen(), 2)) }
+
+    ian = site.ian.open_tab("/cases/1")
+    ian.click("Revise the plan")
+    ian.type("Cause", "Rust")
+    ian.type("Fix", fix)
+    if day != first.fixed_on {
+      ian.type("Day the fix was made", day.map(it => "{it}") else "")
+    }
+
+    ian.click("Submit for approval")
+    if fix != first.fix and day == first.fixed_on {
+      expect site.file().plan == first and site.status() == stage
+      ian.click("The fix as it now reads was made on Feb 10, 2027")
+      ian.click("Submit for approval")
+    }
+
+    expect site.file().plan == Plan { cause: "Rust", fix, fixed_on: day }
   })
 }
