@@ -30,6 +30,7 @@
 - A batch number is logged once for each machine, whatever its capitals. Voiding the batch frees the number. A voided batch is neither proof nor a recurrence.
 - A symptom on a machine has one open case at a time. If it comes back after a case has closed, an investigator opens a follow-up case. The closed one stays flagged, with a count of zero, and links to it.
 - A plan can be approved before the fix is made. The day of the fix is then recorded later, and can't be earlier than the day of the approval. A fix is never dated in the future.
+- Whoever rewrites a fix and leaves its day as it was has to confirm that day on the form.
 - A manager asks for 1 to 500 trouble-free batches.
 - A closed case is also flagged if voided batches leave it short of its proof, until other trouble-free ones make up for them.
 - A batch that a case was closed on reads "No longer counts" only if it has been voided, or the symptom has come back. Another trouble-free batch is listed only to take a voided one's place.

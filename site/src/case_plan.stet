@@ -64,6 +64,7 @@ view LeadUp(batches: [BatchRow]) {
 
 view PlanForm(file: CaseFile, today: Date, on.close) {
   var draft = Draft.of(file.plan)
+  live is_other_fix = @draft.fix.text() != (file.plan?.fix else "")
 
   <form
     class="card full-width"
@@ -87,6 +88,15 @@ view PlanForm(file: CaseFile, today: Date, on.close) {
         "Leave this blank if it's still to be made. A new fix needs its own day."
       </small>
     </div>
+
+    // With the old fix's day, batches from before a new fix would pass for its proof.
+    if @is_other_fix and file.plan?.fixed_on is some(day) and @draft.fixed_on.value() == day {
+      <div>
+        <label>
+          <input type="checkbox" required/>"The fix as it now reads was made on {locale.date(day)}"
+        </label>
+      </div>
+    }
     if file.approved is not none {
       <p class="alert warning">"If you change the plan, it has to be approved again."</p>
     }
