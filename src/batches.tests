@@ -3,7 +3,8 @@ import extra/data_table { Query }
 import server/scenarios { anonymous, kill, start, wait }
 import ./batch_log
 import ./factory {
-  Factory, capping, coater, february, logging, march, open_factory, press, refusal,
+  Factory, capping, coater, february, logging, march, open_case, open_factory, plan_with, press,
+  refusal,
 }
 import ./main { play, play_in_zone }
 
@@ -64,5 +65,15 @@ test "today is the factory's, and not the date in UTC" with scenarios {
     expect site.olga.send(Server.batches.today()) == march(2)
     site.log("B1", march(2))
     expect refusal(site.olga, logging("B2", march(3))) == "A batch can't be dated in the future."
+  })
+}
+
+test "a batch doesn't count twice because of a space that nobody can see" with scenarios {
+  play(() => {
+    site = open_case()
+    site.approve(plan_with("New punches", february(10)), 2)
+    site.log("LOT 41", february(12))
+    why = refusal(site.ian, logging("LOT  41", february(12)))
+    expect site.status() == :proving and why == "LOT 41 is already logged on Press."
   })
 }

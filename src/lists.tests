@@ -88,3 +88,12 @@ test "a symptom that's found later has to be one from the list" with scenarios {
       == "Choose a symptom from the list."
   })
 }
+
+// An operator who ticked the twin would reset no count, and flag no case.
+test "a symptom can't have a twin that reads the same" with scenarios {
+  play(() => {
+    (site, why) = (open_factory(), "Capping is already on the list.")
+    expect refusal(site.mia, Server.lists.add(:symptom, "Capping\u{200b}")) == why
+    expect refusal(site.mia, Server.lists.rename(specks, Edit.of("Specks", "Cap\u{ad}ping"))) == why
+  })
+}
