@@ -27,7 +27,7 @@
 
 ## Other rules
 - A batch can have several symptoms, and one that's found later can be added to it. A symptom is never taken off a batch.
-- A batch number is logged once for each machine, whatever its capitals. Voiding the batch frees the number. A voided batch is neither proof nor a recurrence.
+- A batch number is logged once for each machine, and a name is on its list once. Capitals, extra spaces and invisible characters make no difference. Voiding the batch frees the number. A voided batch is neither proof nor a recurrence.
 - A symptom on a machine has one open case at a time. If it comes back after a case has closed, an investigator opens a follow-up case. The closed one stays flagged, with a count of zero, and links to it.
 - A plan can be approved before the fix is made. The day of the fix is then recorded later, and can't be earlier than the day of the approval. A fix is never dated in the future.
 - Whoever rewrites a fix and leaves its day as it was has to confirm that day on the form.

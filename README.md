@@ -39,11 +39,11 @@ Of what the server sends to a case's screen, the list of cases and the overview:
 - A case's screen has every recurrence, every batch that it was closed on, and while it's open, every batch from its machine since the fix that isn't voided. None is there twice.
 - Just the recurrences read "Recurrence". Those that read "Counts" are proof, and are as many as the count. "Lost to a reset" takes a recurrence on that day or a later one. "No longer counts" is only for a batch that the case was closed on, once it's voided or the symptom has come back.
 
-The proofs take Stet's store, sign-in and time zones on trust, and say nothing of a call that panics, which saves nothing. They're about accounts, so they can't stop an admin from inviting a second account of their own. Nor can they tell that two batch numbers mean the same batch.
+The proofs take Stet's store, sign-in and time zones on trust, and say nothing of a call that panics, which saves nothing. They're about accounts, so they can't stop an admin from inviting a second account of their own. Nor can they tell that two batch numbers mean the same batch: that capitals, extra spaces and invisible characters make no difference is only tested.
 
 ## What's checked as it runs
 
-- On every save, the store checks that no batch number is logged twice on a machine, that no symptom has two open cases on one, and that only a manager or an admin sets someone else's name.
+- On every save, the store checks that no batch is logged under a number that's in use on its machine, that no name is added to a list twice, that no symptom has two open cases on one, and that only a manager or an admin sets someone else's name.
 - Some proofs need each batch and case to be saved under its own number, and each closing record to agree with the log. Every change is proved to keep that true. If another release saved the data, the server checks it first, and won't start if it's false.
 
 ## What's only tested

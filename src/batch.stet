@@ -1,8 +1,8 @@
 // A batch, as it's saved.
 import time { Date }
-import unicode
 import ./prose { Note, Prose }
 import ./signature { Signature }
+import ./spelling
 
 // A symptom that someone reported in a batch, when it was logged or later.
 pub data Sighting { symptom_id: Int, signed: Signature }
@@ -26,5 +26,5 @@ pub fn Batch.shows(self, symptom_id: Int) -> Bool {
 
 // One lot passes through several machines, so a number is only unique on its machine.
 pub fn number_key(machine_id: Int, number: Str) -> (Int, Text) {
-  (machine_id, unicode.name_key(number))
+  (machine_id, spelling.key(number))
 }

@@ -77,7 +77,8 @@ export mutation log(edit db: State, edit tx: Tx, zone: ServerZone, new: NewBatch
 // Returns the number as it's to be saved, unless it's already logged on this machine.
 fn free_number(db: State, machine_id: Int, typed: Str) -> Text {
   number = unicode.trim(typed)
-  if db.batches.find(it => it.number, batch.number_key(machine_id, number)) is some((_, other)) {
+  same = db.batches.all_with_key(it => it.number, batch.number_key(machine_id, number)).values()
+  if same.first() is some(other) {
     machine = lists.name_of(db, machine_id)
     fail calls.invalid("{other.number} is already logged on {machine}.", field: "number")
   }

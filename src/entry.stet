@@ -1,6 +1,6 @@
 // The machines and the symptoms that people choose from. They share one run of ids, so a machine's
 // id is never mistaken for a symptom's.
-import unicode
+import ./spelling
 
 pub type Kind = machine | symptom
 
@@ -9,5 +9,5 @@ pub type EntryName = Text
 
 pub data Entry { kind: Kind, name: EntryName, is_retired: Bool = false }
 
-// Names that differ only in their capitals, or in the spaces around them, are the same name.
-pub fn name_key(kind: Kind, name: Str) -> (Int, Text) { (Int(kind), unicode.name_key(name)) }
+// A machine and a symptom may have the same name.
+pub fn name_key(kind: Kind, name: Str) -> (Int, Text) { (Int(kind), spelling.key(name)) }

@@ -153,9 +153,9 @@ fn find(db: State, id: Int) -> Entry {
 // Returns the name as it's to be saved, unless an entry other than `id` has it.
 fn free_name(db: State, id: Int, kind: Kind, typed: Str) -> Text {
   name = unicode.trim(typed)
-  if db.entries.find(it => it.name, entry.name_key(kind, name)) is some((other_id, other))
-      and other_id != id {
-    fail calls.invalid("{other.name} is already on the list.", field: "name")
+  same = db.entries.all_with_key(it => it.name, entry.name_key(kind, name)).keys()
+  if same.first_where(other_id => other_id != id) is some(other_id) {
+    fail calls.invalid("{name_of(db, other_id)} is already on the list.", field: "name")
   }
 
   name

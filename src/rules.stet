@@ -22,6 +22,23 @@ pub State is saved_state.Stored {
     )
     proved require lists_are_kept
 
+    names_are_free = entries.all_new_values(
+      before.entries,
+      it => entry.name_key(it.kind, it.name),
+      key => entries.count_by(it => it.name, key) <= 1,
+    )
+    tx.guard_rule("no machine or symptom is given another's name", names_are_free)
+
+    numbers_are_free = batches.all_new_values(
+      before.batches,
+      it => batch.number_key(it.machine_id, it.number),
+      key => batches.count_by(it => it.number, key) <= 1,
+    )
+    tx.guard_rule(
+      "no batch is logged under a number that's in use on its machine",
+      numbers_are_free,
+    )
+
     batches_are_signed = tx.keeps_rule(
       "a new batch and its symptoms are signed by whoever logs it, and it isn't void",
       batches.all_changes(before.batches, (_, was, now) => {

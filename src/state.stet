@@ -28,12 +28,12 @@ pub type State {
 
 pub State is store.Tables
 
+// Names and batch numbers are kept unique by rules, and not by their indexes, so that the server
+// still starts on rows that were saved under a looser idea of what's the same.
 pub data EntryIndexes { name: store.Index<(Int, Text)> }
 
 pub EntryIndexes is store.Indexes<Int, Entry> {
-  fn add_keys(edit self, _id: Int, row: Entry) {
-    @name.add_unique(entry.name_key(row.kind, row.name))
-  }
+  fn add_keys(edit self, _id: Int, row: Entry) { @name.add(entry.name_key(row.kind, row.name)) }
 }
 
 // A voided batch is in neither index.
@@ -42,7 +42,7 @@ pub data BatchIndexes { number: store.Index<(Int, Text)>, machine: store.Index<I
 pub BatchIndexes is store.Indexes<Int, Batch> {
   fn add_keys(edit self, _id: Int, row: Batch) {
     if row.voiding is not none { return }
-    @number.add_unique(batch.number_key(row.machine_id, row.number))
+    @number.add(batch.number_key(row.machine_id, row.number))
     @machine.add(row.machine_id)
   }
 }

@@ -27,6 +27,38 @@ test "only a manager changes the lists, and nothing is taken off them" {
   expect not is_allowed(before, "mia", :manager, db => db.entries.remove(1))
 }
 
+test "no machine or symptom is given another's name, but saved twins can be retired" {
+  (first, twin) =
+    (Entry { kind: :machine, name: "Press 1" }, Entry { kind: :machine, name: "Press  1" })
+  var before = State {}
+  before.entries.put(1, first)
+  before.entries.put(2, Entry { ..first, name: "Coater" })
+  for id in [2, 3] {
+    expect not is_allowed(before, "mia", :manager, db => db.entries.put(id, twin))
+  }
+
+  expect is_allowed(before, "mia", :manager, db => db.entries.put(3, Entry {
+    ..twin,
+    kind: :symptom,
+  }))
+
+  before.entries.put(3, twin)
+  retired = Entry { ..twin, is_retired: true }
+  expect is_allowed(before, "mia", :manager, db => db.entries.put(3, retired))
+}
+
+test "no batch is logged under a number that's in use, but saved twins can be voided" {
+  twin = Batch { ..made(2, 3), number: "B1\u{200b}" }
+  var before = State {}
+  before.batches.put(1, made(1, 3))
+  expect not is_allowed(before, "olga", :operator, db => db.batches.put(2, twin))
+  elsewhere = Batch { ..twin, machine_id: coater }
+  expect is_allowed(before, "olga", :operator, db => db.batches.put(2, elsewhere))
+
+  before.batches.put(2, twin)
+  expect is_allowed(before, "mia", :manager, db => db.batches.put(2, voided(twin)))
+}
+
 test "a new batch and its symptoms are signed by whoever logs it, and it isn't void" {
   expect is_allowed(State {}, "olga", :operator, db => db.batches.put(1, made(1, 3, [capping])))
   expect not is_allowed(State {}, "mia", :manager, db => db.batches.put(1, made(1, 3)))
