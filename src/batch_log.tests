@@ -1,6 +1,8 @@
 import test_tabs { css }
 import server/scenarios
-import ./factory { capping, coater, february, open_factory, specks }
+import ./factory {
+  capping, coater, february, march, open_case, open_factory, plan_with, proved_case, specks,
+}
 import ./main { play }
 
 test "an operator logs batches, and the form keeps only the machine" with scenarios, test_tabs {
@@ -47,5 +49,43 @@ test "the log is searched, filtered, sorted and paged" with scenarios {
       expect site.olga.send(Server.batch_log.page(query)).rows.map(row => row.number).join(" ")
         == numbers
     }
+  })
+}
+
+test "a symptom that's retired after it was ticked doesn't make a clean batch"
+    with scenarios, test_tabs {
+  play(() => {
+    site = proved_case()
+    site.mia.send(site.closing())
+    tab = site.olga.open_tab("/batches")
+    tab.type("Batch number", "B3")
+    tab.type("Made on machine", "Press")
+    tab.click("Capping")
+    site.mia.send(Server.lists.set_retired(capping, true))
+    test_tabs.wait(3s)
+    tab.click("Log batch")
+    expect tab.texts(css("tbody .code")) == ["B2", "B1"]
+    expect tab.is_visible("Capping has been retired. Ask a quality manager to restore it.")
+
+    site.mia.send(Server.lists.set_retired(capping, false))
+    test_tabs.wait(3s)
+    tab.click("Log batch")
+    expect site.status() == :came_back
+  })
+}
+
+test "a batch from the day of the fix doesn't become proof by being sent after midnight"
+    with scenarios, test_tabs {
+  play(() => {
+    site = open_case()
+    site.approve(plan_with("New punches", march(1)), 1)
+    scenarios.wait(14h + 58m)
+    tab = site.olga.open_tab("/batches")
+    tab.type("Batch number", "B1")
+    tab.type("Made on machine", "Press")
+    expect tab.value("Date made") == "2027-03-01"
+    test_tabs.wait(3m)
+    tab.click("Log batch")
+    expect site.status() == :proving
   })
 }
