@@ -1,7 +1,7 @@
 import test_tabs { css }
 import server/scenarios
 import ./factory {
-  capping, coater, february, march, open_case, open_factory, plan_with, proved_case, specks,
+  capping, coater, february, march, open_case, open_factory, plan_with, press, proved_case, specks,
 }
 import ./main { play }
 
@@ -87,5 +87,69 @@ test "a batch from the day of the fix doesn't become proof by being sent after m
     test_tabs.wait(3m)
     tab.click("Log batch")
     expect site.status() == :proving
+  })
+}
+
+type Meanwhile = reload | midnight | another_batch | new_symptom | retired(Int)
+
+test "a batch is logged as it was filled in, or not at all, whatever happens meanwhile"
+    with scenarios, test_tabs {
+  set_time_limit(2m)
+  is_day_typed = each(false, true)
+  meanwhile = each(
+    Meanwhile.reload,
+    :midnight,
+    :another_batch,
+    :new_symptom,
+    :retired(press),
+    :retired(coater),
+    :retired(capping),
+    :retired(specks),
+  )
+
+  play(() => {
+    site = open_factory()
+    scenarios.wait(14h + 58m)
+    tab = site.olga.open_tab("/batches")
+    tab.type("Batch number", "B1")
+    tab.type("Made on machine", "Press")
+    if is_day_typed { tab.type("Date made", "2027-02-26") }
+    tab.click("Capping")
+
+    match meanwhile {
+      :reload => tab.reload()
+      :midnight => test_tabs.wait(3m)
+      :another_batch => site.log("Other", february(1))
+      :new_symptom => _ = site.mia.send(Server.lists.add(:symptom, "Blisters"))
+      :retired(id) => site.mia.send(Server.lists.set_retired(id, true))
+    }
+
+    test_tabs.wait(3s)
+    tab.click("Log batch")
+    saved = site.olga.send(Server.batch_log.page(Query { search: "B1" })).rows
+    if meanwhile == :retired(press)
+        or meanwhile == :retired(capping)
+        or (meanwhile is :midnight and not is_day_typed) {
+      expect saved.is_empty() and tab.value("Batch number") == "B1" and tab.is_checked("Capping")
+    } else {
+      expect saved.map(it => "{it.machine} {it.made_on} {it.symptoms.join(" ")}")
+        == ["Press {if is_day_typed { february(26) } else { march(1) }} Capping"]
+    }
+  })
+}
+
+test "a form that nobody has begun follows the day and the lists" with scenarios, test_tabs {
+  play(() => {
+    site = open_factory()
+    scenarios.wait(14h + 58m)
+    tab = site.olga.open_tab("/batches")
+    tab.type("Batch number", "B1")
+    tab.type("Made on machine", "Press")
+    tab.click("Capping")
+    tab.click("Log batch")
+    site.mia.send(Server.lists.set_retired(capping, true))
+    test_tabs.wait(3m)
+    expect tab.value("Date made") == "2027-03-02"
+      and tab.texts(css(".checklist label")) == ["Specks"]
   })
 }
