@@ -87,6 +87,11 @@ test "a batch from the day of the fix doesn't become proof by being sent after m
     test_tabs.wait(3m)
     tab.click("Log batch")
     expect site.status() == :proving
+
+    tab.type("Date made", "2027-03-01")
+    tab.click("Log batch")
+    expect tab.texts(css("tbody td"))[..2] == ["B1", "Mar 1, 2027"]
+    expect tab.value("Date made") == "2027-03-02"
   })
 }
 

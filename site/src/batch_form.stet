@@ -2,16 +2,21 @@
 import time { Date }
 import widgets/toasts
 import ../../src/batches { NewBatch }
-import ../../src/lists { Lists }
-import ./choices { EntrySelect, in_use }
+import ../../src/lists { Listed, Lists }
+import ./choices { EntrySelect }
 import ./layout { Field }
 
 pub view BatchForm(known: Lists, today: Date) {
   var last_machine_id: Int? = none
+  var begun_on: Date? = none
+
+  // If midnight passes while the form is being filled in, either day could be the right one.
+  live suggested_day = if (@begun_on else today) == today { "{today}" } else { "" }
 
   fn save(new: NewBatch) {
     _ = await Server.batches.log(new)
     @last_machine_id = new.machine_id
+    @begun_on = none
     toasts.show("Batch {new.number} is logged.", kind: :success)
   }
 
@@ -19,6 +24,7 @@ pub view BatchForm(known: Lists, today: Date) {
   <form
     class="card full-width batch-form"
     aria-label="Log a batch"
+    on.input={@begun_on = @begun_on else today}
     on.submit={
       await save(form)
       form.reset()
@@ -33,19 +39,31 @@ pub view BatchForm(known: Lists, today: Date) {
         entries={known.machines}
         initial={@last_machine_id}
       />
-      <Field label="Date made" name="made_on" type="date" value="{today}" max="{today}" required/>
+      <Field label="Date made" name="made_on" type="date" value={@suggested_day} max="{today}" required/>
     </div>
     <fieldset name="symptom_ids" class="checklist">
       <legend>"Tick any symptom that you saw"</legend>
-      for symptom in in_use(known.symptoms) {
-        <label>
-          <input type="checkbox" name="symptom_ids" value="{symptom.id}"/>{symptom.name}
-        </label>
-      }
+      for symptom in known.symptoms { <SymptomBox symptom={symptom}/> }
     </fieldset>
     <div class="last-line">
       <Field label="Note (optional)" name="note" autocomplete="off"/>
       <button class="primary">"Log batch"</button>
     </div>
   </form>
+}
+
+// A box that's ticked stays if its symptom is retired, so that the batch can't pass for clean.
+view SymptomBox(symptom: Listed) {
+  var is_ticked = false
+
+  if symptom.is_retired and not @is_ticked { return }
+  <label>
+    <input
+      type="checkbox"
+      name="symptom_ids"
+      value="{symptom.id}"
+      on.change={@is_ticked = checked}
+      on.reset={@is_ticked = false}
+    />{symptom.name}
+  </label>
 }
