@@ -60,3 +60,17 @@ test "an admin can disable another, even the first, but not themselves" with sce
     expect ann.send(Server.people.set_disabled(ann_id, true)) fails e and e.kind is :forbidden
   })
 }
+
+test "a manager can't take away a role by inviting someone again" with scenarios {
+  play(() => {
+    (admin, (mia, _)) = (signed_in("admin"), invited("mia", :manager))
+    admin.send(Server.people.invite("ivy", "ivy@example.com", :investigator))
+    inviting = Server.people.invite("ivy", "ivy@example.com", :operator)
+    expect mia.send(inviting) fails e and e.kind is :forbidden
+    expect admin.send(Server.people.list()).map(it => it.role) == [:admin, :manager, :investigator]
+
+    admin.send(inviting)
+    mia.send(inviting)
+    expect admin.send(Server.people.list()).map(it => it.role) == [:admin, :manager, :operator]
+  })
+}
