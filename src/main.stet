@@ -10,10 +10,14 @@ import server/compression
 import server/config
 import server/earlier_pages
 import server/http
+import server/members
 import server/saved_state
 import ./people
 import ./routes
 import ./state { database }
+
+// Every change of role goes through the one function that's proved to take an admin.
+claim never uses members.set_role except [people.set_role]
 
 fn main() {
   system.private_file_modes()  // so that this machine's other users can't read what it saves

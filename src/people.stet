@@ -80,6 +80,8 @@ export mutation withdraw(staff: Staff, edit db: State, edit tx: Tx, id: Text) {
 }
 
 export mutation set_role(staff: Staff, edit _db: State, edit tx: Tx, id: Text, role: Role) {
+  claim before members.set_role(_, _, _, _, _) { staff.role >= Role.admin.rank() }
+
   access.permit(staff.role, :give_roles)
   members.set_role(edit tx, id, role.rank(), members.as_staff(staff), database)
 }
