@@ -35,4 +35,5 @@
 - A closed case is also flagged if voided batches leave it short of its proof, until other trouble-free ones make up for them.
 - A batch that a case was closed on reads "No longer counts" only if it has been voided, or the symptom has come back. Another trouble-free batch is listed only to take a voided one's place.
 - A machine or a symptom can be renamed until a batch or a case uses it. After that it can only be retired, which takes it off the forms. It can't be retired while it has an open case. A symptom that's already ticked stays on that form, and the batch is refused until it's restored or unticked.
+- Only an admin can send a new invitation to someone who was invited as more than an operator.
 - "Today" is the date in the server's time zone. The batch form suggests it, but asks for the day if midnight passes while it's being filled in.

@@ -23,6 +23,8 @@ Of every change to the saved data, whichever call makes it:
 - A closed or canceled case never changes. Each change to an open one raises its revision, and adds a signed line to its history that says which step was taken. No line is edited or removed.
 - A logged batch is never removed or edited, except that it can gain a symptom or be voided. The batch, each symptom and the voiding are signed by whoever made them. Only a manager or an admin voids one that has a symptom, or that someone else logged.
 
+Only an admin changes someone's role, whether on the list of people or by inviting them again.
+
 Of today's calls, so a new call needs claims of its own:
 
 - Approving goes through exactly when a plan is waiting, the caller may approve it, and their screen has the case's latest revision and recurrences. What's approved is the plan that was sent to that screen.
@@ -52,7 +54,7 @@ The proofs take Stet's store, sign-in and time zones on trust, and say nothing o
 - All that the page draws from the server's answers, and all that it sends, including which flags the overview shows.
 - The order of a case's batches, which clean ones a closed case leaves out, the batches that led to a case, and that a follow-up is found if there is one.
 - The log's search, each machine's recent run, and that what's retired can't be chosen.
-- That strangers and disabled people see nothing, that only managers and admins see email addresses, and who may invite people or change their roles.
+- That strangers and disabled people see nothing, that only managers and admins see email addresses, and who may invite or disable people.
 - Lost replies, restarts, and people acting at once.
 - That the whole server agrees with a plain tally, on generated histories.
 - The built server, with 15,000 batches and 200 cases.

@@ -66,9 +66,13 @@ data Invitation { name: UserName, email: Text, role: Role }
 
 Invitation is backend.Change {
   fn save(self, staff: Staff, edit db: State, edit tx: Tx) {
-    if @role is not :operator { access.permit(staff.role, :give_roles) }
     member = password_reset.invite(edit tx, @email, members.as_staff(staff), database)
-    members.set_role(edit tx, member.id, @role.rank(), members.as_staff(staff), database)
+
+    // A new member is an operator, but someone who's invited again may already have a role.
+    if @role is not :operator or member.role != Role.operator.rank() {
+      set_role(staff, edit db, edit tx, member.id, @role)
+    }
+
     db.names.put(member.id, @name)
   }
 }
