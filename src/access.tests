@@ -1,5 +1,6 @@
+import test_tabs { css, wait }
 import server/access_test { Customer }
-import server/scenarios { anonymous, served_routes }
+import server/scenarios { TestClient, anonymous, served_routes }
 import server/two_worlds
 import ./account { joined, signed_in }
 import ./factory { coater, february, logging, march, opening, plan_with, proved_case }
@@ -21,15 +22,19 @@ test "each route keeps users apart" with scenarios {
   ])
 }
 
+fn expect_shut_out(caller: TestClient) {
+  paths = served_routes().map(route => route.1).filter(path => {
+    path.starts_with("/_calls/") and the_log.contains("{path.cut_last('/').0}/*")
+  })
+
+  expect paths.has("/_calls/closing/close")
+  for path in paths { expect caller.post(path, "\{\}").status() == 401 }
+}
+
 test "a stranger can neither read nor change the log" with scenarios {
   play(() => {
     _ = proved_case()
-    paths = served_routes().map(route => route.1).filter(path => {
-      path.starts_with("/_calls/") and the_log.contains("{path.cut_last('/').0}/*")
-    })
-
-    expect paths.has("/_calls/closing/close")
-    for path in paths { expect anonymous().post(path, "\{\}").status() == 401 }
+    expect_shut_out(anonymous())
     expect anonymous().send(Server.case_file.get(1)) fails e and e.kind is :signed_out
   })
 }
@@ -41,6 +46,22 @@ test "someone who has been disabled can neither read nor change the log" with sc
     signed_in("admin").send(Server.people.set_disabled(id, true))
     expect leaver.send(Server.case_file.get(1)) fails e and e.kind is :signed_out
     expect leaver.send(site.closing()) fails e and e.kind is :signed_out
+    expect_shut_out(leaver)
+  })
+}
+
+test "a screen that's left open gets nothing new once its user is disabled"
+    with scenarios, test_tabs {
+  play(() => {
+    (site, (leaver, id)) = (proved_case(), invited("mo", :manager))
+    tab = leaver.open_tab("/batches")
+    site.log("while here", february(20))
+    wait(3s)
+    expect tab.has_text(css("body"), "while here")
+    signed_in("admin").send(Server.people.set_disabled(id, true))
+    site.log("once gone", february(21))
+    wait(3s)
+    expect not tab.has_text(css("body"), "once gone") and tab.is_visible("Your session has ended.")
   })
 }
 
