@@ -5,6 +5,15 @@
 - **Does a recurrence that's logged late reset the count from the day it was made, or the day it was logged?** From the day it was made, so clean batches made since then still count. It stops a close from an old screen either way.
 - **Is a batch with a different symptom "trouble-free"?** For this case, yes, since the brief resets the count only for the same symptom. The case lists the other symptom beside the batch.
 - **May a manager close a case whose plan they wrote?** Yes, once someone else has approved the plan and the proof is in.
+- **Should a case show the recurrences that were voided?** It doesn't. One manager can void a recurrence and close the case, and only the log of batches shows that. The case could list them, or voiding one could take a second manager.
+- **May a symptom be retired while a closed case is about it?** Yes. Nobody can then report it, so that case goes on saying that it hasn't come back, and batches logged meanwhile can later count as proof. Refusing would keep it on the form for as long as the machine is in use.
+- **Should a closed case be flagged by a recurrence from before its proof?** It is, if that's logged after the closing, though an open case would keep its count. So voiding a recurrence that was known and logging it again, to correct it, flags the case too. The flag could be kept for those made on or after the first day of the proof.
+- **How far back may a batch or a fix be dated?** Any distance. A recurrence with last year's date falls before the fix and resets nothing, and a case can be closed on batches from before it was opened. A limit, or a warning, needs a number of days.
+- **Do batch numbers have a fixed form?** None is assumed, so "LOT-41", "LOT 41" and "L0T 41" are three batches, and each counts. With a form, the others could be refused.
+- **May two accounts have the same name?** Yes, and a signature shows only the name, so a manager could invite an operator under a colleague's. An admin can also approve their own plan from a second account. Names could be made unique, and a manager's role could take two admins to give.
+- **Should an invitation end when its sender is disabled?** It doesn't, so an admin who leaves can come back by one that they sent to themselves, unless it's withdrawn under People.
+- **May a manager enable an operator or an investigator whom an admin disabled?** Yes. It could be kept for admins.
+- **How does a flag leave the overview once its machine or symptom is retired?** Only by restoring that and opening a follow-up case. A manager could be allowed to dismiss it, with a reason.
 
 ## Rules that always hold
 1. Only batches made on the case's machine, on a later day than the fix, count as proof.

@@ -22,8 +22,7 @@ Of every change to the saved data, whichever call makes it:
 - No operator opens or changes a case, and only a manager or an admin sends a plan back or cancels a case.
 - A closed or canceled case never changes. Each change to an open one raises its revision, and adds a signed line to its history that says which step was taken. No line is edited or removed.
 - A logged batch is never removed or edited, except that it can gain a symptom or be voided. The batch, each symptom and the voiding are signed by whoever made them. Only a manager or an admin voids one that has a symptom, or that someone else logged.
-
-Only an admin changes someone's role, whether on the list of people or by inviting them again.
+- Only an admin changes someone's role, whether on the list of people or by inviting them again.
 
 Of today's calls, so a new call needs claims of its own:
 
@@ -41,18 +40,19 @@ Of what the server sends to a case's screen, the list of cases and the overview:
 - A case's screen has every recurrence, every batch that it was closed on, and while it's open, every batch from its machine since the fix that isn't voided. None is there twice.
 - Just the recurrences read "Recurrence". Those that read "Counts" are proof, and are as many as the count. "Lost to a reset" takes a recurrence on that day or a later one. "No longer counts" is only for a batch that the case was closed on, once it's voided or the symptom has come back.
 
-The proofs take Stet's store, sign-in and time zones on trust, and say nothing of a call that panics, which saves nothing. They're about accounts, so they can't stop an admin from inviting a second account of their own. Nor can they tell that two batch numbers mean the same batch: that capitals, extra spaces and invisible characters make no difference is only tested.
+The proofs take Stet's store, sign-in and time zones on trust, and say nothing of a call that panics, which saves nothing. They go by what people enter, so they can't tell that a date is wrong, that two accounts are one person's, or that two batch numbers mean the same batch.
 
 ## What's checked as it runs
 
-- On every save, the store checks that no batch is logged under a number that's in use on its machine, that no name is added to a list twice, that no symptom has two open cases on one, and that only a manager or an admin sets someone else's name.
+- On every save, the store checks that no batch is logged under a number that's in use on its machine, that no symptom has two open cases on a machine, that no name is added to a list twice, and that only a manager or an admin sets someone else's name.
 - Some proofs need each batch and case to be saved under its own number, and each closing record to agree with the log. Every change is proved to keep that true. If another release saved the data, the server checks it first, and won't start if it's false.
 
 ## What's only tested
 
 - That the other steps go through when they're allowed, and save the words that were typed.
-- All that the page draws from the server's answers, and all that it sends, including which flags the overview shows.
-- The order of a case's batches, which clean ones a closed case leaves out, the batches that led to a case, and that a follow-up is found if there is one.
+- All that the page draws from the server's answers, and all that it sends, including which flags the overview shows, and that a rewritten fix has its day confirmed.
+- The names of the machine and the symptoms beside a case or a batch, the order of a case's batches, which clean ones a closed case leaves out, the batches that led to a case, and that a follow-up is found if there is one.
+- That capitals, extra spaces and invisible characters don't make a batch number or a name a new one.
 - The log's search, each machine's recent run, and that what's retired can't be chosen.
 - That strangers and disabled people see nothing, that only managers and admins see email addresses, and who may invite or disable people.
 - Lost replies, restarts, and people acting at once.
