@@ -1,7 +1,7 @@
 // When two batch numbers, or two names on a list, are the same.
 import unicode
 
-// This leaves out what a reader can't tell apart: capitals, how many spaces there are in a row, and
+// This leaves out what means nothing to a reader: capitals, how many spaces there are in a row, and
 // the invisible characters that come with a paste or a scan.
 pub fn key(typed: Str) -> Text {
   var drawn = ""

@@ -39,7 +39,14 @@ pub view BatchForm(known: Lists, today: Date) {
         entries={known.machines}
         initial={@last_machine_id}
       />
-      <Field label="Date made" name="made_on" type="date" value={@suggested_day} max="{today}" required/>
+      <Field
+        label="Date made"
+        name="made_on"
+        type="date"
+        value={@suggested_day}
+        max="{today}"
+        required
+      />
     </div>
     <fieldset name="symptom_ids" class="checklist">
       <legend>"Tick any symptom that you saw"</legend>
@@ -64,6 +71,7 @@ view SymptomBox(symptom: Listed) {
       value="{symptom.id}"
       on.change={@is_ticked = checked}
       on.reset={@is_ticked = false}
-    />{symptom.name}
+    />
+    {symptom.name}
   </label>
 }
