@@ -57,9 +57,9 @@ pub fn Factory.log(
 }
 
 // The call that a screen which is opened now would make.
-pub fn Factory.voiding(self, batch_id: Int) -> ExportCall<()> {
+pub fn Factory.voiding(self, batch_id: Int, reason: Str = "Logged by mistake") -> ExportCall<()> {
   seen = Seen.of(@olga.send(Server.corrections.record(batch_id)).row)
-  Server.corrections.void(seen, "Logged by mistake")
+  Server.corrections.void(seen, reason)
 }
 
 pub fn opening(machine_id: Int = press, symptom_id: Int = capping) -> ExportCall<Int> {
@@ -100,6 +100,15 @@ pub fn proved_case() -> Factory {
   site.approve(plan_with("New punches", february(10)), 2)
   site.log("B1", february(12))
   site.log("B2", february(13))
+  site
+}
+
+// The same, with batch A from the 11th and batch B from the 12th.
+pub fn ready_case() -> Factory {
+  site = open_case()
+  site.approve(plan_with("New punches", february(10)), 2)
+  site.log("A", february(11))
+  site.log("B", february(12))
   site
 }
 
