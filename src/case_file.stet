@@ -8,6 +8,7 @@ import ./case_list { CaseRow }
 import ./cases { Review }
 import ./state { State }
 import ./trail { Mark }
+import ./voided { VoidedRecurrence }
 
 pub data HistoryLine { step: Step, byline: Byline }
 
@@ -22,6 +23,7 @@ pub data CaseFile {
   objection: Text?,  // why the plan was sent back
   lead_up: List<BatchRow>,
   trail: List<Mark>,
+  voided: List<VoidedRecurrence>,
   history: List<HistoryLine>,  // oldest first
 }
 
@@ -37,6 +39,24 @@ export query get(user: User, db: State, number: Int) -> CaseFile {
   claim if db.is_valid() and db.cases.row(number) is some(stored) {
     succeeds
       and trail.is_true_of(result.trail, db, stored, db.batches_on(stored.problem.machine_id))
+  }
+
+  // It lists just the voided recurrences, each with who voided it, when and why.
+  claim if db.cases.row(number) is some(stored) {
+    succeeds and voided.is_true_of(result.voided, db, stored)
+  }
+
+  // Whatever has been done to it since, a batch that had the symptom after the fix is on the screen.
+  claim if db.is_valid() and db.cases.row(number)?.fix() is some(fix) {
+    succeeds and every id: Int {
+      if db.batches.row(id) is some(made)
+          and made.machine_id == fix.problem.machine_id
+          and made.made_on > fix.made_on
+          and made.shows(fix.problem.symptom_id) {
+        result.trail.any(it => it.batch.id == id and it.verdict is :recurrence)
+          or result.voided.any(it => it.id == id)
+      }
+    }
   }
 
   // The plan that it shows belongs to the revision that it will send back with a decision.
@@ -61,6 +81,7 @@ export query get(user: User, db: State, number: Int) -> CaseFile {
     objection: if saved.stage is :sent_back(_, reason) { reason } else { none },
     lead_up: trail.lead_up(db, saved, batches),
     trail: trail.of(db, saved, batches, row.progress.count),
+    voided: [],
     history: events.map(it => HistoryLine { step: it.step, byline: byline(db, it.signed) }),
   }
 }

@@ -9,8 +9,11 @@ import ./progress
 import ./roles { Role }
 import ./signature { Signature, sign }
 import ./state { State }
+import ./voided
 
-export mutation close(edit db: State, edit tx: Tx, seen: Seen<Review>) {
+// `voided_ids` are the voided recurrences that the screen listed. They aren't in a Review, since no
+// other step has to wait for them to be read.
+export mutation close(edit db: State, edit tx: Tx, seen: Seen<Review>, voided_ids: List<Int> = []) {
   // The screen that a case is closed from had every recurrence that's in the log.
   claim if succeeds
       and (old db).cases.row(seen.value.number) is some(was)
@@ -27,7 +30,12 @@ export mutation close(edit db: State, edit tx: Tx, seen: Seen<Review>) {
     == (tx.role >= Role.manager.rank()
       and cases.is_current(seen.value, old db)
       and (old db).cases.row(seen.value.number) is some(was)
-      and progress.true_status(was, (old db).batches_on(was.problem.machine_id)) == :ready)
+      and progress.true_status(was, (old db).batches_on(was.problem.machine_id)) == :ready
+      and every id: Int {
+        if (old db).batches.row(id) is some(made) and voided.belongs_on(was, made) {
+          voided_ids.has(made.id)
+        }
+      })
 
   access.permit(tx.role, :decide)
   saved = cases.reviewed(db, seen)

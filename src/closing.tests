@@ -70,13 +70,14 @@ data Line { day: Int, is_faulty: Bool = false, is_void: Bool = false }
 data Paper {
   lines: List<Line>,
   faults_seen: List<Int> = [],  // by the manager, who stops looking once the case is closed
-  closed_at: Int? = none,       // the count when it closed
+  voided_seen: List<Int> = [],
+  closed_at: Int? = none,  // the count when it closed
 }
 
-fn Paper.faults(self) -> List<Int> {
+fn Paper.faults(self, are_void: Bool = false) -> List<Int> {
   var found = List<Int>()
   for at, line in @lines {
-    if line.is_faulty and not line.is_void and line.day > 10 { found.push(at) }
+    if line.is_faulty and line.is_void == are_void and line.day > 10 { found.push(at) }
   }
 
   found
@@ -123,9 +124,12 @@ test "a case's status and count agree with a tally on paper" (actions: Actions) 
         }
         :look => if paper.closed_at is none {
           (closing, paper.faults_seen) = (site.closing(), paper.faults())
+          paper.voided_seen = paper.faults(are_void: true)
         }
         :close => {
-          is_due = paper.standing().0 == :ready and paper.faults() == paper.faults_seen
+          is_due = paper.standing().0 == :ready
+            and paper.faults() == paper.faults_seen
+            and paper.faults(are_void: true) == paper.voided_seen
           expect (refusal(site.mia, closing) == "") == is_due
           if is_due { paper.closed_at = paper.standing().1 }
         }
@@ -134,6 +138,7 @@ test "a case's status and count agree with a tally on paper" (actions: Actions) 
       (file, listed) = (site.file(), site.olga.send(Server.case_list.all()))
       expect (file.row.progress.status, file.row.progress.count) == paper.standing()
       expect file.trail.count(mark => mark.verdict is :counts) == paper.standing().1
+      expect file.voided.map(it => it.id - 1).sorted() == paper.faults(are_void: true)
       expect listed == [file.row]
     }
   })

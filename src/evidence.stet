@@ -91,6 +91,10 @@ pub spec fn is_recurrence(fix: Fix, made: Batch) -> Bool {
   is_after_fix(fix, made) and has_symptom(fix, made)
 }
 
+pub spec fn is_voided_recurrence(fix: Fix, made: Batch) -> Bool {
+  made.voiding is not none and is_recurrence(fix, Batch { ..made, voiding: none })
+}
+
 pub spec fn is_proof(fix: Fix, made: Batch, batches: [Batch]) -> Bool {
   is_after_fix(fix, made) and every other in batches {
     if is_recurrence(fix, other) { other.made_on < made.made_on }

@@ -113,7 +113,7 @@ pub fn ready_case() -> Factory {
 }
 
 pub fn Factory.closing(self, number: Int = 1) -> ExportCall<()> {
-  Server.closing.close(@seen(number))
+  Server.closing.close(@seen(number), @file(number).voided.map(it => it.id))
 }
 
 // Returns what the server says in refusing a call, or "" if it accepts it.
