@@ -5,7 +5,6 @@
 - **Does a recurrence that's logged late reset the count from the day it was made, or the day it was logged?** From the day it was made, so clean batches made since then still count. It stops a close from an old screen either way.
 - **Is a batch with a different symptom "trouble-free"?** For this case, yes, since the brief resets the count only for the same symptom. The case lists the other symptom beside the batch.
 - **May a manager close a case whose plan they wrote?** Yes, once someone else has approved the plan and the proof is in.
-- **Should a case show the recurrences that were voided?** It doesn't. One manager can void a recurrence and close the case, and only the log of batches shows that. The case could list them, or voiding one could take a second manager.
 - **May a symptom be retired while a closed case is about it?** Yes. Nobody can then report it, so that case goes on saying that it hasn't come back, and batches logged meanwhile can later count as proof. Refusing would keep it on the form for as long as the machine is in use.
 - **Should a closed case be flagged by a recurrence from before its proof?** It is, if that's logged after the closing, though an open case would keep its count. So voiding a recurrence that was known and logging it again, to correct it, flags the case too. The flag could be kept for those made on or after the first day of the proof.
 - **How far back may a batch or a fix be dated?** Any distance. A recurrence with last year's date falls before the fix and resets nothing, and a case can be closed on batches from before it was opened. A limit, or a warning, needs a number of days.
@@ -21,7 +20,7 @@
 3. A case closes only with an approved plan, and as many trouble-free batches as its approver asked for. Its closing record lists just those that counted, and the recurrences that were then in the log.
 4. Nobody approves a plan that they wrote or edited, whatever their role.
 5. An approval is for the plan that the manager saw. A plan that changes has to be approved again.
-6. A case can't be closed from a screen that didn't show every recurrence.
+6. A case can't be closed from a screen that didn't show every recurrence, voided or not. Voiding a recurrence never takes it off its case.
 7. A closed case whose symptom has come back is flagged.
 8. No batch counts twice, and none is dated in the future.
 9. Nothing is erased. A wrong batch is voided, with a reason. A closed case never changes, and each step of a case stays in its history, with who took it and when. Nothing is signed in someone else's name.
@@ -37,6 +36,7 @@
 ## Other rules
 - A batch can have several symptoms, and one that's found later can be added to it. A symptom is never taken off a batch.
 - A batch number is logged once for each machine, and a name is on its list once. Capitals, extra spaces and invisible characters make no difference. Voiding the batch frees the number. A voided batch is neither proof nor a recurrence.
+- A case lists each voided batch that would otherwise be a recurrence, whenever it was voided, with its number, its day, and who voided it, when and why. Whoever is about to close the case is told how many there are. They reset nothing and flag nothing, and one manager may void them.
 - A symptom on a machine has one open case at a time. If it comes back after a case has closed, an investigator opens a follow-up case. The closed one stays flagged, with a count of zero, and links to it.
 - A plan can be approved before the fix is made. The day of the fix is then recorded later, and can't be earlier than the day of the approval. A fix is never dated in the future.
 - Whoever rewrites a fix and leaves its day as it was has to confirm that day on the form.

@@ -27,7 +27,7 @@ Of every change to the saved data, whichever call makes it:
 Of today's calls, so a new call needs claims of its own:
 
 - Approving goes through exactly when a plan is waiting, the caller may approve it, and their screen has the case's latest revision and recurrences. What's approved is the plan that was sent to that screen.
-- Closing goes through exactly when the case is "Ready to close", the caller may close it, and their screen is as fresh.
+- Closing goes through exactly when the case is "Ready to close", the caller may close it, and their screen is as fresh and listed every voided recurrence.
 - No batch or fix is dated after the server's today. A fix that's recorded on an approved plan isn't dated before the approval.
 - A machine or a symptom isn't renamed once a batch or a case uses it, or retired while it has an open case.
 
@@ -38,6 +38,7 @@ Of what the server sends to a case's screen, the list of cases and the overview:
 - Otherwise it reads "Proof voided" exactly when its count is short of its target, and then a batch that it was closed on has been voided.
 - A follow-up that's linked to is a later case about the same problem, and isn't canceled.
 - A case's screen has every recurrence, every batch that it was closed on, and while it's open, every batch from its machine since the fix that isn't voided. None is there twice.
+- It also lists, once each, exactly the voided batches that would otherwise be recurrences, with their number and day, and who voided them, when and why. So a batch that had the symptom after the fix is always on the screen, voided or not.
 - Just the recurrences read "Recurrence". Those that read "Counts" are proof, and are as many as the count. "Lost to a reset" takes a recurrence on that day or a later one. "No longer counts" is only for a batch that the case was closed on, once it's voided or the symptom has come back.
 
 The proofs take Stet's store, sign-in and time zones on trust, and say nothing of a call that panics, which saves nothing. They go by what people enter, so they can't tell that a date is wrong, that two accounts are one person's, or that two batch numbers mean the same batch.
@@ -50,7 +51,7 @@ The proofs take Stet's store, sign-in and time zones on trust, and say nothing o
 ## What's only tested
 
 - That the other steps go through when they're allowed, and save the words that were typed.
-- All that the page draws from the server's answers, and all that it sends, including which flags the overview shows, and that a rewritten fix has its day confirmed.
+- All that the page draws from the server's answers, and all that it sends, including which flags the overview shows, how many voided recurrences a closer is told of, and that a rewritten fix has its day confirmed.
 - The names of the machine and the symptoms beside a case or a batch, the order of a case's batches, which clean ones a closed case leaves out, the batches that led to a case, and that a follow-up is found if there is one.
 - That capitals, extra spaces and invisible characters don't make a batch number or a name a new one.
 - The log's search, each machine's recent run, and that what's retired can't be chosen.
@@ -63,9 +64,9 @@ This isn't a validated system: a signature is just the signed-in account and the
 
 ## Reading the code
 
-Start with src/evidence.stet, which decides what counts as proof. src/case.stet, src/batch.stet and src/state.stet are what's saved, src/rules.stet says how that may change, src/invariants.stet says what stays true of it, and src/access.stet says who may do what. src/progress.stet and src/trail.stet each end with what people have to be shown. Most other files in src/ export what the screens in site/src/ call. No table is private, since everyone who is signed in may read the whole log.
+Start with src/evidence.stet, which decides what counts as proof. src/case.stet, src/batch.stet and src/state.stet are what's saved, src/rules.stet says how that may change, src/invariants.stet says what stays true of it, and src/access.stet says who may do what. src/progress.stet, src/trail.stet and src/voided.stet each end with what people have to be shown. Most other files in src/ export what the screens in site/src/ call. No table is private, since everyone who is signed in may read the whole log.
 
-The page uses Stet's look, data tables, dialogs, menus, toasts, tooltips and icons. It leaves two parts that might fit. Symptoms are checkboxes and machines a plain select, and not a combobox or its MultiSelect, so that an operator sees the whole checklist and types nothing. A case has no tabs, so that a manager sees its plan, proof and history together when deciding.
+The page uses Stet's look, data tables, dialogs, menus, toasts, tooltips and icons. It leaves three parts that might fit. Symptoms are checkboxes and machines a plain select, and not a combobox or its MultiSelect, so that an operator sees the whole checklist and types nothing. A case has no tabs, so that a manager sees its plan, proof and history together when deciding. Its voided recurrences are a plain list and not a data table, since each has a reason to read, and none may be on a later page.
 
 ## Putting it online
 Stet's pages are experimental.

@@ -46,7 +46,8 @@ export query get(user: User, db: State, number: Int) -> CaseFile {
     succeeds and voided.is_true_of(result.voided, db, stored)
   }
 
-  // Whatever has been done to it since, a batch that had the symptom after the fix is on the screen.
+  // Whatever has been done to it since, a batch that had the symptom after the fix is on the
+  // screen.
   claim if db.is_valid() and db.cases.row(number)?.fix() is some(fix) {
     succeeds and every id: Int {
       if db.batches.row(id) is some(made)
@@ -81,7 +82,7 @@ export query get(user: User, db: State, number: Int) -> CaseFile {
     objection: if saved.stage is :sent_back(_, reason) { reason } else { none },
     lead_up: trail.lead_up(db, saved, batches),
     trail: trail.of(db, saved, batches, row.progress.count),
-    voided: [],
+    voided: voided.of(db, saved),
     history: events.map(it => HistoryLine { step: it.step, byline: byline(db, it.signed) }),
   }
 }

@@ -47,6 +47,13 @@ export mutation close(edit db: State, edit tx: Tx, seen: Seen<Review>, voided_id
     fail calls.invalid("The proof isn't in yet. The count is {count} of {approval.target}.")
   }
 
+  listed = Set.of(voided_ids)
+  if voided.of(db, saved).any(it => not listed.has(it.id)) {
+    fail calls.invalid(
+      "A recurrence has been voided since you opened this screen. Look at the batches again."
+    )
+  }
+
   closed = Case { ..saved, stage: :closed(plan, approval, closure) }
   cases.save(edit db, tx, closed, :closed(count))
 }

@@ -36,12 +36,16 @@ pub EntryIndexes is store.Indexes<Int, Entry> {
   fn add_keys(edit self, _id: Int, row: Entry) { @name.add(entry.name_key(row.kind, row.name)) }
 }
 
-// A voided batch is in neither index.
-pub data BatchIndexes { number: store.Index<(Int, Text)>, machine: store.Index<Int> }
+// A voided batch is only in `voided`, under its machine.
+pub data BatchIndexes {
+  number: store.Index<(Int, Text)>,
+  machine: store.Index<Int>,
+  voided: store.Index<Int>,
+}
 
 pub BatchIndexes is store.Indexes<Int, Batch> {
   fn add_keys(edit self, _id: Int, row: Batch) {
-    if row.voiding is not none { return }
+    if row.voiding is not none { return @voided.add(row.machine_id) }
     @number.add(batch.number_key(row.machine_id, row.number))
     @machine.add(row.machine_id)
   }
@@ -70,6 +74,28 @@ pub spec fn State.has_just(self, listed: [Batch], machine_id: Int) -> Bool {
   }
 
   has_all and has_no_others and if @has_numbered_batches() { listed.all_distinct(made => made.id) }
+}
+
+// The batches that `batches_on` leaves out.
+pub fn State.voided_on(self, machine_id: Int) -> List<Batch> {
+  claim every id: Int {
+    if @batches.row(id) is some(made)
+        and made.machine_id == machine_id
+        and made.voiding is not none {
+      result.has(made)
+    }
+  }
+
+  claim every made in result {
+    made.machine_id == machine_id
+      and made.voiding is not none
+      and any id: Int { @batches.row(id) == made }
+  }
+
+  claim if @has_numbered_batches() { result.all_distinct(made => made.id) }
+
+  ids = @batches.all_with_key(it => it.voided, machine_id).keys()
+  ids.map(id => @batches.get(id) else panic("an index only has saved rows"))
 }
 
 // The key is the machine and the symptom.

@@ -1,8 +1,9 @@
 import test_tabs { css, role, wait }
 import server/scenarios
-import ./factory { capping, coater, february, ready_case, refusal, specks }
+import ./factory { capping, coater, february, plan_with, ready_case, refusal, specks }
 import ./main { play }
 import ./people { invited }
+import ./plans
 
 test "a voided recurrence stays on its case, and whoever closes it is told"
     with scenarios, test_tabs {
@@ -51,5 +52,42 @@ test "a case isn't closed from a screen that didn't list a voided recurrence"
     tab.click("Close case…")
     tab.click(role(:button, "Close case"))
     expect site.status() == :closed
+  })
+}
+
+test "a recurrence that's voided while the closer is being asked stops the close"
+    with scenarios, test_tabs {
+  play(() => {
+    site = ready_case()
+    tab = site.mia.open_tab("/cases/1")
+    tab.click("Close case…")
+    site.log("BAD", february(11), [capping])
+    site.log("C", february(13))
+    site.mia.send(site.voiding(3))
+    wait(2s)
+    expect tab.texts(css("#voided a")) == ["BAD"]
+    tab.click(role(:button, "Close case"))
+    expect tab.has_text(css("body"), "A recurrence has been voided") and site.status() == :ready
+  })
+}
+
+test "a recurrence that's voided after the closing is listed, and flags nothing" with scenarios {
+  play(() => {
+    site = ready_case()
+    site.mia.send(site.closing())
+    site.log("BAD", february(13), [capping])
+    site.mia.send(site.voiding(3))
+    expect site.status() == :closed and site.file().voided.map(it => it.number) == ["BAD"]
+  })
+}
+
+test "a voided recurrence stops no step but a close" with scenarios {
+  play(() => {
+    site = ready_case()
+    _ = site.ian.send(site.writing(plan_with("New dies", february(10))))
+    from_old_screen = Server.plans.approve(site.seen(), 2)
+    site.log("BAD", february(13), [capping])
+    site.mia.send(site.voiding(3))
+    site.mia.send(from_old_screen)
   })
 }

@@ -5,7 +5,9 @@ import time { Date }
 import extra/data_table { Query, column }
 import ../../src/case_file { CaseFile }
 import ../../src/trail { Mark }
+import ../../src/voided { VoidedRecurrence }
 import ./batch_cells { BatchCell }
+import ./parts { Signed }
 import ./wording
 
 // The most tiles that are drawn for batches that were made, and again for those still to come.
@@ -38,6 +40,30 @@ pub view ProofSection(file: CaseFile, fixed_on: Date) {
       }
     </p>
     if not file.trail.is_empty() { <MarkTable marks={file.trail}/> }
+  </section>
+}
+
+// This isn't in pages, since a case is only closed from a screen that lists them all.
+pub view VoidedSection(recurrences: [VoidedRecurrence]) {
+  <section id="voided">
+    <hgroup>
+      <h2>{wording.voided(recurrences.size)}</h2>
+      <p>"A batch that had the symptom after the fix resets nothing once it's voided."</p>
+    </hgroup>
+    <ul class="list">
+      for batch in recurrences {
+        <li>
+          <div>
+            <p>
+              <a class="code" href="/batches/{batch.id}">{batch.number}</a>
+              ", made {locale.date(batch.made_on)}"
+            </p>
+            <p class="prose">"Voided: {batch.reason}"</p>
+            <Signed byline={batch.byline}/>
+          </div>
+        </li>
+      }
+    </ul>
   </section>
 }
 

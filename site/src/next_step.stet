@@ -19,9 +19,12 @@ pub view NextStep(file: CaseFile, duties: [Duty], today: Date) {
   live may_decide = duties.has(:decide)
 
   fn close() {
-    detail = "{wording.clean_batches(file.row.progress.count)} will be kept as its proof. A closed case can't be changed."
+    // These are read before the question, so that the answer is about those that it counted.
+    voided_ids = file.voided.map(it => it.id)
+    warning = if voided_ids.is_empty() { "" } else { "It has {wording.voided(voided_ids.size)}. " }
+    detail = "{warning}{wording.clean_batches(file.row.progress.count)} will be kept as its proof. A closed case can't be changed."
     if await dialog.confirm("Close {file.row.name}?", detail: detail, accept: "Close case") {
-      await Server.closing.close(@decision.seen)
+      await Server.closing.close(@decision.seen, voided_ids)
     }
   }
 

@@ -53,3 +53,5 @@ pub fn title(row: CaseRow) -> Text { "{row.symptom} on {row.machine}" }
 pub fn clean_batches(count: Int) -> Text {
   count.with_noun("trouble-free batch", "trouble-free batches")
 }
+
+pub fn voided(count: Int) -> Text { count.with_noun("voided recurrence", "voided recurrences") }
