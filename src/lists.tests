@@ -3,7 +3,8 @@ import server/scenarios
 import ./cases
 import ./corrections
 import ./factory {
-  capping, coater, february, logging, open_case, open_factory, opening, press, refusal, specks,
+  Factory, capping, coater, february, logging, open_case, open_factory, opening, plan_with, press,
+  ready_case, refusal, specks,
 }
 import ./main { play }
 import ./people { invited }
@@ -95,5 +96,69 @@ test "a symptom can't have a twin that reads the same" with scenarios {
     (site, why) = (open_factory(), "Capping is already on the list.")
     expect refusal(site.mia, Server.lists.add(:symptom, "Capping\u{200b}")) == why
     expect refusal(site.mia, Server.lists.rename(specks, Edit.of("Specks", "Cap\u{ad}ping"))) == why
+  })
+}
+
+// ## A retired symptom that a closed case is about
+
+// Capping is retired, with a closed case on the press and a canceled one on the coater.
+fn closed_and_retired() -> Factory {
+  site = ready_case()
+  site.mia.send(site.closing())
+  site.mia.send(Server.cases.cancel(site.seen(site.ian.send(opening(coater))), "A mistake"))
+  site.mia.send(Server.lists.set_retired(capping, true))
+  site
+}
+
+test "a closed case's retired symptom is logged on its machine, and followed up"
+    with scenarios, test_tabs {
+  play(() => {
+    site = closed_and_retired()
+    olga = site.olga.open_tab("/batches")
+    olga.type("Batch number", "C")
+    olga.type("Made on machine", "Press")
+    olga.type("Date made", "2027-02-20")
+    expect olga.texts(css(".checklist label")) == ["Capping", "Specks"]
+    olga.click("Capping")
+    olga.click("Log batch")
+
+    // The form keeps the machine for the next batch.
+    expect olga.texts(css(".checklist label")) == ["Capping", "Specks"]
+
+    ian = site.ian.open_tab("/cases/1")
+    expect ian.texts(css("#standing .badge")) == ["Came back"]
+    ian.click("Open a follow-up case")
+    ian.type("What was seen?", "Capping again")
+    ian.click("Open case")
+    expect ian.texts(css("h1, #standing .code")) == ["Capping on Press", "CA-003"]
+    expect site.olga.send(Server.lists.all()).symptoms.map(it => it.is_retired) == [true, false]
+  })
+}
+
+test "a closed case's retired symptom is added to a batch from its machine"
+    with scenarios, test_tabs {
+  play(() => {
+    site = closed_and_retired()
+    tab = site.olga.open_tab("/batches/2")
+    expect tab.texts(css("main option")) == ["Choose…", "Capping", "Specks"]
+    tab.type("Symptom found later", "Capping")
+    tab.click("Add symptom")
+    expect site.status() == :came_back
+  })
+}
+
+test "a symptom stays retired on a machine that has only a canceled case about it"
+    with scenarios, test_tabs {
+  play(() => {
+    site = closed_and_retired()
+    tab = site.ian.open_tab("/batches")
+    for machine in ["Press", "Coater"] { tab.type("Made on machine", machine) }
+    expect tab.texts(css(".checklist label")) == ["Specks"]
+
+    site.log("C", february(20), [], coater)
+    why = "Capping has been retired. Ask a quality manager to restore it."
+    expect refusal(site.olga, logging("D", february(20), [capping], coater)) == why
+    expect refusal(site.olga, Server.corrections.add_symptom(3, capping)) == why
+    expect refusal(site.ian, opening(coater)) == why
   })
 }
