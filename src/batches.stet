@@ -29,6 +29,12 @@ export mutation log(edit db: State, edit tx: Tx, zone: ServerZone, new: NewBatch
   // No batch is dated in the future.
   claim if succeeds { new.made_on <= zone.to_local(tx.now).date }
 
+  // Nothing but these can stop a batch from being logged.
+  claim succeeds == (lists.is_in_use(old db, :machine, new.machine_id)
+    and (every symptom in new.symptom_ids { lists.is_reportable(old db, new.machine_id, symptom) })
+    and new.made_on <= zone.to_local(tx.now).date
+    and is_free(old db, new.machine_id, unicode.trim(new.number)))
+
   // It's saved as it was reported.
   claim if succeeds {
     db.batches.row(result) is some(made)
@@ -72,6 +78,14 @@ export mutation log(edit db: State, edit tx: Tx, zone: ServerZone, new: NewBatch
   })
 
   id
+}
+
+spec fn is_free(db: State, machine_id: Int, number: Str) -> Bool {
+  every id: Int {
+    if db.batches.row(id) is some(made) and made.voiding is none {
+      batch.number_key(made.machine_id, made.number) != batch.number_key(machine_id, number)
+    }
+  }
 }
 
 // Returns the number as it's to be saved, unless it's already logged on this machine.

@@ -7,6 +7,7 @@ import ./case { Case, Event, Step }
 import ./evidence { Problem }
 import ./lists
 import ./prose { Prose }
+import ./roles { Role }
 import ./signature { sign }
 import ./state { State }
 
@@ -17,6 +18,17 @@ export mutation open(
   symptom_id: Int,
   description: Prose,
 ) -> Int {
+  spec is_first = every other: Int {
+    if (old db).cases.row(other) is some(saved) and saved.is_open() {
+      saved.problem != Problem { machine_id, symptom_id }
+    }
+  }
+
+  claim succeeds == (tx.role >= Role.investigator.rank()
+    and lists.is_in_use(old db, :machine, machine_id)
+    and lists.is_reportable(old db, machine_id, symptom_id)
+    and is_first)
+
   access.permit(tx.role, :investigate)
   lists.check_in_use(db, :machine, machine_id)
   lists.check_in_use(db, :symptom, symptom_id)

@@ -42,6 +42,7 @@ export query record(user: User, db: State, id: Int) -> BatchRecord {
 
 // For a symptom that turns up after the batch was logged, as in the lab.
 export mutation add_symptom(edit db: State, edit tx: Tx, id: Int, symptom_id: Int) {
+  claim succeeds == ((old db).batches.row(id) is some(was) and was.voiding is none and lists.is_reportable(old db, was.machine_id, symptom_id))
   claim if succeeds { db.batches.row(id) is some(made) and made.shows(symptom_id) }
 
   // No closing record can hide a recurrence that's found after it.

@@ -6,6 +6,7 @@ import ../share/case_names { case_name }
 import ./access
 import ./case { Case }
 import ./entry { Entry, EntryName, Kind }
+import ./evidence { Problem }
 import ./state { State }
 
 pub data Listed { key id: Int, name: EntryName, is_retired: Bool }
@@ -35,6 +36,23 @@ pub fn check_in_use(db: State, kind: Kind, id: Int) {
   } else {
     fail calls.invalid("Choose a {kind.name} from the list.")
   }
+}
+
+pub spec fn is_in_use(db: State, kind: Kind, id: Int) -> Bool {
+  db.entries.row(id) is some(listed) and listed.kind == kind and not listed.is_retired
+}
+
+// Whether people have to be able to report this symptom on this machine.
+pub spec fn is_reportable(db: State, machine_id: Int, symptom_id: Int) -> Bool {
+  has_closed_case = any number: Int {
+    db.cases.row(number) is some(saved)
+      and saved.stage is :closed(_, _, _)
+      and saved.problem == Problem { machine_id, symptom_id }
+  }
+
+  db.entries.row(symptom_id) is some(listed)
+    and listed.kind is :symptom
+    and (has_closed_case or not listed.is_retired)
 }
 
 export mutation add(edit db: State, edit tx: Tx, kind: Kind, name: EntryName) -> Int {

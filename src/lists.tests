@@ -162,3 +162,36 @@ test "a symptom stays retired on a machine that has only a canceled case about i
     expect refusal(site.ian, opening(coater)) == why
   })
 }
+
+test "each form offers a symptom just where it's in use or has a closed case"
+    with scenarios, test_tabs {
+  set_time_limit(2m)
+  (is_closed, is_retired) = (each(true, false), each(true, false))
+  play(() => {
+    site = ready_case()
+    site.log("C", february(20), [], coater)
+    site.mia.send(if is_closed { site.closing() } else { Server.cases.cancel(site.seen(), "No") })
+    for id in [capping, specks] { site.mia.send(Server.lists.set_retired(id, is_retired)) }
+
+    tab = site.ian.open_tab("/")
+    for (machine, batch_id) in [("Press", 1), ("Coater", 3)] {
+      expected: List<Text> = if not is_retired {
+        ["Capping", "Specks"]
+      } else if is_closed and machine == "Press" {
+        ["Capping"]
+      } else {
+        []
+      }
+
+      options = css("[name=symptom_id] option:not(:first-child)")
+      tab.visit("/batches/{batch_id}")
+      expect tab.texts(options) == expected
+      tab.visit("/cases/new")
+      tab.type("Machine", machine)
+      expect tab.texts(options) == expected
+      tab.visit("/batches")
+      tab.type("Made on machine", machine)
+      expect tab.texts(css(".checklist label")) == expected
+    }
+  })
+}
