@@ -5,7 +5,6 @@
 - **Does a recurrence that's logged late reset the count from the day it was made, or the day it was logged?** From the day it was made, so clean batches made since then still count. It stops a close from an old screen either way.
 - **Is a batch with a different symptom "trouble-free"?** For this case, yes, since the brief resets the count only for the same symptom. The case lists the other symptom beside the batch.
 - **May a manager close a case whose plan they wrote?** Yes, once someone else has approved the plan and the proof is in.
-- **May a symptom be retired while a closed case is about it?** Yes. Nobody can then report it, so that case goes on saying that it hasn't come back, and batches logged meanwhile can later count as proof. Refusing would keep it on the form for as long as the machine is in use.
 - **Should a closed case be flagged by a recurrence from before its proof?** It is, if that's logged after the closing, though an open case would keep its count. So voiding a recurrence that was known and logging it again, to correct it, flags the case too. The flag could be kept for those made on or after the first day of the proof.
 - **How far back may a batch or a fix be dated?** Any distance. A recurrence with last year's date falls before the fix and resets nothing, and a case can be closed on batches from before it was opened. A limit, or a warning, needs a number of days.
 - **Do batch numbers have a fixed form?** None is assumed, so "LOT-41", "LOT 41" and "L0T 41" are three batches, and each counts. With a form, the others could be refused.
@@ -21,7 +20,7 @@
 4. Nobody approves a plan that they wrote or edited, whatever their role.
 5. An approval is for the plan that the manager saw. A plan that changes has to be approved again.
 6. A case can't be closed from a screen that didn't show every recurrence, voided or not. Voiding a recurrence never takes it off its case.
-7. A closed case whose symptom has come back is flagged.
+7. A closed case whose symptom has come back is flagged. While its machine is in use, its symptom can always be reported there.
 8. No batch counts twice, and none is dated in the future.
 9. Nothing is erased. A wrong batch is voided, with a reason. A closed case never changes, and each step of a case stays in its history, with who took it and when. Nothing is signed in someone else's name.
 10. Only people who were invited can see anything, and each can do only what their role allows:
@@ -43,6 +42,8 @@
 - A manager asks for 1 to 500 trouble-free batches.
 - A closed case is also flagged if voided batches leave it short of its proof, until other trouble-free ones make up for them.
 - A batch that a case was closed on reads "No longer counts" only if it has been voided, or the symptom has come back. Another trouble-free batch is listed only to take a voided one's place.
-- A machine or a symptom can be renamed until a batch or a case uses it. After that it can only be retired, which takes it off the forms. It can't be retired while it has an open case. A symptom that's already ticked stays on that form, and the batch is refused until it's restored or unticked.
+- A machine or a symptom can be renamed until a batch or a case uses it. After that it can only be retired, which takes it off the forms. It can't be retired while it has an open case.
+- On a machine that has a closed case about it, a retired symptom is still offered: on the batch form, for adding to a batch, and for a follow-up case. A canceled case doesn't keep it.
+- A symptom that's already ticked stays on the batch form. If it's no longer offered on that machine, the batch is refused until it's restored or unticked.
 - Only an admin can send a new invitation to someone who was invited as more than an operator.
 - "Today" is the date in the server's time zone. The batch form suggests it, but asks for the day if midnight passes while it's being filled in.

@@ -29,6 +29,7 @@ Of today's calls, so a new call needs claims of its own:
 - Approving goes through exactly when a plan is waiting, the caller may approve it, and their screen has the case's latest revision and recurrences. What's approved is the plan that was sent to that screen.
 - Closing goes through exactly when the case is "Ready to close", the caller may close it, and their screen is as fresh and listed every voided recurrence.
 - No batch or fix is dated after the server's today. A fix that's recorded on an approved plan isn't dated before the approval.
+- A symptom is accepted on a machine, whether in a new batch, in a logged one or for a new case, exactly when it isn't retired or that machine has a closed case about it. Each of those calls is proved to go through unless one of its other rules stops it, such as a retired machine or a number that's in use.
 - A machine or a symptom isn't renamed once a batch or a case uses it, or retired while it has an open case.
 
 Of what the server sends to a case's screen, the list of cases and the overview:
@@ -54,7 +55,7 @@ The proofs take Stet's store, sign-in and time zones on trust, and say nothing o
 - All that the page draws from the server's answers, and all that it sends, including which flags the overview shows, how many voided recurrences a closer is told of, and that a rewritten fix has its day confirmed.
 - The names of the machine and the symptoms beside a case or a batch, the order of a case's batches, which clean ones a closed case leaves out, the batches that led to a case, and that a follow-up is found if there is one.
 - That capitals, extra spaces and invisible characters don't make a batch number or a name a new one.
-- The log's search, each machine's recent run, and that what's retired can't be chosen.
+- The log's search, each machine's recent run, and which machines and symptoms the forms offer.
 - That strangers and disabled people see nothing, that only managers and admins see email addresses, and who may invite or disable people.
 - Lost replies, restarts, and people acting at once.
 - That the whole server agrees with a plain tally, on generated histories.

@@ -59,7 +59,7 @@ test "a symptom that's retired after it was ticked doesn't make a clean batch"
     site.mia.send(site.closing())
     tab = site.olga.open_tab("/batches")
     tab.type("Batch number", "B3")
-    tab.type("Made on machine", "Press")
+    tab.type("Made on machine", "Coater")
     tab.click("Capping")
     site.mia.send(Server.lists.set_retired(capping, true))
     test_tabs.wait(3s)
@@ -70,7 +70,7 @@ test "a symptom that's retired after it was ticked doesn't make a clean batch"
     site.mia.send(Server.lists.set_retired(capping, false))
     test_tabs.wait(3s)
     tab.click("Log batch")
-    expect site.status() == :came_back
+    expect tab.texts(css("tbody td"))[..4] == ["B3", "Mar 1, 2027", "Coater", "Capping"]
   })
 }
 

@@ -30,10 +30,13 @@ export mutation log(edit db: State, edit tx: Tx, zone: ServerZone, new: NewBatch
   claim if succeeds { new.made_on <= zone.to_local(tx.now).date }
 
   // Nothing but these can stop a batch from being logged.
-  claim succeeds == (lists.is_in_use(old db, :machine, new.machine_id)
-    and (every symptom in new.symptom_ids { lists.is_reportable(old db, new.machine_id, symptom) })
-    and new.made_on <= zone.to_local(tx.now).date
-    and is_free(old db, new.machine_id, unicode.trim(new.number)))
+  claim succeeds
+    == (lists.is_in_use(old db, new.machine_id)
+      and (every symptom in new.symptom_ids {
+        lists.is_reportable(old db, new.machine_id, symptom)
+      })
+      and new.made_on <= zone.to_local(tx.now).date
+      and is_free(old db, new.machine_id, unicode.trim(new.number)))
 
   // It's saved as it was reported.
   claim if succeeds {
@@ -54,14 +57,14 @@ export mutation log(edit db: State, edit tx: Tx, zone: ServerZone, new: NewBatch
     }
   }
 
-  lists.check_in_use(db, :machine, new.machine_id)
+  lists.check_machine(db, new.machine_id)
   if new.made_on > zone.to_local(tx.now).date {
     fail calls.invalid("A batch can't be dated in the future.", field: "made_on")
   }
 
   var sightings = List<Sighting>()
   for symptom_id in new.symptom_ids {
-    lists.check_in_use(db, :symptom, symptom_id)
+    lists.check_symptom(db, new.machine_id, symptom_id)
     sightings.push(Sighting { symptom_id, signed: sign(tx) })
   }
 

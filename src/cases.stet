@@ -24,14 +24,15 @@ export mutation open(
     }
   }
 
-  claim succeeds == (tx.role >= Role.investigator.rank()
-    and lists.is_in_use(old db, :machine, machine_id)
-    and lists.is_reportable(old db, machine_id, symptom_id)
-    and is_first)
+  claim succeeds
+    == (tx.role >= Role.investigator.rank()
+      and lists.is_in_use(old db, machine_id)
+      and lists.is_reportable(old db, machine_id, symptom_id)
+      and is_first)
 
   access.permit(tx.role, :investigate)
-  lists.check_in_use(db, :machine, machine_id)
-  lists.check_in_use(db, :symptom, symptom_id)
+  lists.check_machine(db, machine_id)
+  lists.check_symptom(db, machine_id, symptom_id)
   if db.cases.find(it => it.open, (machine_id, symptom_id)) is some((other, _)) {
     fail calls.invalid("{case_name(other)} is already open for that symptom on that machine.")
   }

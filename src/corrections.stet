@@ -34,15 +34,17 @@ export query record(user: User, db: State, id: Int) -> BatchRecord {
       byline: byline(db, it.signed),
     }),
     voiding: saved.voiding.map(it => Statement { text: it.reason, byline: byline(db, it.signed) }),
-    other_symptoms: lists.listed(db, :symptom)
-      .filter(it => not it.is_retired and not saved.shows(it.id)),
+    other_symptoms: lists.symptoms_on(db, saved.machine_id).filter(it => not saved.shows(it.id)),
     void_refusal: access.void_refusal(user.id, user.role, saved),
   }
 }
 
 // For a symptom that turns up after the batch was logged, as in the lab.
 export mutation add_symptom(edit db: State, edit tx: Tx, id: Int, symptom_id: Int) {
-  claim succeeds == ((old db).batches.row(id) is some(was) and was.voiding is none and lists.is_reportable(old db, was.machine_id, symptom_id))
+  claim succeeds
+    == ((old db).batches.row(id) is some(was)
+      and was.voiding is none
+      and lists.is_reportable(old db, was.machine_id, symptom_id))
   claim if succeeds { db.batches.row(id) is some(made) and made.shows(symptom_id) }
 
   // No closing record can hide a recurrence that's found after it.
@@ -62,7 +64,7 @@ export mutation add_symptom(edit db: State, edit tx: Tx, id: Int, symptom_id: In
 
   var saved = find(db, id)
   if saved.voiding is not none { fail calls.invalid("This batch has been voided.") }
-  lists.check_in_use(db, :symptom, symptom_id)
+  lists.check_symptom(db, saved.machine_id, symptom_id)
   if saved.shows(symptom_id) { return }
   saved.sightings.push(Sighting { symptom_id, signed: sign(tx) })
   db.batches.put(id, saved)

@@ -1,5 +1,5 @@
 // The lists of machines and symptoms, which a quality manager keeps.
-import calls { Edit }
+import calls { CallError, Edit }
 import unicode
 import server/backend { Tx, User }
 import ../share/case_names { case_name }
@@ -10,10 +10,20 @@ import ./evidence { Problem }
 import ./state { State }
 
 pub data Listed { key id: Int, name: EntryName, is_retired: Bool }
-pub data Lists { machines: List<Listed>, symptoms: List<Listed> }
+
+pub data Lists {
+  machines: List<Listed>,
+  symptoms: List<Listed>,
+  still_offered: List<Problem>,  // each retired symptom, with each machine that it's kept on
+}
 
 export query all(_user: User, db: State) -> Lists {
-  Lists { machines: listed(db, :machine), symptoms: listed(db, :symptom) }
+  (machines, symptoms) = (listed(db, :machine), listed(db, :symptom))
+  still_offered = symptoms
+    .filter(it => it.is_retired)
+    .flat_map(symptom => machines.map(it => Problem { machine_id: it.id, symptom_id: symptom.id }))
+    .filter(it => has_closed_case(db, it.machine_id, it.symptom_id))
+  Lists { machines, symptoms, still_offered }
 }
 
 // Gives them in the order of their names.
@@ -27,24 +37,47 @@ pub fn name_of(db: State, id: Int) -> Text {
   db.entries.get(id)?.name else panic("entries are never removed")
 }
 
-// Refuses an id that someone has chosen, unless it's of the right kind and hasn't been retired.
-pub fn check_in_use(db: State, kind: Kind, id: Int) {
-  if db.entries.get(id) is some(chosen) and chosen.kind == kind {
-    if chosen.is_retired {
-      fail calls.invalid("{chosen.name} has been retired. Ask a quality manager to restore it.")
-    }
-  } else {
-    fail calls.invalid("Choose a {kind.name} from the list.")
-  }
+// The symptoms that can be reported on a machine.
+pub fn symptoms_on(db: State, machine_id: Int) -> List<Listed> {
+  listed(db, :symptom).filter(it => not it.is_retired or has_closed_case(db, machine_id, it.id))
 }
 
-pub spec fn is_in_use(db: State, kind: Kind, id: Int) -> Bool {
-  db.entries.row(id) is some(listed) and listed.kind == kind and not listed.is_retired
+pub fn check_machine(db: State, id: Int) {
+  claim succeeds == is_in_use(db, id)
+
+  machine = chosen(db, :machine, id)
+  if machine.is_retired { fail retired(machine) }
+}
+
+// If nobody could report a closed case's symptom, that case would say for ever that its fix had
+// held.
+pub fn check_symptom(db: State, machine_id: Int, id: Int) {
+  claim succeeds == is_reportable(db, machine_id, id)
+
+  symptom = chosen(db, :symptom, id)
+  if symptom.is_retired and not has_closed_case(db, machine_id, id) { fail retired(symptom) }
+}
+
+fn has_closed_case(db: State, machine_id: Int, symptom_id: Int) -> Bool {
+  not db.cases.all_with_key(it => it.closed, (machine_id, symptom_id)).keys().is_empty()
+}
+
+fn chosen(db: State, kind: Kind, id: Int) -> Entry {
+  if db.entries.get(id) is some(found) and found.kind == kind { return found }
+  fail calls.invalid("Choose a {kind.name} from the list.")
+}
+
+fn retired(saved: Entry) -> CallError {
+  calls.invalid("{saved.name} has been retired. Ask a quality manager to restore it.")
+}
+
+pub spec fn is_in_use(db: State, machine_id: Int) -> Bool {
+  db.entries.row(machine_id) is some(listed) and listed.kind is :machine and not listed.is_retired
 }
 
 // Whether people have to be able to report this symptom on this machine.
 pub spec fn is_reportable(db: State, machine_id: Int, symptom_id: Int) -> Bool {
-  has_closed_case = any number: Int {
+  is_watched = any number: Int {
     db.cases.row(number) is some(saved)
       and saved.stage is :closed(_, _, _)
       and saved.problem == Problem { machine_id, symptom_id }
@@ -52,7 +85,7 @@ pub spec fn is_reportable(db: State, machine_id: Int, symptom_id: Int) -> Bool {
 
   db.entries.row(symptom_id) is some(listed)
     and listed.kind is :symptom
-    and (has_closed_case or not listed.is_retired)
+    and (is_watched or not listed.is_retired)
 }
 
 export mutation add(edit db: State, edit tx: Tx, kind: Kind, name: EntryName) -> Int {

@@ -163,6 +163,36 @@ test "a symptom stays retired on a machine that has only a canceled case about i
   })
 }
 
+type Meanwhile = retiring | reload | other_machine
+
+test "a closed case's retired symptom stays ticked, whatever happens meanwhile"
+    with scenarios, test_tabs {
+  meanwhile = each(Meanwhile.retiring, :reload, :other_machine)
+  play(() => {
+    site = closed_and_retired()
+    if meanwhile is :retiring { site.mia.send(Server.lists.set_retired(capping, false)) }
+    tab = site.olga.open_tab("/batches")
+    tab.type("Batch number", "C")
+    tab.type("Made on machine", "Press")
+    tab.click("Capping")
+    match meanwhile {
+      :retiring => site.mia.send(Server.lists.set_retired(capping, true))
+      :reload => tab.reload()
+      :other_machine => {
+        tab.type("Made on machine", "Coater")
+        tab.click("Log batch")
+        expect tab.has_text(css(".batch-form"), "Capping has been retired.")
+        tab.type("Made on machine", "Press")
+      }
+    }
+
+    test_tabs.wait(3s)
+    expect tab.is_checked("Capping")
+    tab.click("Log batch")
+    expect site.status() == :came_back
+  })
+}
+
 test "each form offers a symptom just where it's in use or has a closed case"
     with scenarios, test_tabs {
   set_time_limit(2m)

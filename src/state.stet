@@ -99,12 +99,17 @@ pub fn State.voided_on(self, machine_id: Int) -> List<Batch> {
 }
 
 // The key is the machine and the symptom.
-pub data CaseIndexes { open: store.Index<(Int, Int)>, not_canceled: store.Index<(Int, Int)> }
+pub data CaseIndexes {
+  open: store.Index<(Int, Int)>,
+  closed: store.Index<(Int, Int)>,
+  not_canceled: store.Index<(Int, Int)>,
+}
 
 pub CaseIndexes is store.Indexes<Int, Case> {
   fn add_keys(edit self, _number: Int, row: Case) {
     problem = (row.problem.machine_id, row.problem.symptom_id)
     if row.is_open() { @open.add_unique(problem) }
+    if row.stage is :closed(_, _, _) { @closed.add(problem) }
     if row.stage is not :canceled { @not_canceled.add(problem) }
   }
 }

@@ -3,11 +3,12 @@ import time { Date }
 import widgets/toasts
 import ../../src/batches { NewBatch }
 import ../../src/lists { Listed, Lists }
-import ./choices { EntrySelect }
+import ./choices { EntrySelect, in_use, is_offered }
 import ./layout { Field }
 
 pub view BatchForm(known: Lists, today: Date) {
   var last_machine_id: Int? = none
+  var machine_id: Int? = none
   var begun_on: Date? = none
 
   // If midnight passes while the form is being filled in, either day could be the right one.
@@ -36,8 +37,9 @@ pub view BatchForm(known: Lists, today: Date) {
       <EntrySelect
         label="Made on machine"
         name="machine_id"
-        entries={known.machines}
+        entries={in_use(known.machines)}
         initial={@last_machine_id}
+        on.choose={@machine_id = value}
       />
       <Field
         label="Date made"
@@ -50,7 +52,9 @@ pub view BatchForm(known: Lists, today: Date) {
     </div>
     <fieldset name="symptom_ids" class="checklist">
       <legend>"Tick any symptom that you saw"</legend>
-      for symptom in known.symptoms { <SymptomBox symptom={symptom}/> }
+      for symptom in known.symptoms {
+        <SymptomBox symptom={symptom} is_offered={is_offered(known, symptom, @machine_id)}/>
+      }
     </fieldset>
     <div class="last-line">
       <Field label="Note (optional)" name="note" autocomplete="off"/>
@@ -59,11 +63,11 @@ pub view BatchForm(known: Lists, today: Date) {
   </form>
 }
 
-// A box that's ticked stays if its symptom is retired, so that the batch can't pass for clean.
-view SymptomBox(symptom: Listed) {
+// A box that's ticked stays if it's no longer offered, so that the batch can't pass for clean.
+view SymptomBox(symptom: Listed, is_offered: Bool) {
   var is_ticked = false
 
-  if symptom.is_retired and not @is_ticked { return }
+  if not is_offered and not @is_ticked { return }
   <label>
     <input
       type="checkbox"

@@ -3,12 +3,15 @@ import router
 import ../../src/account
 import ../../src/cases
 import ../../src/lists
-import ./choices { EntrySelect }
+import ./choices { EntrySelect, in_use, is_offered }
 import ./layout { Shell }
 
 view NewCaseScreen(machine: Int? = none, symptom: Int? = none) at "/cases/new" in Shell {
   live me = await Server.account.me()
   live known = await Server.lists.all()
+  var chosen: Int? = none
+  live machine_id = if @chosen is none { machine } else { @chosen }
+  live symptoms = @known.symptoms.filter(it => is_offered(@known, it, @machine_id))
 
   <title>"Open a case"</title>
   <h1>"Open a case"</h1>
@@ -26,8 +29,14 @@ view NewCaseScreen(machine: Int? = none, symptom: Int? = none) at "/cases/new" i
     }
   >
     <div class="fields">
-      <EntrySelect label="Symptom" name="symptom_id" entries={@known.symptoms} initial={symptom}/>
-      <EntrySelect label="Machine" name="machine_id" entries={@known.machines} initial={machine}/>
+      <EntrySelect
+        label="Machine"
+        name="machine_id"
+        entries={in_use(@known.machines)}
+        initial={machine}
+        on.choose={@chosen = value}
+      />
+      <EntrySelect label="Symptom" name="symptom_id" entries={@symptoms} initial={symptom}/>
     </div>
     <div>
       <label>"What was seen?" <textarea name="description" required></textarea></label>
