@@ -1,0 +1,83 @@
+import test_tabs { css, role }
+import time { Date }
+import server/scenarios
+import ./factory { logging, plan_with, ready_case, refusal }
+import ./main { play }
+
+fn date(text: Str) -> Date { Date.parse(text) else panic("no such day") }
+
+test "a batch from over 30 days ago is only logged once its day is confirmed"
+    with scenarios, test_tabs {
+  play(() => {
+    tab = ready_case().olga.open_tab("/batches")
+    tab.type("Made on machine", "Press")
+    for (number, made_on) in [("30 days", "2027-01-30"), ("31 days", "2027-01-29")] {
+      tab.type("Batch number", number)
+      tab.type("Date made", made_on)
+      tab.click("Log batch")
+      expect tab.texts(css("tbody .code")) == ["B", "A", "30 days"]
+    }
+
+    expect tab.has_text(role(:dialog), "Jan 29, 2027")
+    expect tab.has_text(role(:dialog), "That day was 31 days ago.")
+    tab.click("Yes, that's the day")
+    expect tab.texts(css("tbody .code")) == ["B", "A", "30 days", "31 days"]
+    expect tab.value("Batch number") == ""
+  })
+}
+
+test "a recurrence with last year's date is corrected, and resets the count"
+    with scenarios, test_tabs {
+  play(() => {
+    site = ready_case()
+    tab = site.olga.open_tab("/batches")
+    tab.type("Batch number", "BAD")
+    tab.type("Made on machine", "Press")
+    tab.type("Date made", "2026-02-20")
+    tab.click("Capping")
+    tab.click("Log batch")
+    expect tab.texts(css("tbody .code")) == ["B", "A"]
+    expect tab.has_text(role(:dialog), "That day was 374 days ago.")
+    tab.click("Change the day")
+    expect tab.value("Batch number") == "BAD" and tab.is_checked("Capping")
+    expect tab.value("Date made") == "2026-02-20"
+
+    tab.type("Date made", "2027-02-20")
+    tab.click("Log batch")
+    expect tab.texts(css("tbody .code")) == ["BAD", "B", "A"]
+    expect site.file().row.progress.count == 0
+  })
+}
+
+test "a call with an old day and no confirmation saves nothing" with scenarios {
+  play(() => {
+    site = ready_case()
+    expect refusal(site.olga, logging("C", date("0027-02-20"))) == "That day was 730,494 days ago."
+    expect site.olga.send(logging("C", date("2027-02-20"))) == 3
+  })
+}
+
+test "a fix is only moved to an old day once that's confirmed, and isn't asked about again"
+    with scenarios, test_tabs {
+  play(() => {
+    site = ready_case()
+    (approved, tab) = (site.file(), site.ian.open_tab("/cases/1"))
+    tab.click("Revise the plan")
+    tab.type("Day the fix was made", "2026-02-10")
+    tab.click("Submit for approval")
+    expect site.file() == approved
+    expect tab.has_text(role(:dialog), "That day was 384 days ago.")
+    tab.click("Change the day")
+    expect site.file() == approved and tab.value("Day the fix was made") == "2026-02-10"
+
+    tab.click("Submit for approval")
+    tab.click("Yes, that's the day")
+    expect site.status() == :awaiting_approval
+    expect site.file().plan == plan_with("New punches", date("2026-02-10"))
+
+    tab.click("Revise the plan")
+    tab.type("Cause", "Rust")
+    tab.click("Submit for approval")
+    expect site.file().plan?.cause == "Rust" and site.file().plan?.fixed_on == date("2026-02-10")
+  })
+}
