@@ -4,6 +4,7 @@ import time { Date }
 import unicode
 import server/backend { Now, ServerZone, Tx, User }
 import ./batch { Batch, Sighting }
+import ./days
 import ./evidence
 import ./lists
 import ./progress
@@ -25,7 +26,7 @@ pub data NewBatch {
 // The date at the factory, which a device's own clock may not agree with.
 export query today(_user: User, now: Now, zone: ServerZone) -> Date { zone.to_local(now).date }
 
-export mutation log(edit db: State, edit tx: Tx, zone: ServerZone, new: NewBatch) -> Int {
+export mutation log(edit db: State, edit tx: Tx, zone: ServerZone, new: NewBatch, confirmed_day: Date? = none) -> Int {
   // No batch is dated in the future.
   claim if succeeds { new.made_on <= zone.to_local(tx.now).date }
 
@@ -36,6 +37,7 @@ export mutation log(edit db: State, edit tx: Tx, zone: ServerZone, new: NewBatch
         lists.is_reportable(old db, new.machine_id, symptom)
       })
       and new.made_on <= zone.to_local(tx.now).date
+      and days.is_sure(new.made_on, zone.to_local(tx.now).date, confirmed_day)
       and is_free(old db, new.machine_id, unicode.trim(new.number)))
 
   // It's saved as it was reported.

@@ -1,8 +1,13 @@
+import calls { Edit, Seen }
 import test_tabs { css, role }
 import time { Date }
 import server/scenarios
-import ./factory { logging, plan_with, ready_case, refusal }
-import ./main { play }
+import ./account { signed_in }
+import ./batches { NewBatch }
+import ./factory { logging, march, open_case, plan_with, press, ready_case, refusal }
+import ./main { play, play_in_zone }
+import ./plans
+import ./case_file
 
 fn date(text: Str) -> Date { Date.parse(text) else panic("no such day") }
 
@@ -79,5 +84,43 @@ test "a fix is only moved to an old day once that's confirmed, and isn't asked a
     tab.type("Cause", "Rust")
     tab.click("Submit for approval")
     expect site.file().plan?.cause == "Rust" and site.file().plan?.fixed_on == date("2026-02-10")
+  })
+}
+
+type Way = batch | plan | fix
+
+test "each call takes a day from over 30 days ago only with that very day confirmed"
+    with scenarios {
+  set_time_limit(2m)
+  (way, days_ago) = (each(Way.all), each(30, 31))
+  play_in_zone("JST-9", () => {
+    site = open_case()
+    site.approve(plan_with("New punches"), 2)
+    scenarios.move_clock(scenarios.day * 40 + 7h)  // It's then a day later in Japan than in UTC.
+    ian = signed_in("ian")
+    day = date("2027-04-11").plus_days(-days_ago) else panic("no such day")
+    before = ian.send(Server.case_file.get(1))
+    new = NewBatch { number: "B1", machine_id: press, made_on: day, symptom_ids: Set(), note: "" }
+    for confirmed in [none, some(march(1)), some(day)] {
+      why = match way {
+        :batch => refusal(ian, Server.batches.log(new, confirmed))
+        :plan => refusal(
+          ian,
+          Server.plans.write(
+            1,
+            Edit.of(before.plan, some(plan_with("New punches", day))),
+            confirmed,
+          ),
+        )
+        :fix => refusal(ian, Server.plans.record_fix(Seen.of(before.review), day, confirmed))
+      }
+
+      if days_ago == 30 or confirmed == day {
+        expect why == ""
+        return
+      }
+
+      expect why == "That day was 31 days ago."
+    }
   })
 }

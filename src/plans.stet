@@ -5,6 +5,7 @@ import server/backend { ServerZone, Tx }
 import ./access
 import ./case { Approval, Case, Plan, Target }
 import ./cases { Review }
+import ./days
 import ./prose { Prose }
 import ./roles { Role }
 import ./signature { sign }
@@ -17,10 +18,17 @@ export mutation write(
   zone: ServerZone,
   number: Int,
   change: Edit<Plan?>,
+  confirmed_day: Date? = none,
 ) -> Plan? {
   // No fix is dated in the future.
   claim if succeeds and db.cases.row(number) is some(written) and written.fix() is some(fix) {
     fix.made_on <= zone.to_local(tx.now).date
+  }
+
+  // A fix is only given an old day that has been confirmed.
+  claim if succeeds and db.cases.row(number)?.plan()?.fixed_on is some(day) {
+    (old db).cases.row(number)?.plan()?.fixed_on == day
+      or days.is_sure(day, zone.to_local(tx.now).date, confirmed_day)
   }
 
   access.permit(tx.role, :investigate)
@@ -86,7 +94,10 @@ export mutation record_fix(
   zone: ServerZone,
   seen: Seen<Review>,
   fixed_on: Date,
+  confirmed_day: Date? = none,
 ) {
+  claim if succeeds { days.is_sure(fixed_on, zone.to_local(tx.now).date, confirmed_day) }
+
   // The day that's saved is from that of the approval up to today.
   claim if succeeds {
     db.cases.row(seen.value.number)?.stage is some(:approved(dated, given))
