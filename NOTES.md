@@ -6,7 +6,6 @@
 - **Is a batch with a different symptom "trouble-free"?** For this case, yes, since the brief resets the count only for the same symptom. The case lists the other symptom beside the batch.
 - **May a manager close a case whose plan they wrote?** Yes, once someone else has approved the plan and the proof is in.
 - **Should a closed case be flagged by a recurrence from before its proof?** It is, if that's logged after the closing, though an open case would keep its count. So voiding a recurrence that was known and logging it again, to correct it, flags the case too. The flag could be kept for those made on or after the first day of the proof.
-- **How far back may a batch or a fix be dated?** Any distance. A recurrence with last year's date falls before the fix and resets nothing, and a case can be closed on batches from before it was opened. A limit, or a warning, needs a number of days.
 - **Do batch numbers have a fixed form?** None is assumed, so "LOT-41", "LOT 41" and "L0T 41" are three batches, and each counts. With a form, the others could be refused.
 - **May two accounts have the same name?** Yes, and a signature shows only the name, so a manager could invite an operator under a colleague's. An admin can also approve their own plan from a second account. Names could be made unique, and a manager's role could take two admins to give.
 - **Should an invitation end when its sender is disabled?** It doesn't, so an admin who leaves can come back by one that they sent to themselves, unless it's withdrawn under People.
@@ -38,6 +37,8 @@
 - A case lists each voided batch that would otherwise be a recurrence, whenever it was voided, with its number, its day, and who voided it, when and why. Whoever is about to close the case is told how many there are. They reset nothing and flag nothing, and one manager may void them.
 - A symptom on a machine has one open case at a time. If it comes back after a case has closed, an investigator opens a follow-up case. The closed one stays flagged, with a count of zero, and links to it.
 - A plan can be approved before the fix is made. The day of the fix is then recorded later, and can't be earlier than the day of the approval. A fix is never dated in the future.
+- A day more than 30 days before today is saved only once the person has been told how many days ago it was, and has confirmed that very day. Until then the form keeps what was typed. This is for a batch's day, and for a fix's day when it's entered or changed.
+- A case may close on batches from before it was opened.
 - Whoever rewrites a fix and leaves its day as it was has to confirm that day on the form.
 - A manager asks for 1 to 500 trouble-free batches.
 - A closed case is also flagged if voided batches leave it short of its proof, until other trouble-free ones make up for them.

@@ -29,6 +29,7 @@ Of today's calls, so a new call needs claims of its own:
 - Approving goes through exactly when a plan is waiting, the caller may approve it, and their screen has the case's latest revision and recurrences. What's approved is the plan that was sent to that screen.
 - Closing goes through exactly when the case is "Ready to close", the caller may close it, and their screen is as fresh and listed every voided recurrence.
 - No batch or fix is dated after the server's today. A fix that's recorded on an approved plan isn't dated before the approval.
+- A batch or a fix is only given a day more than 30 days before today if the call confirms that very day.
 - A symptom is accepted on a machine, whether in a new batch, in a logged one or for a new case, exactly when it isn't retired or that machine has a closed case about it. Each of those calls is proved to go through unless one of its other rules stops it, such as a retired machine or a number that's in use.
 - A machine or a symptom isn't renamed once a batch or a case uses it, or retired while it has an open case.
 
@@ -42,7 +43,7 @@ Of what the server sends to a case's screen, the list of cases and the overview:
 - It also lists, once each, exactly the voided batches that would otherwise be recurrences, with their number and day, and who voided them, when and why. So a batch that had the symptom after the fix is always on the screen, voided or not.
 - Just the recurrences read "Recurrence". Those that read "Counts" are proof, and are as many as the count. "Lost to a reset" takes a recurrence on that day or a later one. "No longer counts" is only for a batch that the case was closed on, once it's voided or the symptom has come back.
 
-The proofs take Stet's store, sign-in and time zones on trust, and say nothing of a call that panics, which saves nothing. They go by what people enter, so they can't tell that a date is wrong, that two accounts are one person's, or that two batch numbers mean the same batch.
+The proofs take Stet's store, sign-in and time zones on trust, and say nothing of a call that panics, which saves nothing. They go by what people enter, so they can't tell that two accounts are one person's, or that two batch numbers mean the same batch. A wrong date within 30 days of today can't be noticed, and nor can an older one that someone confirms.
 
 ## What's checked as it runs
 
@@ -53,6 +54,7 @@ The proofs take Stet's store, sign-in and time zones on trust, and say nothing o
 
 - That the other steps go through when they're allowed, and save the words that were typed.
 - All that the page draws from the server's answers, and all that it sends, including which flags the overview shows, how many voided recurrences a closer is told of, and that a rewritten fix has its day confirmed.
+- That a day is only confirmed by someone who has been told how many days ago it was, and that nobody is asked about a fix's day that's recent or unchanged.
 - The names of the machine and the symptoms beside a case or a batch, the order of a case's batches, which clean ones a closed case leaves out, the batches that led to a case, and that a follow-up is found if there is one.
 - That capitals, extra spaces and invisible characters don't make a batch number or a name a new one.
 - The log's search, each machine's recent run, and which machines and symptoms the forms offer.

@@ -26,7 +26,13 @@ pub data NewBatch {
 // The date at the factory, which a device's own clock may not agree with.
 export query today(_user: User, now: Now, zone: ServerZone) -> Date { zone.to_local(now).date }
 
-export mutation log(edit db: State, edit tx: Tx, zone: ServerZone, new: NewBatch, confirmed_day: Date? = none) -> Int {
+export mutation log(
+  edit db: State,
+  edit tx: Tx,
+  zone: ServerZone,
+  new: NewBatch,
+  confirmed_day: Date? = none,
+) -> Int {
   // No batch is dated in the future.
   claim if succeeds { new.made_on <= zone.to_local(tx.now).date }
 
@@ -60,7 +66,8 @@ export mutation log(edit db: State, edit tx: Tx, zone: ServerZone, new: NewBatch
   }
 
   lists.check_machine(db, new.machine_id)
-  if new.made_on > zone.to_local(tx.now).date {
+  factory_day = zone.to_local(tx.now).date
+  if new.made_on > factory_day {
     fail calls.invalid("A batch can't be dated in the future.", field: "made_on")
   }
 
@@ -72,6 +79,7 @@ export mutation log(edit db: State, edit tx: Tx, zone: ServerZone, new: NewBatch
 
   id = db.batches.size() + 1
   number = free_number(db, new.machine_id, new.number)
+  days.check_sure(new.made_on, factory_day, confirmed_day)
   db.batches.insert(id, Batch {
     id,
     number,
@@ -95,6 +103,8 @@ spec fn is_free(db: State, machine_id: Int, number: Str) -> Bool {
 
 // Returns the number as it's to be saved, unless it's already logged on this machine.
 fn free_number(db: State, machine_id: Int, typed: Str) -> Text {
+  claim succeeds == is_free(db, machine_id, unicode.trim(typed))
+
   number = unicode.trim(typed)
   same = db.batches.all_with_key(it => it.number, batch.number_key(machine_id, number)).values()
   if same.first() is some(other) {

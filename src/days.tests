@@ -87,6 +87,26 @@ test "a fix is only moved to an old day once that's confirmed, and isn't asked a
   })
 }
 
+test "a fix that's recorded over 30 days late has its day confirmed, and not by Enter alone"
+    with scenarios, test_tabs {
+  play(() => {
+    site = open_case()
+    site.approve(plan_with("New punches"), 2)
+    scenarios.move_clock(scenarios.day * 40)
+    tab = signed_in("ian").open_tab("/cases/1")
+    tab.type("Fix made on", "2027-03-02")
+    tab.press_in("Fix made on", "enter")
+    expect tab.has_text(role(:dialog), "That day was 39 days ago.")
+    test_tabs.wait(1s)
+    tab.press("enter")
+    expect tab.value("Fix made on") == "2027-03-02"
+
+    tab.click("Record the fix")
+    tab.click("Yes, that's the day")
+    expect tab.texts(css(".facts dd"))[3] == "Mar 2, 2027"
+  })
+}
+
 type Way = batch | plan | fix
 
 test "each call takes a day from over 30 days ago only with that very day confirmed"

@@ -34,7 +34,11 @@ export mutation write(
   access.permit(tx.role, :investigate)
   var saved = cases.find_open(db, number)
   plan = change.over(saved.plan()) else fail calls.invalid("Write the cause and the fix.")
-  if plan.fixed_on is some(day) { check_has_come(day, zone.to_local(tx.now).date) }
+  if plan.fixed_on is some(day) {
+    today = zone.to_local(tx.now).date
+    check_has_come(day, today)
+    if saved.plan()?.fixed_on != day { days.check_sure(day, today, confirmed_day) }
+  }
 
   // Saving the same plan again keeps its approval, but one that was sent back is proposed afresh.
   if saved.plan() == plan and saved.stage is not :sent_back(_, _) { return plan }
@@ -96,7 +100,9 @@ export mutation record_fix(
   fixed_on: Date,
   confirmed_day: Date? = none,
 ) {
-  claim if succeeds { days.is_sure(fixed_on, zone.to_local(tx.now).date, confirmed_day) }
+  claim if succeeds {
+    days.is_sure(fixed_on, zone.to_local(tx.now).date, confirmed_day)
+  }
 
   // The day that's saved is from that of the approval up to today.
   claim if succeeds {
@@ -112,7 +118,8 @@ export mutation record_fix(
     fail calls.invalid("The fix is already recorded. To change its day, revise the plan.")
   }
 
-  check_has_come(fixed_on, zone.to_local(tx.now).date)
+  today = zone.to_local(tx.now).date
+  check_has_come(fixed_on, today)
   if fixed_on < zone.to_local(approval.signed.at).date {
     fail calls.invalid(
       "That's before the approval. Put the day in the plan, to have it approved too.",
@@ -120,6 +127,7 @@ export mutation record_fix(
     )
   }
 
+  days.check_sure(fixed_on, today, confirmed_day)
   fixed = Plan { ..plan, fixed_on }
   cases.save(edit db, tx, Case { ..saved, stage: :approved(fixed, approval) }, :fixed(fixed_on))
 }

@@ -59,10 +59,11 @@ def invite_investigator(admin):
 def log_batches(person, machine, symptoms):
     """Logs one for each day. The nth symptom is seen once, on day 50n."""
     for day in range(DAYS):
-        person.call("batches/log", new={
+        made_on = str(FIRST_DAY + datetime.timedelta(day))
+        person.call("batches/log", confirmed_day=made_on, new={
             "number": f"B{day}",
             "machine_id": machine,
-            "made_on": str(FIRST_DAY + datetime.timedelta(day)),
+            "made_on": made_on,
             "symptom_ids": [symptom for n, symptom in enumerate(symptoms) if day == 50 * n],
             "note": "",
         })
@@ -71,7 +72,7 @@ def log_batches(person, machine, symptoms):
 def open_approved_case(admin, ian, machine, symptom):
     number = ian.call("cases/open", machine_id=machine, symptom_id=symptom, description="Seen")
     plan = {"cause": "c" * 2000, "fix": "f" * 2000, "fixed_on": str(FIRST_DAY)}
-    ian.call("plans/write", number=number, change={"was": None, "now": plan})
+    ian.call("plans/write", number=number, change={"was": None, "now": plan}, confirmed_day=str(FIRST_DAY))
     admin.call("plans/approve", seen=admin.call("case_file/get", number=number)["review"], target=500)
 
 

@@ -4,6 +4,7 @@ import widgets/toasts
 import ../../src/batches { NewBatch }
 import ../../src/lists { Listed, Lists }
 import ./choices { EntrySelect, in_use, is_offered }
+import ./day_question { save_or_ask }
 import ./layout { Field }
 
 pub view BatchForm(known: Lists, today: Date) {
@@ -14,11 +15,13 @@ pub view BatchForm(known: Lists, today: Date) {
   // If midnight passes while the form is being filled in, either day could be the right one.
   live suggested_day = if (@begun_on else today) == today { "{today}" } else { "" }
 
-  fn save(new: NewBatch) {
-    _ = await Server.batches.log(new)
+  fn save(new: NewBatch) -> Bool {
+    is_saved = await save_or_ask(new.made_on, day => { _ = await Server.batches.log(new, day) })
+    if not is_saved { return false }
     @last_machine_id = new.machine_id
     @begun_on = none
     toasts.show("Batch {new.number} is logged.", kind: :success)
+    true
   }
 
   // allow(unchecked-edit): This adds a batch, and only suggests its machine and its date.
@@ -27,9 +30,10 @@ pub view BatchForm(known: Lists, today: Date) {
     aria-label="Log a batch"
     on.input={@begun_on = @begun_on else today}
     on.submit={
-      await save(form)
-      form.reset()
-      Window.focus("batch-number")
+      if await save(form) {
+        form.reset()
+        Window.focus("batch-number")
+      }
     }
   >
     <div class="fields">

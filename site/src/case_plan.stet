@@ -1,10 +1,14 @@
 // A case's problem and its plan, and the form in which an investigator writes that.
+import calls { Edit }
 import editing { Draft }
+import form_state
 import locale
 import time { Date }
 import ../../src/batch_log { BatchRow }
+import ../../src/case { Plan }
 import ../../src/case_file { CaseFile }
 import ../../src/plans
+import ./day_question { save_or_ask }
 import ./parts { Signed }
 import ./wording
 
@@ -66,14 +70,17 @@ view PlanForm(file: CaseFile, today: Date, on.close) {
   var draft = Draft.of(file.plan)
   live is_other_fix = @draft.fix.text() != (file.plan?.fix else "")
 
+  fn save(change: Edit<Plan?>) -> Bool {
+    await save_or_ask(form_state.typed(change)?.fixed_on, day => {
+      _ = await Server.plans.write(file.row.number, change, day)
+    })
+  }
+
   <form
     class="card full-width"
     edits={edit @draft}
     key={file.row.number}
-    on.submit={
-      await Server.plans.write(file.row.number, form)
-      on.close()
-    }
+    on.submit={if await save(form) { on.close() }}
   >
     <div>
       <label>"Cause" <textarea value={edit @draft.cause} required autofocus></textarea></label>

@@ -9,6 +9,7 @@ import ../../src/case_file { CaseFile }
 import ../../src/closing
 import ../../src/plans
 import ./case_parts { needs_follow_up, new_case_link }
+import ./day_question { save_or_ask }
 import ./layout { Field }
 import ./parts { ReasonButton }
 import ./wording
@@ -28,6 +29,13 @@ pub view NextStep(file: CaseFile, duties: [Duty], today: Date) {
     }
   }
 
+  fn record_fix(fixed_on: Date) {
+    _ = await save_or_ask(
+      fixed_on,
+      day => await Server.plans.record_fix(@decision.seen, fixed_on, day),
+    )
+  }
+
   <div class="card next-step is-{@status.name}">
     <div class="words">
       <h2>{wording.headline(@status)}</h2>
@@ -44,7 +52,8 @@ pub view NextStep(file: CaseFile, duties: [Duty], today: Date) {
         </form>
       }
       if @status is :awaiting_fix and duties.has(:investigate) {
-        <form on.submit={await Server.plans.record_fix(@decision.seen, form)}>
+        // allow(unchecked-edit): This only suggests today, and its call takes the decision.
+        <form on.submit={await record_fix(form)}>
           <Field
             label="Fix made on"
             name="fixed_on"
