@@ -1,5 +1,5 @@
 import test_tabs { open_tab }
-import server/scenarios { TestClient, anonymous, checkpoint }
+import server/scenarios { TestClient, anonymous, checkpoint, kill, start, wait }
 import ./account { mailed_code, signed_in }
 import ./main { play }
 import ./people
@@ -72,5 +72,63 @@ test "a manager can't take away a role by inviting someone again" with scenarios
     admin.send(inviting)
     mia.send(inviting)
     expect admin.send(Server.people.list()).map(it => it.role) == [:admin, :manager, :operator]
+  })
+}
+
+// ## How long an invitation lasts
+
+// Returns the code in their link.
+fn invite_by(sender: TestClient, name: Str, role: Role) -> Text {
+  since = checkpoint()
+  sender.send(Server.people.invite(name, "{name}@example.com", role))
+  mailed_code(name, since)
+}
+
+fn is_accepted(code: Str) -> Bool {
+  anonymous().send(Server.reset.set_password(code, "a-password")) catch e {
+    expect e.code == "bad-link"
+    return false
+  }
+
+  true
+}
+
+test "a disabled admin's invitation ends for good, but the person can be invited again"
+    with scenarios {
+  play(() => {
+    (admin, (ada, ada_id)) = (signed_in("admin"), invited("ada", :admin))
+    expect is_accepted(invite_by(ada, "early", :admin))
+    link = invite_by(ada, "spare", :admin)
+    admin.send(Server.people.set_disabled(ada_id, true))
+    expect not is_accepted(link)
+    kill()
+    start([])
+    expect not is_accepted(link)
+    admin.send(Server.people.set_disabled(ada_id, false))
+    expect not is_accepted(link)
+
+    // Someone who has lost a live invitation can ask for another link.
+    wait(11m)
+    since = checkpoint()
+    for name in ["spare", "early"] {
+      anonymous().send(Server.reset.send_link("{name}@example.com"))
+    }
+
+    _ = mailed_code("early", since)
+    wait(20s)
+    expect since.outgoing_calls("MAIL").size == 1
+
+    expect is_accepted(invite_by(admin, "spare", :operator))
+    expect ["early", "spare"].map(name => signed_in(name).send(Server.account.me()).role)
+      == [:admin, :operator]
+  })
+}
+
+test "an admin who is made a manager keeps only their invitations of operators" with scenarios {
+  play(() => {
+    (ada, ada_id) = invited("ada", :admin)
+    (spare, olga) = (invite_by(ada, "spare", :admin), invite_by(ada, "olga", :operator))
+    signed_in("admin").send(Server.people.set_role(ada_id, :manager))
+    expect not is_accepted(spare) and is_accepted(olga)
   })
 }
