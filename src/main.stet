@@ -11,6 +11,7 @@ import server/config
 import server/earlier_pages
 import server/http
 import server/members
+import server/password_reset
 import server/saved_state
 import ./people
 import ./routes
@@ -18,6 +19,9 @@ import ./state { database }
 
 // Every change of role goes through the one function that's proved to take an admin.
 claim never uses members.set_role except [people.set_role]
+
+// Every invitation goes through the one function that records who sent it.
+claim never uses password_reset.invite except [people.Invitation.save]
 
 fn main() {
   system.private_file_modes()  // so that this machine's other users can't read what it saves

@@ -74,6 +74,7 @@ Invitation is backend.Change {
     }
 
     db.names.put(member.id, @name)
+    db.senders.put(member.id, staff.id)
   }
 }
 
@@ -81,6 +82,7 @@ Invitation is backend.Change {
 export mutation withdraw(staff: Staff, edit db: State, edit tx: Tx, id: Text) {
   members.withdraw_invitation(edit tx, id, members.as_staff(staff), database)
   db.names.remove(id)
+  db.senders.remove(id)
 }
 
 export mutation set_role(staff: Staff, edit _db: State, edit tx: Tx, id: Text, role: Role) {

@@ -132,3 +132,75 @@ test "an admin who is made a manager keeps only their invitations of operators" 
     expect not is_accepted(spare) and is_accepted(olga)
   })
 }
+
+type Sender = ada | bo
+type Invitee = x | y
+
+type Move =
+  | invite(Sender, Invitee, Role)
+  | set_role(Sender, Role)
+  | disable(Sender)
+  | enable(Sender)
+  | promote(Invitee)
+  | accept(Invitee)
+
+type Moves = List<Move> where 6 <= it.size <= 12
+
+data Link { code: Text, sender: Sender, role: Role }
+
+fn could_send(sender: Role, invitee: Role) -> Bool {
+  sender is :admin or (sender is :manager and invitee is :operator)
+}
+
+test "a link works just while its last sender has always been able to send it" (moves: Moves)
+    with scenarios {
+  set_time_limit(5m)
+  play(() => {
+    (admin, ids) = (signed_in("admin"), [invited("ada", :admin).1, invited("bo", :manager).1])
+    var ranks = [Role.admin, :manager], disabled = Set<Sender>()
+    var live = Map<Invitee, Link>(), joined = Set<Invitee>(), codes = List<Text>()
+    first: List<Move> = [:invite(:ada, :x, :admin), :invite(:bo, :y, :operator)]
+    for move in first + moves {
+      match move {
+        :invite(sender, invitee, role) => {
+          rank = ranks[Int(sender)]
+          if disabled.has(sender) or joined.has(invitee) { continue }
+          if not could_send(rank, role) or not could_send(rank, live.get(invitee)?.role else role) {
+            continue
+          }
+
+          codes.push(invite_by(signed_in(sender.name), invitee.name, role))
+          live[invitee] = Link { code: codes[codes.size - 1], sender, role }
+        }
+        :set_role(sender, role) => {
+          admin.send(Server.people.set_role(ids[Int(sender)], role))
+          ranks[Int(sender)] = role
+          live.retain((_, link) => link.sender != sender or could_send(role, link.role))
+        }
+        :disable(sender) => {
+          admin.send(Server.people.set_disabled(ids[Int(sender)], true))
+          disabled.add(sender)
+          live.retain((_, link) => link.sender != sender)
+        }
+        :enable(sender) => {
+          admin.send(Server.people.set_disabled(ids[Int(sender)], false))
+          _ = disabled.swap_remove(sender)
+        }
+        :promote(invitee) => if edit live.get(invitee) is some(link) {
+          admin.send(Server.people.set_role(id_of(admin, invitee.name), :investigator))
+          link.role = :investigator
+        }
+        :accept(invitee) => if live.swap_remove(invitee) is some(link) {
+          expect is_accepted(link.code)
+          joined.add(invitee)
+        }
+      }
+    }
+
+    for code in codes {
+      expect is_accepted(code) == live.any((_, link) => link.code == code)
+    }
+
+    for invitee in joined { _ = signed_in(invitee.name).send(Server.account.me()) }
+  })
+}

@@ -9,12 +9,18 @@ pub State is saved_state.Stored {
 
   fn rules(before: State, after: State, edit tx: saved_state.Tx) {
     // A new table won't compile until it's listed here.
-    State { names, entries, batches, cases, history } = after
+    State { names, senders, entries, batches, cases, history } = after
     is_manager = tx.role >= Role.manager.rank()
     is_investigator = tx.role >= Role.investigator.rank()
 
     own_name = names.all_changes(before.names, (id, _, _) => id == tx.user_id)
     tx.guard_rule("only a manager can set someone else's name", own_name or is_manager)
+
+    // Disabling someone changes no row here, so this reads them all. Only unused ones are kept.
+    tx.guard_rule(
+      "no invitation outlasts its sender's right to send it",
+      senders.all().to_list().all(((id, sender_id)) => is_backed(tx.members, id, sender_id)),
+    )
 
     lists_are_kept = tx.keeps_rule(
       "only a manager changes the lists, and nothing is taken off them",
@@ -139,6 +145,18 @@ pub State is saved_state.Stored {
       after.is_valid()
     }
   }
+}
+
+// An admin may give an invitee a role that the sender couldn't, so the two roles are only compared
+// when the sender is given one.
+fn is_backed(accounts: members.Members, invitee_id: Str, sender_id: Str) -> Bool {
+  (some(invitee), some(sender)) =
+    (accounts.get(invitee_id), accounts.get(sender_id)) else return false
+  has_new_role = accounts.new_roles().any(it => it.id == sender_id)
+  is_for_admins = has_new_role and invitee.role > Role.operator.rank()
+  invitee.invited
+    and not sender.disabled
+    and sender.role >= if is_for_admins { Role.admin.rank() } else { Role.manager.rank() }
 }
 
 fn is_new_batch(new: Batch, signed: Signature) -> Bool {

@@ -20,6 +20,10 @@ pub type UserName = Text
 // number is one more than their table's size.
 pub type State {
   pub names: store.Table<Text, UserName> = store.Table(),  // by user id
+
+  // Who last sent each unused invitation, by the invitee's id. Those from before this table was
+  // added have no row.
+  pub senders: store.Table<Text, Text> = store.Table(),
   pub entries: store.Table<Int, Entry, store.InMemory, EntryIndexes> = store.Table(),
   pub batches: store.Table<Int, Batch, store.InMemory, BatchIndexes> = store.Table(),
   pub cases: store.Table<Int, Case, store.InMemory, CaseIndexes> = store.Table(),

@@ -18,6 +18,32 @@ test "only a manager can set someone else's name" {
   expect is_allowed(State {}, "mia", :manager, db => db.names.put("ann", "Ann"))
 }
 
+// Whether a change may keep an invitation, if it leaves the sender and the invitee like this.
+fn may_keep_invitation(sender: Role, invitee: Role, is_disabled: Bool) -> Bool {
+  var db = State {}, tx = saved_state.fake_tx("admin", Moment.epoch(), Role.admin.rank())
+  ids = [("ada", sender), ("spare", invitee)].map(((name, role)) => {
+    added = members.add_account(edit tx, "{name}@example.com", members.no_password(), database)
+    members.set_role(edit tx, added.id, role.rank(), members.allowed_by_app(), database)
+    copy added.id
+  })
+
+  if is_disabled {
+    members.disable(edit tx, ids[0], members.allowed_by_app(), database)
+  }
+
+  db.senders.put(ids[1], ids[0])
+  saved_state.run_rules(db, db, edit tx)
+  tx.broken_rule is none
+}
+
+test may_keep_invitation {
+  :admin, :admin, false           => true
+  :admin, :operator, true         => false
+  :manager, :operator, false      => true
+  :manager, :investigator, false  => false
+  :investigator, :operator, false => false
+}
+
 test "only a manager changes the lists, and nothing is taken off them" {
   var before = State {}
   before.entries.put(1, Entry { kind: :machine, name: "Press" })
