@@ -120,7 +120,8 @@ test "a case's status and count agree with a tally on paper" (actions: Actions) 
           edit line = paper.lines[at]
           expect refusal(site.mia, call)
             == if line.is_void { "This batch has been voided." } else { "" }
-          if action is :void(_) { line.is_void = true } else { line.is_faulty = true }
+          if action is :void(_) { line.is_void = true }
+          if not line.is_void { line.is_faulty = true }
         }
         :look => if paper.closed_at is none {
           (closing, paper.faults_seen) = (site.closing(), paper.faults())
