@@ -48,6 +48,7 @@ The proofs take Stet's store, sign-in and time zones on trust, and say nothing o
 ## What's checked as it runs
 
 - On every save, the store checks that no batch is logged under a number that's in use on its machine, that no symptom has two open cases on a machine, that no name is added to a list twice, and that only a manager or an admin sets someone else's name.
+- It also checks that no unused invitation is left whose sender is disabled, or has been given a role that couldn't send it. Invitations from before senders were recorded aren't covered, so withdraw any under People that shouldn't stand.
 - Some proofs need each batch and case to be saved under its own number, and each closing record to agree with the log. Every change is proved to keep that true. If another release saved the data, the server checks it first, and won't start if it's false.
 
 ## What's only tested
@@ -59,6 +60,7 @@ The proofs take Stet's store, sign-in and time zones on trust, and say nothing o
 - That capitals, extra spaces and invisible characters don't make a batch number or a name a new one.
 - The log's search, each machine's recent run, and which machines and symptoms the forms offer.
 - That strangers and disabled people see nothing, that only managers and admins see email addresses, and who may invite or disable people.
+- That a withdrawn invitation's link stays dead, and that the sender's other invitations still work.
 - Lost replies, restarts, and people acting at once.
 - That the whole server agrees with a plain tally, on generated histories.
 - The built server, with 15,000 batches and 200 cases.

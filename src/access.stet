@@ -25,6 +25,11 @@ table only_for(role: Role) -> Str {
   else     => "Only an investigator or a quality manager can do that."
 }
 
+// Inviting anyone but an operator gives them a role.
+pub fn may_invite(rank: Int, invitee_rank: Int) -> Bool {
+  may(rank, if invitee_rank > Role.operator.rank() { :give_roles } else { :manage_people })
+}
+
 // An author can't approve the plan, whatever their role.
 pub fn is_author(user_id: Str, saved: Case) -> Bool { saved.authors.has(user_id) }
 

@@ -85,24 +85,39 @@ export mutation withdraw(staff: Staff, edit db: State, edit tx: Tx, id: Text) {
   db.senders.remove(id)
 }
 
-export mutation set_role(staff: Staff, edit _db: State, edit tx: Tx, id: Text, role: Role) {
+export mutation set_role(staff: Staff, edit db: State, edit tx: Tx, id: Text, role: Role) {
   claim before members.set_role(_, _, _, _, _) { staff.role >= Role.admin.rank() }
 
   access.permit(staff.role, :give_roles)
   members.set_role(edit tx, id, role.rank(), members.as_staff(staff), database)
+  end_invitations(staff, edit db, edit tx, id)
 }
 
 // For someone who has left. They're signed out and can't sign in, and their rows stay.
 export mutation set_disabled(
   staff: Staff,
-  edit _db: State,
+  edit db: State,
   edit tx: Tx,
   id: Text,
   is_disabled: Bool,
 ) {
   if is_disabled {
     members.disable(edit tx, id, members.as_staff(staff), database)
+    end_invitations(staff, edit db, edit tx, id)
   } else {
     members.enable(edit tx, id, members.as_staff(staff), database)
+  }
+}
+
+// Withdraws the unused invitations that someone sent, and couldn't send now. Ending just their
+// links wouldn't do, since an invitee can ask for another.
+fn end_invitations(staff: Staff, edit db: State, edit tx: Tx, sender_id: Str) {
+  sender = tx.members.get(sender_id) else panic("their account has just been changed")
+  for (id, sent_by) in db.senders.all().to_list() {
+    if sent_by != sender_id { continue }
+    invitee = tx.members.get(id) else panic("an invitation's row goes with its account")
+    if sender.disabled or not access.may_invite(sender.role, invitee.role) {
+      withdraw(staff, edit db, edit tx, id)
+    }
   }
 }

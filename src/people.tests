@@ -1,3 +1,4 @@
+import tasks
 import test_tabs { open_tab }
 import server/scenarios { TestClient, anonymous, checkpoint, kill, start, wait }
 import ./account { mailed_code, signed_in }
@@ -130,6 +131,24 @@ test "an admin who is made a manager keeps only their invitations of operators" 
     (spare, olga) = (invite_by(ada, "spare", :admin), invite_by(ada, "olga", :operator))
     signed_in("admin").send(Server.people.set_role(ada_id, :manager))
     expect not is_accepted(spare) and is_accepted(olga)
+  })
+}
+
+test "an admin who is being disabled can't slip out an invitation, or half accept one"
+    with scenarios {
+  play(() => {
+    (admin, (ada, ada_id)) = (signed_in("admin"), invited("ada", :admin))
+    link = invite_by(ada, "spare", :admin)
+    simulate(only: [], () => {
+      (_, has_joined, _) = tasks.all(
+        () => admin.send(Server.people.set_disabled(ada_id, true)),
+        () => is_accepted(link),
+        () => ada.post_call(Server.people.invite("late", "late@example.com", :admin)),
+      )
+
+      others = admin.send(Server.people.list())[2..].map(it => (copy it.name, it.is_invited))
+      expect others == if has_joined { [("spare", false)] } else { [] }
+    })
   })
 }
 
