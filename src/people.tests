@@ -1,7 +1,9 @@
+import calls { ExportCall }
 import tasks
 import test_tabs { open_tab }
 import server/scenarios { TestClient, anonymous, checkpoint, kill, start, wait }
 import ./account { mailed_code, signed_in }
+import ./factory { refusal }
 import ./main { play }
 import ./people
 import ./reset
@@ -73,6 +75,42 @@ test "a manager can't take away a role by inviting someone again" with scenarios
     admin.send(inviting)
     mia.send(inviting)
     expect admin.send(Server.people.list()).map(it => it.role) == [:admin, :manager, :operator]
+  })
+}
+
+// ## Whose name a signature is
+
+fn inviting(name: Str, address: Str) -> ExportCall<()> {
+  Server.people.invite(name, "{address}@example.com", :operator)
+}
+
+test "nobody is invited under a name that another account has" with scenarios {
+  play(() => {
+    ((mia, _), (_, ian_id)) = (invited("mia", :manager), invited("ian", :investigator))
+    for is_disabled in [false, true] {
+      mia.send(Server.people.set_disabled(ian_id, is_disabled))
+      for name in ["Ian", " ian ", "I\u{200b}an"] {
+        expect refusal(mia, inviting(name, "second")).starts_with("Another account is called ian.")
+      }
+    }
+
+    for _ in 0..2 { mia.send(inviting("Ian B", "second")) }
+    expect refusal(mia, inviting("Ian", "second")).starts_with("Another account is called ian.")
+    expect refusal(mia, inviting("Ian B", "third")).starts_with("Another account is called Ian B.")
+    mia.send(Server.people.withdraw(id_of(mia, "second")))
+    mia.send(inviting("Ian B", "third"))
+    expect mia.send(Server.people.list()).map(it => it.name) == ["Admin", "mia", "ian", "Ian B"]
+  })
+}
+
+test "an admin who is added at start-up may share a name, and both accounts work" with scenarios {
+  play(() => {
+    signed_in("admin").send(inviting("Ian", "ian"))
+    start(["ADMIN_EMAIL=rescue@example.com", "ADMIN_NAME=Ian"])
+    (rescue, since) = (signed_in("rescue"), checkpoint())
+    rescue.send(inviting("Ian", "ian"))
+    expect is_accepted(mailed_code("ian", since))
+    expect ["rescue", "ian"].all(name => signed_in(name).send(Server.account.me()).name == "Ian")
   })
 }
 
