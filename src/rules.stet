@@ -16,6 +16,17 @@ pub State is saved_state.Stored {
     own_name = names.all_changes(before.names, (id, _, _) => id == tx.user_id)
     tx.guard_rule("only a manager can set someone else's name", own_name or is_manager)
 
+    signers_differ = names.all_changes(before.names, (id, was, now) => {
+      key = spelling.key(now else return true)
+
+      // Only an admin who is added at start-up names themselves, and that mustn't be refused.
+      is_new_admin = was is none and id == tx.user_id and tx.role >= Role.admin.rank()
+      is_own = was is some(earlier) and spelling.key(earlier) == key
+      is_new_admin or is_own or names.count_by(it => it.name, key) <= 1
+    })
+
+    tx.guard_rule("no account is given another's name", signers_differ)
+
     // Disabling someone changes no row here, so this reads them all. Only unused ones are kept.
     tx.guard_rule(
       "no invitation outlasts its sender's right to send it",

@@ -12,6 +12,7 @@ import ./entry { Entry }
 import ./evidence { Fix }
 import ./roles { Role }
 import ./signature { Signature, sign }
+import ./spelling
 
 pub type UserName = Text
   where not it.is_blank() and it.char_count() <= 100, "Enter a name of up to 100 characters."
@@ -19,7 +20,8 @@ pub type UserName = Text
 // Everyone who is signed in may see all of these rows. Numbered rows are never removed, so the next
 // number is one more than their table's size.
 pub type State {
-  pub names: store.Table<Text, UserName> = store.Table(),  // by user id
+  // by user id
+  pub names: store.Table<Text, UserName, store.InMemory, NameIndexes> = store.Table(),
 
   // Who last sent each unused invitation, by the invitee's id. Those from before this table was
   // added have no row.
@@ -34,6 +36,12 @@ pub State is store.Tables
 
 // Names and batch numbers are kept unique by rules, and not by their indexes, so that the server
 // still starts on rows that were saved under a looser idea of what's the same.
+pub data NameIndexes { name: store.Index<Text> }
+
+pub NameIndexes is store.Indexes<Text, UserName> {
+  fn add_keys(edit self, _id: Text, row: UserName) { @name.add(spelling.key(row)) }
+}
+
 pub data EntryIndexes { name: store.Index<(Int, Text)> }
 
 pub EntryIndexes is store.Indexes<Int, Entry> {

@@ -18,6 +18,24 @@ test "only a manager can set someone else's name" {
   expect is_allowed(State {}, "mia", :manager, db => db.names.put("ann", "Ann"))
 }
 
+test "no account is given another's name, but saved twins keep theirs" {
+  var before = State {}
+  before.names.put("ian", "Ian")
+  before.names.put("ada", "Ada")
+  for id in ["ada", "new"] {
+    expect is_allowed(before, "ada", :admin, db => db.names.put(id, "Ian B"))
+    expect not is_allowed(before, "ada", :admin, db => db.names.put(id, " I\u{200b}AN"))
+  }
+
+  for role in Role.all {
+    expect is_allowed(before, "new", role, db => db.names.put("new", "Ian")) == (role is :admin)
+  }
+
+  before.names.put("twin", "Ian")
+  expect is_allowed(before, "mia", :manager, db => db.names.put("twin", "IAN"))
+  expect is_allowed(before, "mia", :manager, db => db.names.remove("twin"))
+}
+
 // Whether a change may keep an invitation, if it leaves the sender and the invitee like this.
 fn may_keep_invitation(sender: Role, invitee: Role, is_disabled: Bool) -> Bool {
   var db = State {}, tx = saved_state.fake_tx("admin", Moment.epoch(), Role.admin.rank())
