@@ -7,7 +7,6 @@
 - **May a manager close a case whose plan they wrote?** Yes, once someone else has approved the plan and the proof is in.
 - **Should a closed case be flagged by a recurrence from before its proof?** It is, if that's logged after the closing, though an open case would keep its count. So voiding a recurrence that was known and logging it again, to correct it, flags the case too. The flag could be kept for those made on or after the first day of the proof.
 - **Do batch numbers have a fixed form?** None is assumed, so "LOT-41", "LOT 41" and "L0T 41" are three batches, and each counts. With a form, the others could be refused.
-- **May two accounts have the same name?** Yes, and a signature shows only the name, so a manager could invite an operator under a colleague's. An admin can also approve their own plan from a second account. Names could be made unique, and a manager's role could take two admins to give.
 - **May a manager enable an operator or an investigator whom an admin disabled?** Yes. It could be kept for admins.
 - **How does a flag leave the overview once its machine or symptom is retired?** Only by restoring that and opening a follow-up case. A manager could be allowed to dismiss it, with a reason.
 
@@ -47,5 +46,7 @@
 - On a machine that has a closed case about it, a retired symptom is still offered: on the batch form, for adding to a batch, and for a follow-up case. A canceled case doesn't keep it.
 - A symptom that's already ticked stays on the batch form. If it's no longer offered on that machine, the batch is refused until it's restored or unticked.
 - Only an admin can send a new invitation to someone who was invited as more than an operator.
+- Nobody is invited under a name that another account has, be it active, invited or disabled. Names are compared as batch numbers are. An address can be invited again under its own name, and withdrawing an invitation frees the name. Accounts that already share a name keep working, and an admin who is added at start-up may have any name.
+- One admin may give a manager's role. The program can't tell that two accounts are one person's.
 - An unused invitation is withdrawn for good when whoever last sent it is disabled, or is given a role that couldn't send it. That goes by the role that the invitee has then. The person leaves the list of people, and can be invited again. Giving an invitee a role doesn't end their invitation, or change its sender. Accepted invitations aren't affected, and nor are those that were sent before senders were recorded.
 - "Today" is the date in the server's time zone. The batch form suggests it, but asks for the day if midnight passes while it's being filled in.

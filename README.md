@@ -43,11 +43,11 @@ Of what the server sends to a case's screen, the list of cases and the overview:
 - It also lists, once each, exactly the voided batches that would otherwise be recurrences, with their number and day, and who voided them, when and why. So a batch that had the symptom after the fix is always on the screen, voided or not.
 - Just the recurrences read "Recurrence". Those that read "Counts" are proof, and are as many as the count. "Lost to a reset" takes a recurrence on that day or a later one. "No longer counts" is only for a batch that the case was closed on, once it's voided or the symptom has come back.
 
-The proofs take Stet's store, sign-in and time zones on trust, and say nothing of a call that panics, which saves nothing. They go by what people enter, so they can't tell that two accounts are one person's, or that two batch numbers mean the same batch. A wrong date within 30 days of today can't be noticed, and nor can an older one that someone confirms.
+The proofs take Stet's store, sign-in and time zones on trust, and say nothing of a call that panics, which saves nothing. They go by what people enter, so they can't tell that two accounts are one person's, that two batch numbers mean the same batch, or that a letter from another alphabet makes one name look like another. A wrong date within 30 days of today can't be noticed, and nor can an older one that someone confirms.
 
 ## What's checked as it runs
 
-- On every save, the store checks that no batch is logged under a number that's in use on its machine, that no symptom has two open cases on a machine, that no name is added to a list twice, and that only a manager or an admin sets someone else's name.
+- On every save, the store checks that no batch is logged under a number that's in use on its machine, that no symptom has two open cases on a machine, that no name is added to a list twice, that no account is given another's name, apart from an admin who is added at start-up, and that only a manager or an admin sets someone else's name.
 - It also checks that no unused invitation is left whose sender is disabled, or has been given a role that couldn't send it. Invitations from before senders were recorded aren't covered, so withdraw any under People that shouldn't stand.
 - Some proofs need each batch and case to be saved under its own number, and each closing record to agree with the log. Every change is proved to keep that true. If another release saved the data, the server checks it first, and won't start if it's false.
 

@@ -4,6 +4,7 @@
 //
 // Nothing here sets a password or an address, since whoever can do that can sign in as anyone, and
 // read what's private to them. People choose their own passwords, by a link that's mailed to them.
+import calls
 import fields
 import server/backend { After, Staff, Tx }
 import server/members
@@ -14,6 +15,7 @@ import ./account { UserName }
 import ./account_mail
 import ./roles
 import ./roles { Role }
+import ./spelling
 import ./state { database, State }
 
 // If the role went to whoever joined first, a stranger could take over a new server. If no admin
@@ -73,8 +75,20 @@ Invitation is backend.Change {
       set_role(staff, edit db, edit tx, member.id, @role)
     }
 
+    check_name_is_free(db, member.id, @name)
     db.names.put(member.id, @name)
     db.senders.put(member.id, staff.id)
+  }
+}
+
+// A signature shows only the name. An account that already shares its name may keep it.
+fn check_name_is_free(db: State, id: Str, name: Str) {
+  holders = db.names.all_with_key(it => it.name, spelling.key(name)).keys()
+  if holders.first() is some(other_id) and not holders.has(id) {
+    fail calls.invalid(
+      "Another account is called {account.name_of(db, other_id)}. Add an initial or a surname.",
+      field: "name",
+    )
   }
 }
 

@@ -103,6 +103,19 @@ test "nobody is invited under a name that another account has" with scenarios {
   })
 }
 
+test "of two managers who invite the same name at once, one is refused at that field"
+    with scenarios {
+  play(() => {
+    staff = [signed_in("admin"), invited("mia", :manager).0]
+    fields = tasks.map_index(2, i => {
+      staff[i].send(inviting("Ian", "ian{i}")) catch e { return e.field else "no field" }
+      ""
+    })
+
+    expect fields.sorted() == ["", "name"] and staff[0].send(Server.people.list()).size == 3
+  })
+}
+
 test "an admin who is added at start-up may share a name, and both accounts work" with scenarios {
   play(() => {
     signed_in("admin").send(inviting("Ian", "ian"))

@@ -1,4 +1,4 @@
-// When two batch numbers, or two names on a list, are the same.
+// When two batch numbers, or two names, are the same.
 import unicode
 
 // This leaves out what means nothing to a reader: capitals, how many spaces there are in a row, and
