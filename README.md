@@ -63,6 +63,7 @@ The proofs take Stet's store, sign-in and time zones on trust, and say nothing o
 - That a withdrawn invitation's link stays dead, and that the sender's other invitations still work.
 - Lost replies, restarts, and people acting at once.
 - That the whole server agrees with a plain tally, on generated histories.
+- That the built server won't start on another release's rows if a closing record counts a batch twice, and will once that's mended.
 - The built server, with 15,000 batches and 200 cases.
 
 This isn't a validated system: a signature is just the signed-in account and the time.

@@ -150,6 +150,7 @@ pub State is saved_state.Stored {
 
   fn invariants(before: State, after: State, edit checks: saved_state.Checks) {
     // A start has an empty `before`, and tests every row. A change relies on the proof instead.
+    // That proof takes this guard for granted, so test/other_release.stet tries it.
     starts_valid = before.batches.size() > 0 or after.has_valid_rows()
     checks.guard_rule("the saved rows are valid", starts_valid)
     proved require if before.is_valid() and starts_valid and checks.have_passed() {
