@@ -1,14 +1,7 @@
 # Notes
 
 ## Open questions
-- **Does a batch made on the day of the fix count?** A batch has a date and no time, so we can't tell which came first. It's neither proof nor a recurrence. In the same way, a clean batch made on the day of a recurrence isn't proof.
-- **Does a recurrence that's logged late reset the count from the day it was made, or the day it was logged?** From the day it was made, so clean batches made since then still count. It stops a close from an old screen either way.
-- **Is a batch with a different symptom "trouble-free"?** For this case, yes, since the brief resets the count only for the same symptom. The case lists the other symptom beside the batch.
-- **May a manager close a case whose plan they wrote?** Yes, once someone else has approved the plan and the proof is in.
-- **Should a closed case be flagged by a recurrence from before its proof?** It is, if that's logged after the closing, though an open case would keep its count. So voiding a recurrence that was known and logging it again, to correct it, flags the case too. The flag could be kept for those made on or after the first day of the proof.
-- **Do batch numbers have a fixed form?** None is assumed, so "LOT-41", "LOT 41" and "L0T 41" are three batches, and each counts. With a form, the others could be refused.
-- **May a manager enable an operator or an investigator whom an admin disabled?** Yes. It could be kept for admins.
-- **How does a flag leave the overview once its machine or symptom is retired?** Only by restoring that and opening a follow-up case. A manager could be allowed to dismiss it, with a reason.
+None.
 
 ## Rules that always hold
 1. Only batches made on the case's machine, on a later day than the fix, count as proof.
@@ -31,8 +24,13 @@
 | Admin | Also give roles, and disable anyone else. |
 
 ## Other rules
+- A batch that's made on the day of the fix is neither proof nor a recurrence, since a batch has a date and no time. In the same way, a clean batch made on the day of a recurrence isn't proof.
+- A recurrence that's logged late resets the count from the day it was made, so clean batches made since then still count. It stops a close from an old screen all the same.
+- A batch with a different symptom is trouble-free for this case, which lists that symptom beside it.
+- A manager may close a case whose plan they wrote, once someone else has approved the plan and the proof is in.
 - A batch can have several symptoms, and one that's found later can be added to it. A symptom is never taken off a batch.
 - A batch number is logged once for each machine, and a name is on its list once. Capitals, extra spaces and invisible characters make no difference. Voiding the batch frees the number. A voided batch is neither proof nor a recurrence.
+- Batch numbers have no fixed form, so "LOT-41" and "LOT 41" are two batches. They sort as text, with B10 before B2.
 - A case lists each voided batch that would otherwise be a recurrence, whenever it was voided, with its number, its day, and who voided it, when and why. Whoever is about to close the case is told how many there are. They reset nothing and flag nothing, and one manager may void them.
 - A symptom on a machine has one open case at a time. If it comes back after a case has closed, an investigator opens a follow-up case. The closed one stays flagged, with a count of zero, and links to it.
 - A plan can be approved before the fix is made. The day of the fix is then recorded later, and can't be earlier than the day of the approval. A fix is never dated in the future.
@@ -40,11 +38,14 @@
 - A case may close on batches from before it was opened.
 - Whoever rewrites a fix and leaves its day as it was has to confirm that day on the form.
 - A manager asks for 1 to 500 trouble-free batches.
+- Any recurrence that's logged after a closing flags the case, even one from before its proof.
+- A flag can't be dismissed by hand. Opening a follow-up case takes it off the overview, which needs its machine to be in use.
 - A closed case is also flagged if voided batches leave it short of its proof, until other trouble-free ones make up for them.
 - A batch that a case was closed on reads "No longer counts" only if it has been voided, or the symptom has come back. Another trouble-free batch is listed only to take a voided one's place.
 - A machine or a symptom can be renamed until a batch or a case uses it. After that it can only be retired, which takes it off the forms. It can't be retired while it has an open case.
 - On a machine that has a closed case about it, a retired symptom is still offered: on the batch form, for adding to a batch, and for a follow-up case. A canceled case doesn't keep it.
 - A symptom that's already ticked stays on the batch form. If it's no longer offered on that machine, the batch is refused until it's restored or unticked.
+- A manager may enable an operator or an investigator whom an admin disabled.
 - Only an admin can send a new invitation to someone who was invited as more than an operator.
 - Nobody is invited under a name that another account has, be it active, invited or disabled. Names are compared as batch numbers are. An address can be invited again under its own name, and withdrawing an invitation frees the name. Accounts that already share a name keep working, and an admin who is added at start-up may have any name.
 - One admin may give a manager's role. The program can't tell that two accounts are one person's.
