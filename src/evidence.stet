@@ -36,6 +36,8 @@ pub fn clean_run(fix: Fix, batches: [Batch]) -> List<Batch> {
   }
 
   start = last_reset(fix, batches)
+
+  // Being after every recurrence is the same as being after the last.
   prove every it in batches {
     is_proof(fix, it, batches) == (follows(fix, it) and it.made_on > start)
   }

@@ -125,6 +125,7 @@ fn used_ids(db: State) -> Set<Int> {
     }
   }
 
+  // That covers every batch, and the next loop only adds to it.
   prove every key: Int {
     if db.batches.row(key) is some(made) {
       ids.has(made.machine_id) and made.sightings.all(it => ids.has(it.symptom_id))
