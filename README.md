@@ -31,7 +31,7 @@ Of today's calls, so a new call needs claims of its own:
 - No batch or fix is dated after the server's today. A fix that's recorded on an approved plan isn't dated before the approval.
 - A batch or a fix is only given a day more than 30 days before today if the call confirms that very day.
 - A symptom is accepted on a machine, whether in a new batch, in a logged one or for a new case, exactly when it isn't retired or that machine has a closed case about it. Each of those calls is proved to go through unless one of its other rules stops it, such as a retired machine or a number that's in use.
-- A machine or a symptom isn't renamed once a batch or a case uses it, or retired while it has an open case.
+- A machine or a symptom can't be renamed once a batch or a case uses it, or be retired while it has an open case.
 
 Of what the server sends to a case's screen, the list of cases and the overview:
 

@@ -87,6 +87,22 @@ test "a fix is only moved to an old day once that's confirmed, and isn't asked a
   })
 }
 
+test "confirming a day doesn't save over a plan that was rewritten meanwhile"
+    with scenarios, test_tabs {
+  play(() => {
+    site = ready_case()
+    tab = site.ian.open_tab("/cases/1")
+    tab.click("Revise the plan")
+    tab.type("Day the fix was made", "2026-02-10")
+    tab.click("Submit for approval")
+    rewritten = plan_with("New dies", date("2027-02-20"))
+    _ = site.mia.send(site.writing(rewritten))
+    test_tabs.wait(2s)
+    tab.click("Yes, that's the day")
+    expect site.file().plan == rewritten and tab.value("Day the fix was made") == "2026-02-10"
+  })
+}
+
 test "a fix that's recorded over 30 days late has its day confirmed, and not by Enter alone"
     with scenarios, test_tabs {
   play(() => {

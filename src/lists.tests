@@ -128,6 +128,11 @@ test "a closed case's retired symptom is logged on its machine, and followed up"
     ian = site.ian.open_tab("/cases/1")
     expect ian.texts(css("#standing .badge")) == ["Came back"]
     ian.click("Open a follow-up case")
+    expect ian.value("Symptom") == "{capping}"
+    ian.type("Machine", "Coater")
+    expect ian.value("Symptom") == ""
+    ian.type("Machine", "Press")
+    ian.type("Symptom", "Capping")
     ian.type("What was seen?", "Capping again")
     ian.click("Open case")
     expect ian.texts(css("h1, #standing .code")) == ["Capping on Press", "CA-003"]

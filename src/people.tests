@@ -185,6 +185,19 @@ test "an admin who is made a manager keeps only their invitations of operators" 
   })
 }
 
+test "an invitation that's expired or disabled doesn't keep its sender from being disabled"
+    with scenarios {
+  play(() => {
+    (admin, (ada, ada_id)) = (signed_in("admin"), invited("ada", :admin))
+    _ = invite_by(ada, "expired", :admin)
+    scenarios.move_clock(scenarios.day * 8)
+    _ = invite_by(ada, "disabled", :admin)
+    ada.send(Server.people.set_disabled(id_of(ada, "disabled"), true))
+    admin.send(Server.people.set_disabled(ada_id, true))
+    expect admin.send(Server.people.list()).map(it => it.name) == ["Admin", "ada"]
+  })
+}
+
 test "an admin who is being disabled can't slip out an invitation, or half accept one"
     with scenarios {
   play(() => {
