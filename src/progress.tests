@@ -33,9 +33,9 @@ test "a closed case is flagged only by its own symptom, on its machine, since it
 
 test "a close that races a recurrence is either refused or flagged" with scenarios {
   play(() => {
+    site = proved_case()
+    (closing, recurring) = (site.closing(), logging("B3", february(20), [capping]))
     simulate(only: [], () => {
-      site = proved_case()
-      (closing, recurring) = (site.closing(), logging("B3", february(20), [capping]))
       answers = tasks.map_index(2, i => if i == 0 {
         refusal(site.mia, closing)
       } else {
