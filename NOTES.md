@@ -6,7 +6,7 @@ None.
 ## Rules that always hold
 1. Only batches made on the case's machine, on a later day than the fix, count as proof.
 2. The same symptom on that machine resets the count to zero.
-3. A case closes only with an approved plan, and as many trouble-free batches as its approver asked for. Its closing record lists just those that counted, and the recurrences that were then in the log.
+3. A case closes only with an approved plan, and as many trouble-free batches as its approver asked for, or as an assessment has raised that to. Its closing record lists just those that counted, and the recurrences that were then in the log.
 4. Nobody approves a plan that they wrote or edited, whatever their role.
 5. An approval is for the plan that the manager saw. A plan that changes has to be approved again.
 6. A case can't be closed from a screen that didn't show every recurrence, voided or not. Voiding a recurrence never takes it off its case.
@@ -14,20 +14,23 @@ None.
 8. No batch counts twice, and none is dated in the future.
 9. Nothing is erased. A wrong batch is voided, with a reason. A closed case never changes, and each step of a case stays in its history, with who took it and when. Nothing is signed in someone else's name.
 10. No new invitation outlasts its sender's right to send it.
-11. Only people who were invited can see anything, and each can do only what their role allows:
+11. No case closes with a recurrence that hasn't been assessed, under its present approval, by a manager or an admin who didn't work on its plan. Cases that were closed before there were assessments stay as they are.
+12. An assessment never lowers the proof that's needed.
+13. Nobody approves fewer batches than are suggested without a reason on record. Approvals from before there was a guide stand.
+14. Only people who were invited can see anything, and each can do only what their role allows:
 
 | Role | May |
 |-|-|
 | Operator | See every batch and case. Log a batch, add a symptom to one, void a clean batch that they logged, and comment on a case. |
 | Investigator | Also open a case, write its plan, and record the day of the fix. |
-| Quality manager | Also approve a plan or send it back, close or cancel a case, void any batch, keep the lists of machines and symptoms, see email addresses, invite operators, and disable operators and investigators. |
+| Quality manager | Also approve a plan or send it back, assess recurrences, close or cancel a case, void any batch, keep the lists of machines and symptoms, see email addresses, invite operators, and disable operators and investigators. |
 | Admin | Also give roles, and disable anyone else. |
 
 ## Other rules
 - A batch that's made on the day of the fix is neither proof nor a recurrence, since a batch has a date and no time. In the same way, a clean batch made on the day of a recurrence isn't proof.
 - A recurrence that's logged late resets the count from the day it was made, so clean batches made since then still count. It stops a close from an old screen all the same.
 - A batch with a different symptom is trouble-free for this case, which lists that symptom beside it.
-- A manager may close a case whose plan they wrote, once someone else has approved the plan and the proof is in.
+- A manager may close a case whose plan they wrote, once someone else has approved the plan and assessed any recurrences, and the proof is in.
 - A batch can have several symptoms, and one that's found later can be added to it. A symptom is never taken off a batch.
 - A batch number is logged once for each machine, and a name is on its list once. Capitals, extra spaces and invisible characters make no difference. Voiding the batch frees the number. A voided batch is neither proof nor a recurrence.
 - Batch numbers have no fixed form, so "LOT-41" and "LOT 41" are two batches. They sort as text, with B10 before B2.
@@ -38,6 +41,18 @@ None.
 - A case may close on batches from before it was opened.
 - Whoever rewrites a fix and leaves its day as it was has to confirm that day on the form.
 - A manager asks for 1 to 500 trouble-free batches.
+- A plan that awaits approval shows how often the symptom was seen before the fix. That's in the machine's last 50 batches that aren't voided, up to and including the fix's day, or today if it has none. Within a day, they go by the order of logging.
+- The suggestion is three times the number of those batches, divided by the number with the symptom, rounded up. If none had it, there's no guide, and no number takes a reason.
+- An approval is judged by the log as it is when it reaches the server, and a refusal keeps what was typed. New figures alone don't make a screen out of date.
+- An approval's line in the history keeps its figures, its suggestion and any reason, even one that wasn't needed. The figures elsewhere on a case follow the log.
+- A reason for approving fewer batches, or for keeping a plan, is blank if it has only spaces and invisible characters.
+- An open case with an approved plan reads "Needs assessment" while it has a recurrence that hasn't been assessed. Batches count and reset as usual. The overview counts these cases, and each is waiting for whoever may keep its plan.
+- Such a case lists all the recurrences that are still to be assessed. A manager either sends the plan back, which its author may do too, or keeps it with a reason why the fix still stands.
+- An assessment covers just the recurrences that were on the assessor's screen and hadn't been assessed. It's refused from a screen that's out of date, or if there are none. One that's logged or found later needs another, whatever its day.
+- Whoever keeps a plan may raise its number, up to 500. The case then needs that number everywhere, also once it's closed, and whatever is voided. The approval stays as it was signed.
+- Approving a plan assesses nothing. When a plan loses its approval, its assessments and any raised number lapse, and only the history keeps them.
+- Each assessment is a signed line in the history, with its batches, reason and number. An assessed recurrence says who assessed it. An assessment stands if its assessor is later disabled or given another role.
+- A voided recurrence needs no assessment, and one that's logged or found after a closing can't be given one.
 - Any recurrence that's logged after a closing flags the case, even one from before its proof.
 - A flag can't be dismissed by hand. Opening a follow-up case takes it off the overview, which needs its machine to be in use.
 - A closed case is also flagged if voided batches leave it short of its proof, until other trouble-free ones make up for them.
