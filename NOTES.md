@@ -45,7 +45,6 @@ None.
 - The suggestion is three times the number of those batches, divided by the number with the symptom, rounded up. If none had it, there's no guide, and no number takes a reason.
 - An approval is judged by the log as it is when it reaches the server, and a refusal keeps what was typed. New figures alone don't make a screen out of date.
 - An approval's line in the history keeps its figures, its suggestion and any reason, even one that wasn't needed. The figures elsewhere on a case follow the log.
-- A reason for approving fewer batches, or for keeping a plan, is blank if it has only spaces and invisible characters.
 - An open case with an approved plan reads "Needs assessment" while it has a recurrence that hasn't been assessed. Batches count and reset as usual. The overview counts these cases, and each is waiting for whoever may keep its plan.
 - Such a case lists all the recurrences that are still to be assessed. A manager either sends the plan back, which its author may do too, or keeps it with a reason why the fix still stands.
 - An assessment covers just the recurrences that were on the assessor's screen and hadn't been assessed. It's refused from a screen that's out of date, or if there are none. One that's logged or found later needs another, whatever its day.

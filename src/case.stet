@@ -2,6 +2,7 @@
 import time { Date }
 import ./batch { Batch }
 import ./evidence { Fix, Problem }
+import ./guide { Guide }
 import ./prose { Prose }
 import ./signature { Signature }
 
@@ -88,13 +89,17 @@ pub proof fn methods_match_the_stage(
   claim saved.is_open() == (saved.closure() is none and saved.stage != :canceled)
 }
 
+// What the log suggested at the moment of an approval, and any reason that its approver gave.
+pub data Basis { guide: Guide, reason: Prose? }
+
 // A step keeps all that was written in it, so the history outlasts any later change to the case.
 pub type Step =
   | opened(Prose)
   | commented(Prose)
   | proposed(Plan)
   | sent_back(Prose)
-  | approved(Target)
+  | approved(Target)  // Only approvals from before there was a guide have this.
+  | approved_on(Target, Basis)
   | fixed(Date)
   | closed(count: Int)
   | canceled(Prose)

@@ -71,8 +71,12 @@ test "a plan is written, sent back, revised, approved and carried out" with scen
       == ["Tops split off", "Worn punches", "New punches", "Mar 1, 2027"]
     expect ian.texts(css(".facts dd"))[4].starts_with("4 trouble-free batches")
     expect ian.is_visible("4 trouble-free batches to go on Press.")
-    expect ian.texts(css(".history li > p"))
-      == ["Made on Mar 1, 2027", "Proof: 4 trouble-free batches", "They're past polishing"]
+    expect ian.texts(css(".history li > p")) == [
+      "Made on Mar 1, 2027",
+      "Proof: 4 trouble-free batches",
+      "Seen in 0 of 0 batches before the fix. The log gives no guide.",
+      "They're past polishing",
+    ]
     ian.click(css(".history li:nth-child(5) summary"))
     expect ian.is_visible("Fix: Polish them")
   })
@@ -135,7 +139,7 @@ test "a new fix isn't proved by batches that were made under the failed one"
 
     ian.type("Day the fix was made", "")
     ian.click("Submit for approval")
-    site.mia.send(Server.plans.approve(site.seen(), 2))
+    site.mia.send(Server.plans.approve(site.seen(), 2, "A short campaign"))
     expect site.status() == :awaiting_fix and site.file().row.progress.count == 0
   })
 }

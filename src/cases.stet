@@ -1,10 +1,12 @@
 // Opening, discussing and canceling a case, and what every other step of a case shares.
 import calls { Seen }
+import time { Date }
 import server/backend { Tx }
 import ../share/case_names { case_name }
 import ./access
 import ./case { Case, Event, Step }
 import ./evidence { Problem }
+import ./guide { Guide }
 import ./lists
 import ./prose { Prose }
 import ./roles { Role }
@@ -103,6 +105,19 @@ pub fn reviewed(db: State, seen: Seen<Review>) -> Case {
 
   seen.check_unchanged(current)
   saved
+}
+
+pub fn guide_to(saved: Case, db: State, today: Date) -> Guide {
+  claim is_true_guide(result, saved, db, today)
+
+  last_day = saved.plan()?.fixed_on else today
+  guide.of(saved.problem, last_day, db.batches_on(saved.problem.machine_id))
+}
+
+// Whether these are the figures of the whole log, up to the day of the fix, or else up to today.
+pub spec fn is_true_guide(shown: Guide, saved: Case, db: State, today: Date) -> Bool {
+  last_day = if saved.fix() is some(fix) { fix.made_on } else { today }
+  guide.is_true_of(shown, saved.problem, last_day, db.batches_on(saved.problem.machine_id))
 }
 
 pub fn find(db: State, number: Int) -> Case {

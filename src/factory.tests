@@ -12,6 +12,7 @@ import ./lists
 import ./people { invited }
 import ./plans
 import ./progress { Status }
+import ./prose { Prose }
 
 pub const press = 1
 pub const coater = 2
@@ -89,9 +90,9 @@ pub fn Factory.writing(self, plan: Plan, number: Int = 1) -> ExportCall<Plan?> {
 }
 
 // Ian writes the plan, and Mia approves it.
-pub fn Factory.approve(self, plan: Plan, target: Target, number: Int = 1) {
+pub fn Factory.approve(self, plan: Plan, target: Target, number: Int = 1, reason: Prose? = none) {
   _ = @ian.send(@writing(plan, number))
-  @mia.send(Server.plans.approve(@seen(number), target))
+  @mia.send(Server.plans.approve(@seen(number), target, reason))
 }
 
 // A factory whose case 1 was fixed on the 10th, and has both of the batches that it needs.

@@ -31,7 +31,7 @@ pub fn rate_since(fix: Fix, batches: [Batch]) -> Rate {
 }
 
 // If the symptom strikes at random, a useless fix passes this many under one time in twenty.
-fn suggestion(before: Rate) -> Int? {
+pub fn suggestion(before: Rate) -> Int? {
   if before.seen > 0 { (3 * before.batches).ceil_div(before.seen) } else { none }
 }
 

@@ -3,7 +3,7 @@ import calls { Edit, Seen }
 import time { Date }
 import server/backend { ServerZone, Tx }
 import ./access
-import ./case { Approval, Case, Plan, Target }
+import ./case { Approval, Basis, Case, Plan, Target }
 import ./cases { Review }
 import ./days
 import ./prose { Prose }
@@ -49,14 +49,34 @@ export mutation write(
   plan
 }
 
-export mutation approve(edit db: State, edit tx: Tx, seen: Seen<Review>, target: Target) {
+// The guide isn't in a Review, since new figures only matter if they now call for a reason.
+export mutation approve(
+  edit db: State,
+  edit tx: Tx,
+  zone: ServerZone,
+  seen: Seen<Review>,
+  target: Target,
+  reason: Prose? = none,
+) {
   spec was = (old db).cases.row(seen.value.number)
   claim succeeds
     == (tx.role >= Role.manager.rank()
       and cases.is_current(seen.value, old db)
       and was is some(waiting)
       and waiting.stage is :proposed(_)
-      and not waiting.authors.has(tx.user_id))
+      and not waiting.authors.has(tx.user_id)
+      and (reason is not none
+        or target
+          >= (cases.guide_to(waiting, old db, zone.to_local(tx.now).date).suggested else 1)))
+
+  // The history has the figures of the log as it is now, and the reason that was typed.
+  claim if succeeds and was is some(waiting) {
+    line = db.history.row((waiting.number, (old db).history.count_under(waiting.number)))
+    line?.step is some(:approved_on(number, basis))
+      and number == target
+      and cases.is_true_guide(basis.guide, waiting, old db, zone.to_local(tx.now).date)
+      and basis.reason == reason
+  }
 
   // What's approved is the plan of the revision that the manager saw, with the number that they
   // set.
@@ -74,8 +94,16 @@ export mutation approve(edit db: State, edit tx: Tx, seen: Seen<Review>, target:
     fail calls.forbidden("You worked on this plan, so another quality manager has to approve it.")
   }
 
-  approval = Approval { target, signed: sign(tx) }
-  cases.save(edit db, tx, Case { ..saved, stage: :approved(plan, approval) }, :approved(target))
+  basis = Basis { guide: cases.guide_to(saved, db, zone.to_local(tx.now).date), reason }
+  if basis.guide.suggested is some(suggested) and target < suggested and reason is none {
+    fail calls.invalid(
+      "The log suggests {suggested} batches. To approve fewer, give a reason.",
+      field: "reason",
+    )
+  }
+
+  approved = Case { ..saved, stage: :approved(plan, Approval { target, signed: sign(tx) }) }
+  cases.save(edit db, tx, approved, :approved_on(target, basis))
 }
 
 // This also withdraws an approval, as when the number of batches has to change.

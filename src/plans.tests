@@ -1,7 +1,10 @@
 import tasks
+import test_tabs { css }
 import server/scenarios
 import ./account { signed_in }
-import ./factory { february, march, open_case, plan_with, refusal }
+import ./factory {
+  Factory, capping, coater, february, march, open_case, plan_with, refusal, specks,
+}
 import ./main { play }
 import ./people { invited }
 
@@ -115,8 +118,78 @@ test "an approval that races a rewrite never lands on the new plan" with scenari
 
       history = site.file().history.map(line => line.step)
       expect answers[1] == "" and site.status() == :awaiting_approval
-      expect history.has(:approved(3)) == (answers[0] == "")
+      expect history.any(step => step is :approved_on(3, _)) == (answers[0] == "")
       expect history.last() == some(:proposed(plan_with("Do nothing")))
     })
+  })
+}
+
+// ## The guide to the number
+
+// Ian's plan awaits approval, and the press had capping in 3 of its 20 batches up to the fix.
+fn three_in_twenty() -> Factory {
+  site = open_case()
+  for i in 0..20 {
+    symptoms: List<Int> = match i {
+      0 | 9 | 19 => [capping]
+      4 => [specks]
+      else => []
+    }
+
+    site.log("B{i}", february(1 + i / 2), symptoms)
+  }
+
+  site.log("voided", february(5), [capping])
+  site.mia.send(site.voiding(21))
+  site.log("elsewhere", february(5), [capping], coater)
+  site.log("later", february(11), [capping])
+  _ = site.ian.send(site.writing(plan_with("New punches", february(10))))
+  site
+}
+
+fn latest_line(site: Factory) -> List<Text> {
+  site.olga.open_tab("/cases/1").texts(css(".history li:first-child p"))
+}
+
+test "approving as many batches as are suggested needs no reason" with scenarios, test_tabs {
+  play(() => {
+    site = three_in_twenty()
+    site.mia.send(Server.plans.approve(site.seen(), 20))
+    expect latest_line(site) == [
+      "Proof: 20 trouble-free batches",
+      "Seen in 3 of 20 batches before the fix. The log suggests 20.",
+    ]
+  })
+}
+
+test "approving fewer takes a reason, which the history keeps with the figures"
+    with scenarios, test_tabs {
+  play(() => {
+    site = three_in_twenty()
+    expect refusal(site.mia, Server.plans.approve(site.seen(), 19))
+      == "The log suggests 20 batches. To approve fewer, give a reason."
+    site.mia.send(Server.plans.approve(site.seen(), 19, "The line is being retired"))
+    site.mia.send(site.voiding(1))
+    site.log("logged late", february(3))
+    expect latest_line(site) == [
+      "Proof: 19 trouble-free batches",
+      "Seen in 3 of 20 batches before the fix. The log suggests 20.",
+      "Reason: The line is being retired",
+    ]
+  })
+}
+
+test "with no symptom in the last 50 batches, any number is approved" with scenarios, test_tabs {
+  play(() => {
+    site = open_case()
+    for i in 0..51 {
+      site.log("B{i}", february(9), if i == 0 { [capping] } else { [] })
+    }
+
+    site.approve(plan_with("New punches", february(10)), 1)
+    expect latest_line(site) == [
+      "Proof: 1 trouble-free batch",
+      "Seen in 0 of 50 batches before the fix. The log gives no guide.",
+    ]
   })
 }

@@ -101,7 +101,12 @@ test "in a chain of follow-ups, each case links to its neighbors" with scenarios
     site = proved_case()
     site.mia.send(site.closing())
     site.log("B3", february(14), [capping])
-    site.approve(plan_with("New dies", february(15)), 1, site.ian.send(opening()))
+    site.approve(
+      plan_with("New dies", february(15)),
+      1,
+      site.ian.send(opening()),
+      reason: "A short campaign",
+    )
     site.log("B4", february(16))
     site.mia.send(site.closing(2))
     expect (site.status(1), site.status(2)) == (:came_back, :closed)

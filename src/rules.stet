@@ -137,6 +137,16 @@ pub State is saved_state.Stored {
     )
     proved require approvals_are_sound
 
+    approvals_are_guided = tx.keeps_rule(
+      "an approval's line has the log's guide, and a reason if it's for fewer batches",
+      history.all_changes(before.history, ((number, _), _, now) => match now?.step {
+        some(:approved_on(target, basis)) =>
+          cases.get(number) is some(saved) and is_guided(after, saved, target, basis)
+        else => true
+      }),
+    )
+    proved require approvals_are_guided
+
     closures_are_earned = tx.keeps_rule(
       "a case is closed only by a manager, with an approved plan and a true record of enough proof",
       cases.all_changes(
@@ -209,7 +219,7 @@ fn describes(step: Step, was: Case?, now: Case) -> Bool {
     :sent_back(_, reason) => step == :sent_back(reason)
     :approved(plan, approval) if earlier.approval() == approval =>
       step is :fixed(day) and plan.fixed_on == day
-    :approved(_, approval) => step == :approved(approval.target)
+    :approved(_, approval) => step is :approved_on(target, _) and target == approval.target
     :closed(_, _, closure) => step == :closed(closure.proof_ids.size)
     :canceled => step is :canceled(_)
   }
@@ -229,6 +239,18 @@ fn has_sound_approval(was: Case?, now: Case, signed: Signature, is_manager: Bool
   is_same_plan = now.plan() == earlier.plan()
   if earlier.approval() == approval { return is_same_plan or only_dates_fix(earlier, now) }
   is_same_plan and is_manager and approval.signed == signed and not now.authors.has(signed.by)
+}
+
+// A rule doesn't know the factory's date, so only `plans.approve` vouches for the figures of a plan
+// whose fix is still to be made.
+fn is_guided(db: State, saved: Case, target: Int, basis: Basis) -> Bool {
+  if saved.fix() is some(fix)
+      and basis.guide != guide.of(fix.problem, fix.made_on, db.batches_on(fix.problem.machine_id)) {
+    return false
+  }
+
+  suggested = guide.suggestion(basis.guide.before)
+  basis.guide.suggested == suggested and (basis.reason is not none or target >= (suggested else 1))
 }
 
 // Whether all that's new in an approved plan is the day of its fix, which it didn't have before.

@@ -7,9 +7,10 @@ import server/members
 import server/saved_state
 import server/store
 import ./batch { Batch }
-import ./case { Case, Closure, Event, Plan, Step }
+import ./case { Basis, Case, Closure, Event, Plan, Step }
 import ./entry { Entry }
 import ./evidence { Fix }
+import ./guide
 import ./roles { Role }
 import ./signature { Signature, sign }
 import ./spelling

@@ -1,9 +1,11 @@
 // These tests break each rule in rules.stet on purpose. The mutations never do, so nothing else
 // would notice if a rule were weakened or removed.
 import ./batch { made, signed_by, voided }
-import ./case { Approval, Stage }
+import ./case { Approval, Stage, Target }
 import ./evidence { Problem }
 import ./factory { capping, coater, february, press, specks }
+import ./guide { Guide, Rate }
+import ./prose { Prose }
 
 fn is_allowed(before: State, user_id: Str, role: Role, make_edit: fn(edit State)) -> Bool {
   var after = copy before, tx = saved_state.fake_tx(user_id, Moment.epoch(), role.rank())
@@ -182,12 +184,18 @@ fn may_save(before: State, user_id: Str, role: Role, changed: Case, step: Step? 
   })
 }
 
+fn basis_of(seen: Int, batches: Int, suggested: Int?, reason: Prose? = none) -> Basis {
+  Basis { guide: Guide { before: Rate { seen, batches }, suggested }, reason }
+}
+
+const no_guide = basis_of(0, 0, none)
+
 fn step_to(changed: Case) -> Step {
   match changed.stage {
     :investigating => :opened(changed.description)
     :proposed(plan) => :proposed(plan)
     :sent_back(_, reason) => :sent_back(reason)
-    :approved(_, approval) => :approved(approval.target)
+    :approved(_, approval) => :approved_on(approval.target, no_guide)
     :closed(_, _, closure) => :closed(closure.proof_ids.size)
     :canceled => :canceled("A mistake")
   }
@@ -237,7 +245,8 @@ test "each change to a case adds a line to its history, which says what was done
   changes: List<(Text, Stage, Stage, Step, Step)> = [
     ("ian", :investigating, proposed, :proposed(undated), :proposed(punches)),
     ("mia", proposed, :sent_back(undated, "No"), :sent_back("No"), :sent_back("Nearly")),
-    ("mia", proposed, approved, :approved(2), :approved(20)),
+    ("mia", proposed, approved, :approved_on(2, no_guide), :approved_on(20, no_guide)),
+    ("mia", proposed, approved, :approved_on(2, no_guide), :approved(2)),
     (
       "ian",
       approved,
@@ -306,6 +315,25 @@ test "no other plan slips in with an approval or a day, and nobody signs for the
   expect not may_save(awaiting_fix, "mo", :manager, case_at(:approved(punches, approval_by("mo"))))
   swapped = case_at(:approved(Plan { ..punches, fix: "Do nothing" }, approval_by("mia")), ["ian"])
   expect not may_save(awaiting_fix, "ian", :investigator, swapped, :fixed(february(10)))
+}
+
+// The symptom was in one of two batches before the fix.
+fn may_approve(plan: Plan, target: Target, basis: Basis) -> Bool {
+  var before = holding(case_at(:proposed(plan)))
+  for row in [made(1, 9, [capping]), made(2, 10)] { before.batches.put(row.id, row) }
+  approved = case_at(:approved(plan, Approval { target, signed: signed_by("mia") }))
+  may_save(before, "mia", :manager, approved, :approved_on(target, basis))
+}
+
+test "an approval's line has the log's guide, and a reason if it's for fewer batches" {
+  for plan in [punches, Plan { ..punches, fixed_on: none }] {
+    expect may_approve(plan, 6, basis_of(1, 2, 6))
+    expect may_approve(plan, 5, basis_of(1, 2, 6, "A short campaign"))
+    expect not may_approve(plan, 5, basis_of(1, 2, 6))
+    expect not may_approve(plan, 5, basis_of(1, 2, 5))
+  }
+
+  expect not may_approve(punches, 5, basis_of(2, 2, 3))
 }
 
 test "a case is closed only by a manager, with an approved plan and enough proof" {

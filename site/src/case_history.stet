@@ -1,6 +1,6 @@
 // A case's history, newest first, and the form for adding a comment to it.
 import locale
-import ../../src/case { Plan, Step }
+import ../../src/case { Basis, Plan, Step }
 import ../../src/case_file { HistoryLine }
 import ../../src/cases
 import ./parts { Signed }
@@ -40,10 +40,8 @@ view StepText(step: Step) {
     :commented(text) => <Remark title="Comment" text={text}/>
     :proposed(plan) => <PlanVersion plan={plan}/>
     :sent_back(reason) => <Remark title="Plan sent back" text={reason}/>
-    :approved(target) => <Remark
-      title="Plan approved"
-      text="Proof: {wording.clean_batches(target)}"
-    />
+    :approved(target) => <Approved target={target} basis={none}/>
+    :approved_on(target, basis) => <Approved target={target} basis={basis}/>
     :fixed(day) => <Remark title="Fix recorded" text="Made on {locale.date(day)}"/>
     :closed(count) => <Remark title="Case closed" text="Proved by {wording.clean_batches(count)}"/>
     :canceled(reason) => <Remark title="Case canceled" text={reason}/>
@@ -53,6 +51,14 @@ view StepText(step: Step) {
 view Remark(title: Str, text: Str) {
   <strong>{title}</strong>
   <p class="prose">{text}</p>
+}
+
+view Approved(target: Int, basis: Basis?) {
+  <Remark title="Plan approved" text="Proof: {wording.clean_batches(target)}"/>
+  if basis is some(kept) {
+    <p>{wording.guide(kept.guide)}</p>
+    if kept.reason is some(reason) { <p class="prose">"Reason: {reason}"</p> }
+  }
 }
 
 view PlanVersion(plan: Plan) {

@@ -1,5 +1,6 @@
 // What things are called on the screen.
 import ../../src/case_list { CaseRow }
+import ../../src/guide { Guide, Rate }
 import ../../src/progress { Progress, Status }
 import ../../src/roles { Role }
 import ../../src/trail { Verdict }
@@ -52,6 +53,15 @@ pub fn title(row: CaseRow) -> Text { "{row.symptom} on {row.machine}" }
 
 pub fn clean_batches(count: Int) -> Text {
   count.with_noun("trouble-free batch", "trouble-free batches")
+}
+
+pub fn rate(of: Rate) -> Text {
+  "{of.seen.with_commas()} of {of.batches.with_noun("batch", "batches")}"
+}
+
+pub fn guide(of: Guide) -> Text {
+  advice = of.suggested.map(number => "The log suggests {number}.") else "The log gives no guide."
+  "Seen in {rate(of.before)} before the fix. {advice}"
 }
 
 pub fn voided(count: Int) -> Text { count.with_noun("voided recurrence", "voided recurrences") }
