@@ -1,11 +1,13 @@
 // One case, in full.
-import server/backend { User }
+import server/backend { Now, ServerZone, User }
 import ./access
 import ./account { Byline, byline }
 import ./batch_log { BatchRow }
 import ./case { Plan, Step }
 import ./case_list { CaseRow }
 import ./cases { Review }
+import ./evidence
+import ./guide { Guide, Rate }
 import ./state { State }
 import ./trail { Mark }
 import ./voided { VoidedRecurrence }
@@ -21,13 +23,15 @@ pub data CaseFile {
   is_author: Bool,  // whether this user has worked on the plan
   approved: Byline?,
   objection: Text?,  // why the plan was sent back
+  guide: Guide,
+  since_fix: Rate?,
   lead_up: List<BatchRow>,
   trail: List<Mark>,
   voided: List<VoidedRecurrence>,
   history: List<HistoryLine>,  // oldest first
 }
 
-export query get(user: User, db: State, number: Int) -> CaseFile {
+export query get(user: User, db: State, now: Now, zone: ServerZone, number: Int) -> CaseFile {
   claim succeeds == (db.cases.row(number) is not none)
 
   // The screen has the case's true status and count.
@@ -60,6 +64,19 @@ export query get(user: User, db: State, number: Int) -> CaseFile {
     }
   }
 
+  // It says how often the symptom was seen before the fix, and how often since.
+  claim if db.cases.row(number) is some(stored) {
+    succeeds and cases.is_true_guide(result.guide, stored, db, zone.to_local(now).date)
+  }
+
+  claim if db.cases.row(number)?.fix() is some(fix) {
+    logged = db.batches_on(fix.problem.machine_id)
+    succeeds
+      and result.since_fix is some(rate)
+      and rate.seen == logged.count(it => evidence.is_recurrence(fix, it))
+      and rate.batches == logged.count(it => evidence.is_after_fix(fix, it))
+  }
+
   // The plan that it shows belongs to the revision that it will send back with a decision.
   claim if succeeds {
     result.review.number == number
@@ -80,6 +97,8 @@ export query get(user: User, db: State, number: Int) -> CaseFile {
     is_author: access.is_author(user.id, saved),
     approved: saved.approval().map(it => byline(db, it.signed)),
     objection: if saved.stage is :sent_back(_, reason) { reason } else { none },
+    guide: cases.guide_to(saved, batches, zone.to_local(now).date),
+    since_fix: saved.fix().map(fix => guide.rate_since(fix, batches)),
     lead_up: trail.lead_up(db, saved, batches),
     trail: trail.of(db, saved, batches, row.progress.count),
     voided: voided.of(db, saved),

@@ -4,6 +4,7 @@ import time { Date }
 import server/backend { Tx }
 import ../share/case_names { case_name }
 import ./access
+import ./batch { Batch }
 import ./case { Case, Event, Step }
 import ./evidence { Problem }
 import ./guide { Guide }
@@ -107,11 +108,9 @@ pub fn reviewed(db: State, seen: Seen<Review>) -> Case {
   saved
 }
 
-pub fn guide_to(saved: Case, db: State, today: Date) -> Guide {
-  claim is_true_guide(result, saved, db, today)
-
-  last_day = saved.plan()?.fixed_on else today
-  guide.of(saved.problem, last_day, db.batches_on(saved.problem.machine_id))
+// `batches` has to have all that were made on the case's machine.
+pub fn guide_to(saved: Case, batches: [Batch], today: Date) -> Guide {
+  guide.of(saved.problem, saved.plan()?.fixed_on else today, batches)
 }
 
 // Whether these are the figures of the whole log, up to the day of the fix, or else up to today.

@@ -67,7 +67,11 @@ export mutation approve(
       and not waiting.authors.has(tx.user_id)
       and (reason is not none
         or target
-          >= (cases.guide_to(waiting, old db, zone.to_local(tx.now).date).suggested else 1)))
+          >= (cases.guide_to(
+            waiting,
+            (old db).batches_on(waiting.problem.machine_id),
+            zone.to_local(tx.now).date,
+          ).suggested else 1)))
 
   // The history has the figures of the log as it is now, and the reason that was typed.
   claim if succeeds and was is some(waiting) {
@@ -94,7 +98,8 @@ export mutation approve(
     fail calls.forbidden("You worked on this plan, so another quality manager has to approve it.")
   }
 
-  basis = Basis { guide: cases.guide_to(saved, db, zone.to_local(tx.now).date), reason }
+  batches = db.batches_on(saved.problem.machine_id)
+  basis = Basis { guide: cases.guide_to(saved, batches, zone.to_local(tx.now).date), reason }
   if basis.guide.suggested is some(suggested) and target < suggested and reason is none {
     fail calls.invalid(
       "The log suggests {suggested} batches. To approve fewer, give a reason.",

@@ -1,11 +1,11 @@
 import tasks
-import test_tabs { css }
+import test_tabs { css, wait }
 import server/scenarios
 import ./account { signed_in }
 import ./factory {
   Factory, capping, coater, february, march, open_case, plan_with, refusal, specks,
 }
-import ./main { play }
+import ./main { play, play_in_zone }
 import ./people { invited }
 
 const own_plan = "You worked on this plan, so another quality manager has to approve it."
@@ -191,5 +191,77 @@ test "with no symptom in the last 50 batches, any number is approved" with scena
       "Proof: 1 trouble-free batch",
       "Seen in 0 of 50 batches before the fix. The log gives no guide.",
     ]
+  })
+}
+
+const number_field = "Trouble-free batches needed"
+const reason_field = "Reason, if fewer than suggested"
+
+test "an approver sees the guide, and a blank reason isn't one" with scenarios, test_tabs {
+  play(() => {
+    site = three_in_twenty()
+    tab = site.mia.open_tab("/cases/1")
+    expect tab.texts(css("#guide, #rates")) == [
+      "Seen in 3 of 20 batches before the fix. The log suggests 20.",
+      "Seen in 3 of 20 batches before the fix, and in 1 of 1 batch since.",
+    ]
+
+    tab.type(number_field, "19")
+    no_reason = "The log suggests 20 batches. To approve fewer, give a reason."
+    not_prose = "Write something, in up to 2,000 characters."
+    for (blank, why) in [("", no_reason), (" \n ", no_reason), ("\u{200b}", not_prose)] {
+      tab.type(reason_field, blank)
+      tab.click("Approve plan")
+      expect site.status() == :awaiting_approval and tab.value(number_field) == "19"
+      expect tab.is_visible(why)
+    }
+
+    tab.type(reason_field, "The line is being retired")
+    tab.click("Approve plan")
+    expect tab.is_visible("Reason: The line is being retired") and tab.count(css("#guide")) == 0
+    expect site.file().row.progress.target == 19
+  })
+}
+
+test "an approval goes by the log as it is when it reaches the server" with scenarios, test_tabs {
+  play(() => {
+    site = open_case()
+    for i in 0..10 {
+      site.log("B{i}", february(8), if i < 2 { [capping] } else { [] })
+    }
+
+    _ = site.ian.send(site.writing(plan_with("New punches", february(10))))
+    tab = site.mia.open_tab("/cases/1")
+    expect tab.is_visible("Seen in 2 of 10 batches before the fix. The log suggests 15.")
+    tab.type(number_field, "15")
+    tab.set_network(:late_request(5s), only: "plans")
+    tab.click("Approve plan")
+    site.log("logged late", february(9))
+    wait(8s)
+    tab.set_network(:ok)
+    expect tab.is_visible("The log suggests 17 batches. To approve fewer, give a reason.")
+    expect site.status() == :awaiting_approval and tab.value(number_field) == "15"
+
+    tab.type(number_field, "17")
+    tab.click("Approve plan")
+    expect latest_line(site) == [
+      "Proof: 17 trouble-free batches",
+      "Seen in 2 of 11 batches before the fix. The log suggests 17.",
+    ]
+  })
+}
+
+test "a plan with no day for its fix goes by the factory's today" with scenarios, test_tabs {
+  // It's still 1 March in UTC.
+  play_in_zone("LINT-14", () => {
+    site = open_case()
+    scenarios.wait(2h)
+    site.log("B1", february(20))
+    site.log("B2", march(2), [capping])
+    _ = site.ian.send(site.writing(plan_with("New punches")))
+    expect site.mia.open_tab("/cases/1").texts(css("#guide, #rates"))
+      == ["Seen in 1 of 2 batches before the fix. The log suggests 6."]
+    expect refusal(site.mia, Server.plans.approve(site.seen(), 5)).starts_with("The log suggests 6")
+    site.mia.send(Server.plans.approve(site.seen(), 6))
   })
 }

@@ -32,6 +32,11 @@ pub view ProofSection(file: CaseFile, fixed_on: Date) {
         <span class="badge danger">{@recurrences.with_noun("recurrence", "recurrences")}</span>
       }
     </p>
+    if file.since_fix is some(since) {
+      <p id="rates">
+        "Seen in {wording.rate(file.guide.before)} before the fix, and in {wording.rate(since)} since."
+      </p>
+    }
     <Strip fixed_on={fixed_on} marks={file.trail} to_come={@to_come}/>
     <p class="muted">
       "Only batches made on {file.row.machine} after {locale.date(fixed_on)} count, and the same symptom resets the count to zero."

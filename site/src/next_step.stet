@@ -40,6 +40,7 @@ pub view NextStep(file: CaseFile, duties: [Duty], today: Date) {
     <div class="words">
       <h2>{wording.headline(@status)}</h2>
       <Explanation file={file} may_decide={@may_decide}/>
+      if @status is :awaiting_approval { <p id="guide">{wording.guide(file.guide)}</p> }
       if file.row.is_open and not file.review.recurrence_ids.is_empty() {
         <p class="danger">"The symptom has been seen again since the day of this fix."</p>
       }
@@ -48,6 +49,9 @@ pub view NextStep(file: CaseFile, duties: [Duty], today: Date) {
       if @status is :awaiting_approval and @may_decide and not file.is_author {
         <form on.submit={await Server.plans.approve(@decision.seen, form)}>
           <Field label="Trouble-free batches needed" name="target" type="number" required/>
+          <div class="reason">
+            <label>"Reason, if fewer than suggested" <textarea name="reason"></textarea></label>
+          </div>
           <button class="primary">"Approve plan"</button>
         </form>
       }
