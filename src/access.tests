@@ -85,6 +85,7 @@ test "only staff can tell what a member's email address is" with scenarios {
       _ = outsider.post_call(Server.plans.send_back(seen, "No"))
       _ = outsider.post_call(Server.plans.record_fix(site.seen(2), march(1)))
       _ = outsider.post_call(Server.closing.close(seen))
+      _ = outsider.post_call(site.keeping())
     }
   })
 }
@@ -92,6 +93,7 @@ test "only staff can tell what a member's email address is" with scenarios {
 const the_log = """
   /_calls/lists/* /_calls/machines/* /_calls/batches/* /_calls/batch_log/* /_calls/corrections/*
   /_calls/cases/* /_calls/case_list/* /_calls/case_file/* /_calls/plans/* /_calls/closing/*
+  /_calls/assessing/*
   """
 
 // List what a lower role may use after `except`, so that a route that's added later is refused too.

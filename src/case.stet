@@ -12,7 +12,23 @@ pub data Plan { cause: Prose, fix: Prose, fixed_on: Date? }
 // How many trouble-free batches will count as proof.
 pub type Target = Int where 1 <= it <= 500, "Enter a number from 1 to 500."
 
-pub data Approval { target: Target, signed: Signature }
+// A manager has looked at these recurrences, and kept the plan with this number of batches.
+pub data Assessment { batch_ids: List<Int>, target: Target, signed: Signature }
+
+// `target` stays as the approver signed it. The assessments are in here so that they lapse with it.
+pub data Approval { target: Target, signed: Signature, assessments: List<Assessment> = [] }
+
+// How many trouble-free batches the case needs now.
+pub fn Approval.needed(self) -> Int {
+  claim result >= @target and every it in @assessments { result >= it.target }
+  claim result == @target or any it in @assessments { result == it.target }
+
+  max(@target, @assessments.map(it => it.target).max() else @target)
+}
+
+pub spec fn Approval.has_assessed(self, batch_id: Int) -> Bool {
+  any it in @assessments { it.batch_ids.has(batch_id) }
+}
 
 // The batches that proved the fix, and the recurrences that were known when the case was closed.
 pub data Closure { proof_ids: List<Int>, recurrence_ids: List<Int>, signed: Signature }
@@ -63,6 +79,22 @@ pub fn Case.recurrences(self, batches: [Batch]) -> List<Batch> {
   evidence.recurrences(fix, batches)
 }
 
+// The recurrences that stop the case from closing until they're assessed.
+pub fn Case.to_assess(self, batches: [Batch]) -> List<Batch> {
+  claim result == batches.filter(it => @has_to_assess(it))
+
+  :approved(_, approval) = @stage else return []
+  assessed = Set.of(approval.assessments.flat_map(it => it.batch_ids))
+  @recurrences(batches).filter(it => not assessed.has(it.id))
+}
+
+pub spec fn Case.has_to_assess(self, made: Batch) -> Bool {
+  @stage is :approved(_, approval)
+    and @fix() is some(fix)
+    and evidence.is_recurrence(fix, made)
+    and not approval.has_assessed(made.id)
+}
+
 // The rules and the code both read a case through the methods above, so only this would notice a
 // slip in one.
 pub proof fn methods_match_the_stage(
@@ -101,6 +133,7 @@ pub type Step =
   | approved(Target)  // Only approvals from before there was a guide have this.
   | approved_on(Target, Basis)
   | fixed(Date)
+  | assessed(batch_ids: List<Int>, reason: Prose, target: Target)
   | closed(count: Int)
   | canceled(Prose)
 

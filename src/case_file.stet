@@ -3,7 +3,7 @@ import server/backend { Now, ServerZone, User }
 import ./access
 import ./account { Byline, byline }
 import ./batch_log { BatchRow }
-import ./case { Plan, Step }
+import ./case { Event, Plan, Step }
 import ./case_list { CaseRow }
 import ./cases { Review }
 import ./evidence
@@ -12,7 +12,8 @@ import ./state { State }
 import ./trail { Mark }
 import ./voided { VoidedRecurrence }
 
-pub data HistoryLine { step: Step, byline: Byline }
+// `batches` are those that an assessment covered.
+pub data HistoryLine { step: Step, byline: Byline, batches: List<BatchRow> }
 
 pub data CaseFile {
   row: CaseRow,
@@ -102,6 +103,13 @@ export query get(user: User, db: State, now: Now, zone: ServerZone, number: Int)
     lead_up: trail.lead_up(db, saved, batches),
     trail: trail.of(db, saved, batches, row.progress.count),
     voided: voided.of(db, saved),
-    history: events.map(it => HistoryLine { step: it.step, byline: byline(db, it.signed) }),
+    history: events.map(it => line_of(db, it)),
   }
+}
+
+fn line_of(db: State, event: Event) -> HistoryLine {
+  ids: List<Int> = if event.step is :assessed(batch_ids, _, _) { batch_ids } else { [] }
+  batches =
+    ids.map(id => batch_log.row_of(db, db.batches.get(id) else panic("no batch is removed")))
+  HistoryLine { step: event.step, byline: byline(db, event.signed), batches }
 }

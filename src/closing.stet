@@ -43,8 +43,8 @@ export mutation close(edit db: State, edit tx: Tx, seen: Seen<Review>, voided_id
   fix = saved.fix() else fail calls.invalid("The fix hasn't been recorded.")
   closure = closing_record(db, fix, sign(tx))
   count = closure.proof_ids.size
-  if count < approval.target {
-    fail calls.invalid("The proof isn't in yet. The count is {count} of {approval.target}.")
+  if count < approval.needed() {
+    fail calls.invalid("The proof isn't in yet. The count is {count} of {approval.needed()}.")
   }
 
   listed = Set.of(voided_ids)

@@ -2,6 +2,7 @@
 import calls { Edit, ExportCall, Seen }
 import time { Date }
 import server/scenarios { TestClient }
+import ./assessing
 import ./batches { BatchNumber, NewBatch }
 import ./case { Plan, Target }
 import ./case_file { CaseFile }
@@ -74,6 +75,12 @@ pub fn Factory.seen(self, number: Int = 1) -> Seen<Review> { Seen.of(@file(numbe
 
 pub fn Factory.status(self, number: Int = 1) -> Status { @file(number).row.progress.status }
 
+// The status of case 1, its count, and the number that it needs.
+pub fn Factory.standing(self) -> (Status, Int, Int?) {
+  shown = @file().row.progress
+  (shown.status, shown.count, shown.target)
+}
+
 // A factory in which Ian has opened case 1, for capping on the press.
 pub fn open_case() -> Factory {
   site = open_factory()
@@ -111,6 +118,21 @@ pub fn ready_case() -> Factory {
   site.log("A", february(11))
   site.log("B", february(12))
   site
+}
+
+// The case was approved for 2, and has had A, BAD, C and D. BAD is batch 2, and had capping.
+pub fn recurred_case() -> Factory {
+  site = open_case()
+  site.approve(plan_with("New punches", february(10)), 2)
+  site.log("A", february(11))
+  site.log("BAD", february(12), [capping])
+  site.log("C", february(13))
+  site.log("D", february(14))
+  site
+}
+
+pub fn Factory.keeping(self, target: Target = 2) -> ExportCall<()> {
+  Server.assessing.keep_plan(@seen(), "Old punches refitted by mistake", target)
 }
 
 pub fn Factory.closing(self, number: Int = 1) -> ExportCall<()> {

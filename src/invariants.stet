@@ -26,7 +26,7 @@ pub spec fn State.has_numbered_cases(self) -> Bool {
 pub spec fn State.has_sound_closures(self) -> Bool {
   every number: Int {
     if @cases.row(number) is some(saved) and saved.stage is :closed(plan, approval, closure) {
-      closure.proof_ids.size >= approval.target
+      closure.proof_ids.size >= approval.needed()
         and closure.proof_ids.all_distinct(id => id)
         and plan.fixed_on is some(day)
         and @bears_out(closure, Fix { problem: saved.problem, made_on: day })
@@ -64,7 +64,7 @@ fn State.has_valid_rows(self) -> Bool {
 fn State.has_sound_closure(self, saved: Case) -> Bool {
   :closed(plan, approval, closure) = saved.stage else return true
   fixed_on = plan.fixed_on else return false
-  closure.proof_ids.size >= approval.target
+  closure.proof_ids.size >= approval.needed()
     and has_no_repeats(closure.proof_ids)
     and closure.recurrence_ids.all(
       id => @batches.get(id) is some(bad) and bad.shows(saved.problem.symptom_id)

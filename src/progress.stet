@@ -28,12 +28,15 @@ pub data Progress {
 pub fn of(saved: Case, batches: [Batch]) -> Progress {
   claim is_true_of(result, saved, batches)
 
-  // No case is shown as ready, or as having held, without the proof that its approver asked for.
+  // No case is shown as ready, or as having held, without the proof that its approver and each of
+  // its assessors asked for.
   claim if result.status is :ready | :closed {
-    saved.approval() is some(approval) and proof_count(saved, batches) >= approval.target
+    saved.approval() is some(approval)
+      and proof_count(saved, batches) >= approval.target
+      and every it in approval.assessments { proof_count(saved, batches) >= it.target }
   }
 
-  target: Int? = saved.approval()?.target
+  target = saved.approval()?.needed()
   if latest_since_closing(saved, batches) is some(day) {
     return Progress { status: :came_back, count: 0, target, came_back_on: day }
   }
@@ -55,8 +58,8 @@ fn status(saved: Case, count: Int) -> Status {
     :sent_back(_, _) => :sent_back
     :proposed(_) => :awaiting_approval
     :approved(plan, _) if plan.fixed_on is none => :awaiting_fix
-    :approved(_, approval) => if count < approval.target { :proving } else { :ready }
-    :closed(_, approval, _) => if count < approval.target { :proof_voided } else { :closed }
+    :approved(_, approval) => if count < approval.needed() { :proving } else { :ready }
+    :closed(_, approval, _) => if count < approval.needed() { :proof_voided } else { :closed }
     :canceled => :canceled
   }
 }
@@ -66,7 +69,7 @@ fn status(saved: Case, count: Int) -> Status {
 pub spec fn is_true_of(shown: Progress, saved: Case, batches: [Batch]) -> Bool {
   shown.status == true_status(saved, batches)
     and shown.count == true_count(saved, batches)
-    and shown.target == saved.approval()?.target
+    and shown.target == saved.approval()?.needed()
     and if shown.came_back_on is some(day) {
       (any made in batches { is_news(saved, made) and made.made_on == day })
         and every made in batches {
@@ -78,7 +81,7 @@ pub spec fn is_true_of(shown: Progress, saved: Case, batches: [Batch]) -> Bool {
 }
 
 pub spec fn true_status(saved: Case, batches: [Batch]) -> Status {
-  has_proof = saved.approval() is some(approval) and true_count(saved, batches) >= approval.target
+  has_proof = saved.approval() is some(approval) and true_count(saved, batches) >= approval.needed()
   match saved.stage {
     :closed(_, _, _) if has_come_back(saved, batches) => :came_back
     :closed(_, _, _) => if has_proof { :closed } else { :proof_voided }

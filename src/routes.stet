@@ -3,6 +3,7 @@ import server/backend
 import server/http
 import ./account
 import ./account_mail
+import ./assessing
 import ./batch_log
 import ./batches
 import ./case_file
@@ -27,6 +28,7 @@ pub fn config() -> http.Config {
 // A file's add_routes serves its queries and mutations.
 pub fn add(edit router: backend.Router) {
   account.add_routes(edit router)
+  assessing.add_routes(edit router)
   batch_log.add_routes(edit router)
   batches.add_routes(edit router)
   case_file.add_routes(edit router)

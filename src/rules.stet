@@ -128,7 +128,7 @@ pub State is saved_state.Stored {
     proved require authors_are_known
 
     approvals_are_sound = tx.keeps_rule(
-      "an approval is from a manager who isn't an author, and lasts only as long as its plan",
+      "a plan is approved or kept by a manager who isn't an author, and only while it's unchanged",
       cases.all_changes(
         before.cases,
         (_, was, now) => now is some(later)
@@ -146,6 +146,15 @@ pub State is saved_state.Stored {
       }),
     )
     proved require approvals_are_guided
+
+    assessments_are_sound = tx.keeps_rule(
+      "an assessment is of just the unassessed recurrences, and never lowers the number",
+      cases.all_changes(
+        before.cases,
+        (_, was, now) => now is some(later) and has_sound_assessments(after, was, later),
+      ),
+    )
+    proved require assessments_are_sound
 
     closures_are_earned = tx.keeps_rule(
       "a case is closed only by a manager, with an approved plan and a true record of enough proof",
@@ -219,7 +228,13 @@ fn describes(step: Step, was: Case?, now: Case) -> Bool {
     :sent_back(_, reason) => step == :sent_back(reason)
     :approved(plan, approval) if earlier.approval() == approval =>
       step is :fixed(day) and plan.fixed_on == day
-    :approved(_, approval) => step is :approved_on(target, _) and target == approval.target
+    :approved(_, approval) => if approval.assessments.last() is some(added) {
+      step is :assessed(batch_ids, _, target)
+        and batch_ids == added.batch_ids
+        and target == added.target
+    } else {
+      step is :approved_on(target, _) and target == approval.target
+    }
     :closed(_, _, closure) => step == :closed(closure.proof_ids.size)
     :canceled => step is :canceled(_)
   }
@@ -238,7 +253,24 @@ fn has_sound_approval(was: Case?, now: Case, signed: Signature, is_manager: Bool
   earlier = was else return false
   is_same_plan = now.plan() == earlier.plan()
   if earlier.approval() == approval { return is_same_plan or only_dates_fix(earlier, now) }
-  is_same_plan and is_manager and approval.signed == signed and not now.authors.has(signed.by)
+
+  // This is a new approval, or else a new assessment.
+  latest = approval.assessments.last()?.signed else approval.signed
+  is_same_plan and is_manager and latest == signed and not now.authors.has(signed.by)
+}
+
+fn has_sound_assessments(db: State, was: Case?, now: Case) -> Bool {
+  approval = now.approval() else return true
+  added = approval.assessments.last() else return true
+  earlier = was else return false
+  given = earlier.approval() else return false
+  if approval == given { return true }
+  approval.target == given.target
+    and approval.signed == given.signed
+    and approval.assessments == given.assessments + [added]
+    and added.target >= given.needed()
+    and not added.batch_ids.is_empty()
+    and added.batch_ids == earlier.to_assess(db.batches_on(now.problem.machine_id)).map(it => it.id)
 }
 
 // A rule doesn't know the factory's date, so only `plans.approve` vouches for the figures of a plan
@@ -274,6 +306,6 @@ fn has_earned_closure(
     and is_manager
     and closure.signed == signed
     and closure.proof_ids == evidence.clean_run(fix, batches).map(it => it.id)
-    and closure.proof_ids.size >= approval.target
+    and closure.proof_ids.size >= approval.needed()
     and closure.recurrence_ids == evidence.recurrences(fix, batches).map(it => it.id)
 }

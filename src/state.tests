@@ -1,7 +1,7 @@
 // These tests break each rule in rules.stet on purpose. The mutations never do, so nothing else
 // would notice if a rule were weakened or removed.
 import ./batch { made, signed_by, voided }
-import ./case { Approval, Stage, Target }
+import ./case { Approval, Assessment, Stage, Target }
 import ./evidence { Problem }
 import ./factory { capping, coater, february, press, specks }
 import ./guide { Guide, Rate }
@@ -195,7 +195,11 @@ fn step_to(changed: Case) -> Step {
     :investigating => :opened(changed.description)
     :proposed(plan) => :proposed(plan)
     :sent_back(_, reason) => :sent_back(reason)
-    :approved(_, approval) => :approved_on(approval.target, no_guide)
+    :approved(_, approval) => if approval.assessments.last() is some(added) {
+      :assessed(added.batch_ids, "It stands", added.target)
+    } else {
+      :approved_on(approval.target, no_guide)
+    }
     :closed(_, _, closure) => :closed(closure.proof_ids.size)
     :canceled => :canceled("A mistake")
   }
@@ -385,6 +389,53 @@ test "a closing record has just the proof and the recurrences that are in the lo
   ] {
     expect not may_save(before, "mia", :manager, untrue)
   }
+}
+
+fn assessment(batch_ids: List<Int>, target: Target = 2, user_id: Str = "max") -> Assessment {
+  Assessment { batch_ids, target, signed: signed_by(user_id) }
+}
+
+fn kept_with(assessments: List<Assessment>, approval: Approval = approval_by("mia")) -> Case {
+  case_at(:approved(punches, Approval { ..approval, assessments }), ["ian"])
+}
+
+test "a plan is only kept by a manager who isn't an author, in their own name" {
+  var before = reset_and_proved()
+  before.cases.put(1, kept_with([]))
+  by_max = kept_with([assessment([2])])
+  for role in Role.all {
+    expect may_save(before, "max", role, by_max) == (role is :manager | :admin)
+  }
+
+  expect not may_save(before, "mia", :manager, by_max)
+  expect not may_save(before, "ian", :admin, kept_with([assessment([2], 2, "ian")]))
+  for untrue in [Step.assessed([3], "No", 2), :assessed([2], "No", 3), :approved_on(2, no_guide)] {
+    expect not may_save(before, "max", :manager, by_max, untrue)
+  }
+}
+
+test "an assessment is of just the unassessed recurrences, and never lowers the number" {
+  (first, second) = (assessment([2], 4), assessment([6], 4))
+  var before = reset_and_proved()
+  before.cases.put(1, kept_with([first]))
+  expect not may_save(before, "max", :manager, kept_with([first, assessment([], 4)]))
+  before.batches.put(6, made(6, 11, [capping]))
+  expect may_save(before, "max", :manager, kept_with([first, second]))
+  for untrue in [
+    kept_with([first, assessment([6], 3)]),
+    kept_with([first, assessment([6, 7], 4)]),  // This would excuse the next batch that's logged.
+    kept_with([first, assessment([2, 6], 4)]),
+    kept_with([second]),
+    kept_with([]),
+    kept_with([first, second], Approval { ..approval_by("mia"), target: 4 }),
+    kept_with([first, second], approval_by("max")),
+  ] {
+    expect not may_save(before, "max", :manager, untrue)
+  }
+
+  // Nor does an approval come with one.
+  before.cases.put(1, case_at(:proposed(punches), ["ian"]))
+  expect not may_save(before, "max", :manager, kept_with([assessment([2, 6])], approval_by("max")))
 }
 
 // ## The rows that a server starts on

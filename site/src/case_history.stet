@@ -1,6 +1,7 @@
 // A case's history, newest first, and the form for adding a comment to it.
 import locale
-import ../../src/case { Basis, Plan, Step }
+import ../../src/batch_log { BatchRow }
+import ../../src/case { Basis, Plan }
 import ../../src/case_file { HistoryLine }
 import ../../src/cases
 import ./parts { Signed }
@@ -28,14 +29,14 @@ pub view History(number: Int, lines: [HistoryLine]) {
     </form>
     <ol class="history">
       for i, line in lines.reversed() key lines.size - i {
-        <li><StepText step={line.step}/><Signed byline={line.byline}/></li>
+        <li><StepText line={line}/><Signed byline={line.byline}/></li>
       }
     </ol>
   </section>
 }
 
-view StepText(step: Step) {
-  match step {
+view StepText(line: HistoryLine) {
+  match line.step {
     :opened(_) => <strong>"Case opened"</strong>
     :commented(text) => <Remark title="Comment" text={text}/>
     :proposed(plan) => <PlanVersion plan={plan}/>
@@ -43,6 +44,11 @@ view StepText(step: Step) {
     :approved(target) => <Approved target={target} basis={none}/>
     :approved_on(target, basis) => <Approved target={target} basis={basis}/>
     :fixed(day) => <Remark title="Fix recorded" text="Made on {locale.date(day)}"/>
+    :assessed(_, reason, target) => <Assessed
+      batches={line.batches}
+      reason={reason}
+      target={target}
+    />
     :closed(count) => <Remark title="Case closed" text="Proved by {wording.clean_batches(count)}"/>
     :canceled(reason) => <Remark title="Case canceled" text={reason}/>
   }
@@ -59,6 +65,12 @@ view Approved(target: Int, basis: Basis?) {
     <p>{wording.guide(kept.guide)}</p>
     if kept.reason is some(reason) { <p class="prose">"Reason: {reason}"</p> }
   }
+}
+
+view Assessed(batches: [BatchRow], reason: Str, target: Int) {
+  <Remark title="Plan kept" text="Assessed: {batches.map(it => it.number).join(", ")}"/>
+  <p>"Proof: {wording.clean_batches(target)}"</p>
+  <p class="prose">"Reason: {reason}"</p>
 }
 
 view PlanVersion(plan: Plan) {
