@@ -1,10 +1,14 @@
 import tasks
-import server/scenarios
+import test_tabs { css }
+import server/scenarios { TestClient }
 import ./account { signed_in }
+import ./case { Plan }
 import ./corrections
-import ./factory { Factory, capping, february, plan_with, recurred_case, refusal }
+import ./factory { Factory, capping, february, logging, plan_with, recurred_case, refusal }
+import ./guide { Guide, Rate }
 import ./main { play }
 import ./people { invited }
+import ./plans
 
 const nothing_to_assess = "There's no recurrence to assess."
 
@@ -103,5 +107,80 @@ test "a raised number outlasts a voiding, and holds once the case is closed" wit
     expect site.file().history.last()?.step == some(:closed(4))
     site.mia.send(site.voiding(5))
     expect site.standing() == (:proof_voided, 3, 4)
+  })
+}
+
+fn waiting_for(person: TestClient) -> List<Text> { person.open_tab("/").texts(css("#mine .badge")) }
+
+test "a case that needs assessment is counted, and waits for those who may keep its plan"
+    with scenarios, test_tabs {
+  play(() => {
+    (site, (max, _)) = (recurred_case(), invited("max", :manager))
+    expect site.standing() == (:needs_assessment, 2, 2)
+    expect refusal(site.mia, site.closing()) == "A recurrence has to be assessed first."
+    expect site.olga.open_tab("/").texts(css(".stats dd")) == ["1", "0", "1", "0", "0"]
+    expect waiting_for(site.mia) == ["Needs assessment"]
+      and waiting_for(max) == ["Needs assessment"]
+    expect waiting_for(site.ian).is_empty() and waiting_for(site.olga).is_empty()
+
+    _ = max.send(site.writing(plan_with("New dies", february(10))))
+    site.mia.send(Server.plans.approve(site.seen(), 2))
+    expect waiting_for(site.mia) == ["Needs assessment"] and waiting_for(max).is_empty()
+    max.send(Server.plans.send_back(site.seen(), "It has failed"))
+    expect site.status() == :sent_back
+  })
+}
+
+test "a recurrence that's found after an assessment needs another, whatever its day"
+    with scenarios {
+  play(() => {
+    site = recurred_case()
+    site.mia.send(site.keeping())
+    expect site.standing() == (:ready, 2, 2)
+    site.olga.send(Server.corrections.add_symptom(1, capping))
+    expect site.standing() == (:needs_assessment, 2, 2)
+    site.mia.send(site.keeping())
+    expect assessed(site) == [(["BAD"], 2), (["A"], 2)] and site.status() == :ready
+  })
+}
+
+test "assessments and a raised number lapse with the approval" with scenarios {
+  is_sent_back = each(false, true)
+  play(() => {
+    (site, plan) = (recurred_case(), plan_with("New punches", february(10)))
+    invited("max", :manager).0.send(site.keeping(4))
+    if is_sent_back {
+      site.mia.send(Server.plans.send_back(site.seen(), "Think again"))
+    }
+
+    site.approve(if is_sent_back { plan } else { Plan { ..plan, cause: "Wear" } }, 2)
+    expect site.standing() == (:needs_assessment, 2, 2) and assessed(site) == [(["BAD"], 4)]
+
+    site.mia.send(site.voiding(2))
+    expect site.standing() == (:ready, 3, 2)
+    site.log("BAD", february(12), [capping])
+    expect site.status() == :needs_assessment
+
+    _ = site.ian.send(site.writing(plan_with("New dies", february(12))))
+    expect site.file().guide == Guide { before: Rate { seen: 1, batches: 2 }, suggested: 6 }
+    site.mia.send(Server.plans.approve(site.seen(), 6))
+    expect site.standing() == (:proving, 2, 6)
+  })
+}
+
+test "an assessment that races a recurrence never covers it" with scenarios {
+  play(() => {
+    site = recurred_case()
+    (keeping, recurring) = (site.keeping(), logging("WORSE", february(11), [capping]))
+    simulate(only: [], () => {
+      answers = tasks.map_index(2, i => if i == 0 {
+        refusal(site.mia, keeping)
+      } else {
+        refusal(site.olga, recurring)
+      })
+
+      expect answers[1] == "" and site.status() == :needs_assessment
+      expect assessed(site) == if answers[0] == "" { [(["BAD"], 2)] } else { [] }
+    })
   })
 }

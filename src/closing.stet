@@ -25,6 +25,18 @@ export mutation close(edit db: State, edit tx: Tx, seen: Seen<Review>, voided_id
     }
   }
 
+  // Each of them had been assessed.
+  claim if succeeds
+      and (old db).cases.row(seen.value.number) is some(was)
+      and was.stage is :approved(_, given)
+      and was.fix() is some(fix_made) {
+    every id: Int {
+      if (old db).batches.row(id) is some(made) and evidence.is_recurrence(fix_made, made) {
+        given.has_assessed(made.id)
+      }
+    }
+  }
+
   // A manager can close a case exactly when it's ready, and their screen is up to date.
   claim succeeds
     == (tx.role >= Role.manager.rank()
@@ -41,6 +53,10 @@ export mutation close(edit db: State, edit tx: Tx, seen: Seen<Review>, voided_id
   saved = cases.reviewed(db, seen)
   :approved(plan, approval) = saved.stage else fail calls.invalid("The plan hasn't been approved.")
   fix = saved.fix() else fail calls.invalid("The fix hasn't been recorded.")
+  if not saved.to_assess(db.batches_on(saved.problem.machine_id)).is_empty() {
+    fail calls.invalid("A recurrence has to be assessed first.")
+  }
+
   closure = closing_record(db, fix, sign(tx))
   count = closure.proof_ids.size
   if count < approval.needed() {

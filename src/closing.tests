@@ -4,8 +4,10 @@ import ./factory {
   Factory, capping, coater, february, open_case, plan_with, proved_case, refusal, specks,
 }
 import ./main { play }
+import ./assessing
 import ./case_list
 import ./corrections
+import ./plans
 import ./progress { Status }
 
 test "a case closes only with an approval, a fix and enough proof" with scenarios {
@@ -43,6 +45,9 @@ test "a recurrence stops a close from an old screen, however it's logged" with s
     }
 
     expect refusal(site.mia, from_old_screen).starts_with("The symptom has come back")
+    expect site.status() == :needs_assessment
+    expect refusal(site.mia, site.closing()) == "A recurrence has to be assessed first."
+    site.mia.send(site.keeping())
     expect site.status() == if way == 2 { :ready } else { :proving }
   })
 }
@@ -62,7 +67,19 @@ test "another clean batch doesn't stop a close, but a voided one can" with scena
 // The proofs take the store on trust, and their rules could be misstated. This relies on neither.
 
 type Day = Int where 10 <= it <= 15  // The fix was made on the 10th.
-type Action = clean(Day) | faulty(Day) | find_fault(u8) | void(u8) | look | close
+type Needed = Int where 1 <= it <= 4
+
+type Action =
+  | clean(Day)
+  | faulty(Day)
+  | find_fault(u8)
+  | void(u8)
+  | look
+  | keep(Needed)
+  | look_and_keep(Needed)
+  | reapprove
+  | close
+
 type Actions = List<Action> where 8 <= it.size <= 14
 
 data Line { day: Int, is_faulty: Bool = false, is_void: Bool = false }
@@ -71,6 +88,9 @@ data Paper {
   lines: List<Line>,
   faults_seen: List<Int> = [],  // by the manager, who stops looking once the case is closed
   voided_seen: List<Int> = [],
+  is_screen_old: Bool = false,  // whether the case has had a step since they looked
+  assessed: List<Int> = [],
+  needed: Int = 2,
   closed_at: Int? = none,  // the count when it closed
 }
 
@@ -90,9 +110,13 @@ fn Paper.standing(self) -> (Status, Int) {
     count = if made.any(line => line.is_faulty) { 0 } else { count + made.size }
   }
 
-  closed_at = @closed_at else return (if count < 2 { :proving } else { :ready }, count)
+  if @closed_at is none and @faults().any(at => not @assessed.has(at)) {
+    return (:needs_assessment, count)
+  }
+
+  closed_at = @closed_at else return (if count < @needed { :proving } else { :ready }, count)
   if @faults().any(at => not @faults_seen.has(at)) { return (:came_back, 0) }
-  (if count < 2 { :proof_voided } else { :closed }, min(count, closed_at))
+  (if count < @needed { :proof_voided } else { :closed }, min(count, closed_at))
 }
 
 fn log_on_both(site: Factory, edit paper: Paper, line: Line) {
@@ -105,7 +129,16 @@ test "a case's status and count agree with a tally on paper" (actions: Actions) 
   play(() => {
     site = proved_case()
     var paper = Paper { lines: [Line { day: 12 }, Line { day: 13 }] }, closing = site.closing()
-    for action in actions {
+    var seen = site.seen()
+
+    // By chance alone, few assessments would come from a fresh screen.
+    steps = actions.flat_map(it => if it is :look_and_keep(needed) {
+      [Action.look, :keep(needed), :look]
+    } else {
+      [it]
+    })
+
+    for action in steps {
       match action {
         :clean(day) => log_on_both(site, edit paper, Line { day })
         :faulty(day) => log_on_both(site, edit paper, Line { day, is_faulty: true })
@@ -126,9 +159,27 @@ test "a case's status and count agree with a tally on paper" (actions: Actions) 
         :look => if paper.closed_at is none {
           (closing, paper.faults_seen) = (site.closing(), paper.faults())
           paper.voided_seen = paper.faults(are_void: true)
+          (seen, paper.is_screen_old) = (site.seen(), false)
+        }
+        :keep(needed) | :look_and_keep(needed) => {
+          is_due = paper.standing().0 == :needs_assessment
+            and not paper.is_screen_old
+            and paper.faults() == paper.faults_seen
+            and needed >= paper.needed
+          keeping = Server.assessing.keep_plan(seen, "It stands", needed)
+          expect (refusal(site.mia, keeping) == "") == is_due
+          if is_due {
+            (paper.assessed, paper.needed, paper.is_screen_old) = (paper.faults(), needed, true)
+          }
+        }
+        :reapprove => if paper.closed_at is none {
+          site.mia.send(Server.plans.send_back(site.seen(), "Think again"))
+          site.approve(plan_with("New punches", february(10)), 2, reason: "A short campaign")
+          (paper.assessed, paper.needed, paper.is_screen_old) = ([], 2, true)
         }
         :close => {
           is_due = paper.standing().0 == :ready
+            and not paper.is_screen_old
             and paper.faults() == paper.faults_seen
             and paper.faults(are_void: true) == paper.voided_seen
           expect (refusal(site.mia, closing) == "") == is_due
@@ -138,6 +189,7 @@ test "a case's status and count agree with a tally on paper" (actions: Actions) 
 
       (file, listed) = (site.file(), site.olga.send(Server.case_list.all()))
       expect (file.row.progress.status, file.row.progress.count) == paper.standing()
+      expect file.row.progress.target == paper.needed
       expect file.trail.count(mark => mark.verdict is :counts) == paper.standing().1
       expect file.voided.map(it => it.id - 1).sorted() == paper.faults(are_void: true)
       expect listed == [file.row]

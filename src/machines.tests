@@ -18,7 +18,7 @@ test "the overview counts the cases, and gives each person their own work"
     _ = site.ian.send(opening(coater, specks))
 
     (olga, ian, mia) = (site.olga.open_tab("/"), site.ian.open_tab("/"), site.mia.open_tab("/"))
-    expect olga.texts(css(".stats dd")) == ["3", "1", "1", "1"]
+    expect olga.texts(css(".stats dd")) == ["3", "1", "0", "1", "1"]
     expect olga.texts(css(".flag strong")) == ["Capping on Press came back on Feb 20, 2027"]
     expect olga.texts(css("#others .badge"))
       == ["Investigating", "Awaiting approval", "Ready to close"]
@@ -29,7 +29,7 @@ test "the overview counts the cases, and gives each person their own work"
 
     _ = site.ian.send(site.writing(plan_with("Follow it up"), site.ian.send(opening())))
     mia.reload()
-    expect mia.texts(css(".stats dd")) == ["4", "2", "1", "0"] and mia.count(css(".flag")) == 0
+    expect mia.texts(css(".stats dd")) == ["4", "2", "0", "1", "0"] and mia.count(css(".flag")) == 0
     expect mia.texts(css("#mine a")) == ["Capping on Press", "Specks on Press"]
   })
 }

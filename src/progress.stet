@@ -10,6 +10,7 @@ pub type Status =
   | sent_back
   | awaiting_approval
   | awaiting_fix
+  | needs_assessment
   | proving
   | ready
   | closed
@@ -36,6 +37,13 @@ pub fn of(saved: Case, batches: [Batch]) -> Progress {
       and every it in approval.assessments { proof_count(saved, batches) >= it.target }
   }
 
+  // Nor as ready while nobody has answered for one of its recurrences.
+  claim if result.status is :ready {
+    saved.approval() is some(approval) and saved.fix() is some(fix) and every made in batches {
+      if evidence.is_recurrence(fix, made) { approval.has_assessed(made.id) }
+    }
+  }
+
   target = saved.approval()?.needed()
   if latest_since_closing(saved, batches) is some(day) {
     return Progress { status: :came_back, count: 0, target, came_back_on: day }
@@ -43,7 +51,7 @@ pub fn of(saved: Case, batches: [Batch]) -> Progress {
 
   var count = saved.fix().map(fix => evidence.clean_count(fix, batches)) else 0
   if saved.closure() is some(closure) { count = min(count, closure.proof_ids.size) }
-  Progress { status: status(saved, count), count, target }
+  Progress { status: status(saved, count, batches), count, target }
 }
 
 fn latest_since_closing(saved: Case, batches: [Batch]) -> Date? {
@@ -52,12 +60,13 @@ fn latest_since_closing(saved: Case, batches: [Batch]) -> Date? {
   unknown.map(it => it.made_on).max()
 }
 
-fn status(saved: Case, count: Int) -> Status {
+fn status(saved: Case, count: Int, batches: [Batch]) -> Status {
   match saved.stage {
     :investigating => :investigating
     :sent_back(_, _) => :sent_back
     :proposed(_) => :awaiting_approval
     :approved(plan, _) if plan.fixed_on is none => :awaiting_fix
+    :approved(_, _) if not saved.to_assess(batches).is_empty() => :needs_assessment
     :approved(_, approval) => if count < approval.needed() { :proving } else { :ready }
     :closed(_, approval, _) => if count < approval.needed() { :proof_voided } else { :closed }
     :canceled => :canceled
@@ -85,6 +94,7 @@ pub spec fn true_status(saved: Case, batches: [Batch]) -> Status {
   match saved.stage {
     :closed(_, _, _) if has_come_back(saved, batches) => :came_back
     :closed(_, _, _) => if has_proof { :closed } else { :proof_voided }
+    :approved(_, _) if batches.any(made => saved.has_to_assess(made)) => :needs_assessment
     :approved(_, _) if has_proof => :ready
     :approved(plan, _) => if plan.fixed_on is none { :awaiting_fix } else { :proving }
     :proposed(_) => :awaiting_approval

@@ -14,6 +14,7 @@ test "a closed case is flagged only by its own symptom, on its machine, since it
   play(() => {
     site = proved_case()
     site.log("known at the time", february(11), [capping])
+    site.mia.send(site.keeping())
     site.mia.send(site.closing())
     site.log("other symptom", february(20), [specks])
     site.log("other machine", february(20), [capping], coater)
@@ -46,7 +47,8 @@ test "a close that races a recurrence is either refused or flagged" with scenari
       if answers[0] == "" {
         expect site.status() == :came_back
       } else {
-        expect answers[0].starts_with("The symptom has come back") and site.status() == :proving
+        expect answers[0].starts_with("The symptom has come back")
+          and site.standing() == (:needs_assessment, 0, 2)
       }
     })
   })

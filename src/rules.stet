@@ -165,6 +165,16 @@ pub State is saved_state.Stored {
       ),
     )
     proved require closures_are_earned
+
+    closures_are_assessed = tx.keeps_rule(
+      "no case closes with a recurrence that hasn't been assessed under its approval",
+      cases.all_changes(before.cases, (_, _, now) => match now?.stage {
+        some(:closed(_, approval, closure)) =>
+          closure.recurrence_ids.all(id => approval.assessments.any(it => it.batch_ids.has(id)))
+        else => true
+      }),
+    )
+    proved require closures_are_assessed
   }
 
   fn invariants(before: State, after: State, edit checks: saved_state.Checks) {

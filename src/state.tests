@@ -342,11 +342,12 @@ test "an approval's line has the log's guide, and a reason if it's for fewer bat
 
 test "a case is closed only by a manager, with an approved plan and enough proof" {
   closure = Closure { proof_ids: [1, 2], recurrence_ids: [], signed: signed_by("mia") }
-  closed = case_at(:closed(punches, approval_by("mia"), closure))
-  var before = holding(case_at(:approved(punches, approval_by("mia"))))
+  approval = Approval { ..kept_by_max, assessments: [assessment([3])] }
+  closed = case_at(:closed(punches, approval, closure))
+  var before = holding(case_at(:approved(punches, approval)))
   before.batches.put(1, made(1, 11))
   expect not may_save(before, "mia", :manager, closed)
-  expect not may_save(before, "mia", :manager, closed_on([1], []))
+  expect not may_save(before, "mia", :manager, closed_on([1], [], approval: approval))
   before.batches.put(2, made(2, 12))
   expect may_save(before, "mia", :manager, closed)
   expect not may_save(before, "mia", :investigator, closed)
@@ -357,12 +358,14 @@ test "a case is closed only by a manager, with an approved plan and enough proof
 
   before.batches.put(3, made(3, 13, [capping]))
   expect not may_save(before, "mia", :manager, closed)
-  expect not may_save(before, "mia", :manager, closed_on([1, 2], [3]))
+  expect not may_save(before, "mia", :manager, closed_on([1, 2], [3], approval: approval))
 }
 
+const kept_by_max = Approval { ..approval_by("mia"), assessments: [assessment([2])] }
+
 // An approved case whose first batch was lost to a recurrence, and whose last three prove it.
-fn reset_and_proved() -> State {
-  var db = holding(case_at(:approved(punches, approval_by("mia"))))
+fn reset_and_proved(approval: Approval = approval_by("mia")) -> State {
+  var db = holding(case_at(:approved(punches, approval)))
   for row in [made(1, 11), made(2, 12, [capping]), made(3, 13), made(4, 14), made(5, 15)] {
     db.batches.put(row.id, row)
   }
@@ -370,13 +373,18 @@ fn reset_and_proved() -> State {
   db
 }
 
-fn closed_on(proof_ids: List<Int>, recurrence_ids: List<Int>, user_id: Str = "mia") -> Case {
+fn closed_on(
+  proof_ids: List<Int>,
+  recurrence_ids: List<Int>,
+  user_id: Str = "mia",
+  approval: Approval = kept_by_max,
+) -> Case {
   closure = Closure { proof_ids, recurrence_ids, signed: signed_by(user_id) }
-  case_at(:closed(punches, approval_by("mia"), closure))
+  case_at(:closed(punches, approval, closure))
 }
 
 test "a closing record has just the proof and the recurrences that are in the log" {
-  before = reset_and_proved()
+  before = reset_and_proved(kept_by_max)
   expect may_save(before, "mia", :manager, closed_on([3, 4, 5], [2]))
   expect not may_save(before, "mia", :manager, closed_on([3, 4, 5], [2]), :closed(2))
   for untrue in [
@@ -389,6 +397,22 @@ test "a closing record has just the proof and the recurrences that are in the lo
   ] {
     expect not may_save(before, "mia", :manager, untrue)
   }
+}
+
+test "a case closes only with each recurrence assessed, and as many batches as it now needs" {
+  cases: List<(List<Assessment>, Bool)> = [
+    ([], false),
+    ([assessment([2], 3)], true),
+    ([assessment([2], 4)], false),
+  ]
+  for (assessments, may_close) in cases {
+    approval = Approval { ..approval_by("mia"), assessments }
+    closed = closed_on([3, 4, 5], [2], approval: approval)
+    expect may_save(reset_and_proved(approval), "mia", :manager, closed) == may_close
+  }
+
+  // An assessment can't come with the closing.
+  expect not may_save(reset_and_proved(), "max", :manager, closed_on([3, 4, 5], [2], "max"))
 }
 
 fn assessment(batch_ids: List<Int>, target: Target = 2, user_id: Str = "max") -> Assessment {
@@ -459,6 +483,15 @@ fn is_valid_record(proof_ids: List<Int>, recurrence_ids: List<Int>) -> Bool {
   db.batches.put(9, made(9, 17, [capping]))
   db.cases.put(1, closed_on(proof_ids, recurrence_ids))
   db.has_valid_rows()
+}
+
+test "a closed case is invalid if it's short of a raised number, but needn't have been assessed" {
+  var db = reset_and_proved()
+  db.cases.put(1, closed_on([3, 4], [2], approval: approval_by("mia")))
+  expect db.has_valid_rows()
+  raised = Approval { ..kept_by_max, assessments: [assessment([2], 3)] }
+  db.cases.put(1, closed_on([3, 4], [2], approval: raised))
+  expect not db.has_valid_rows()
 }
 
 test is_valid_record {

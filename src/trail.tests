@@ -15,6 +15,7 @@ test "the count, the tiles and the table show a run that was reset" with scenari
     site.log("C", february(13))
     site.log("D", february(14))
     site.log("elsewhere", february(20), [capping], coater)
+    site.mia.send(site.keeping(5))
 
     tab = site.mia.open_tab("/cases/1")
     expect tab.texts(css("#lead-up a")) == ["before, Feb 9, 2027"]
@@ -62,7 +63,7 @@ test "a recurrence withdraws the question of whether to close" with scenarios, t
     site.log("B3", february(20), [capping])
     wait(2s)
     expect tab.is_visible("This page changed before you could answer “Close CA-001?”")
-    expect site.status() == :proving and tab.texts(css(".tally strong")) == ["0 of 2"]
+    expect site.status() == :needs_assessment and tab.texts(css(".tally strong")) == ["0 of 2"]
   })
 }
 
@@ -76,7 +77,7 @@ test "a recurrence stops a close that's already on its way" with scenarios, test
     site.log("B3", february(20), [capping])
     wait(6s)
     expect tab.has_text(css("body"), "The symptom has come back since you opened this screen.")
-    expect site.status() == :proving
+    expect site.standing() == (:needs_assessment, 0, 2)
   })
 }
 
@@ -118,6 +119,7 @@ test "voiding an old recurrence leaves a closed case with the batches that it wa
     site.log("B", february(12), [capping])
     site.log("C", february(13))
     site.log("D", february(14))
+    site.mia.send(site.keeping())
     site.mia.send(site.closing())
     expect verdicts(site) == ["A discounted", "B recurrence", "C counts", "D counts"]
     site.mia.send(site.voiding(2))

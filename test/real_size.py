@@ -99,6 +99,8 @@ def check():
     assert timed(admin, "batch_log/page", query={})["total"] == MACHINES * DAYS
     assert timed(admin, "batch_log/page", query={"search": f"b{DAYS - 1}"})["total"] == MACHINES
     assert [len(run["recent"]) for run in timed(admin, "machines/runs")] == [30] * MACHINES
+    seen = admin.call("case_file/get", number=2)["review"]
+    timed(admin, "assessing/keep_plan", seen=seen, reason="r" * 2000, target=500)
     timed(admin, "closing/close", seen=timed(admin, "case_file/get", number=2)["review"])
     assert admin.call("case_file/get", number=2)["row"]["progress"]["status"] == "closed"
 

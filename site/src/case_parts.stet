@@ -10,7 +10,7 @@ pub view StatusBadge(status: Status) {
 
 table tone(status: Status) -> Literal {
   :investigating              => "hue-4"
-  :sent_back or :awaiting_approval or :awaiting_fix => "warning"
+  :sent_back or :awaiting_approval or :awaiting_fix or :needs_assessment => "warning"
   :proving                    => "primary"
   :ready                      => "success"
   :came_back or :proof_voided => "danger"

@@ -78,7 +78,9 @@ pub view NextStep(file: CaseFile, duties: [Duty], today: Date) {
       if @status is :ready and @may_decide {
         <button class="primary" on.click={await close()}>"Close case…"</button>
       }
-      if @may_decide and @status is :awaiting_approval | :awaiting_fix | :proving | :ready {
+      if @may_decide
+          and @status is :awaiting_approval | :awaiting_fix | :needs_assessment | :proving
+            | :ready {
         <ReasonButton
           label="Send plan back"
           consequence="The plan will have to be submitted and approved again."
@@ -101,6 +103,10 @@ view Explanation(file: CaseFile, may_decide: Bool) {
           and file.is_author => "You worked on this plan, so another quality manager has to approve it."
       :awaiting_approval => "A quality manager sets how many batches will count as proof."
       :awaiting_fix => "Batches will count from the day after it's made."
+      :needs_assessment
+        if may_decide
+          and file.is_author => "You worked on this plan, so only another quality manager can keep it."
+      :needs_assessment => "A quality manager has to keep the plan, with a reason, or send it back."
       :proving => "{wording.clean_batches((@progress.target else 0) - @progress.count)} to go on {file.row.machine}."
       :ready => "A quality manager can now close the case."
       :closed => "{wording.clean_batches(@progress.count)} proved it, and the symptom hasn't come back."

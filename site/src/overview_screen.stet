@@ -37,6 +37,10 @@ view OverviewScreen() at "/" in Shell {
       <dt>"Awaiting approval"</dt>
       <dd>{@open.count(row => row.progress.status is :awaiting_approval)}</dd>
     </div>
+    <div>
+      <dt>"Need assessment"</dt>
+      <dd>{@open.count(row => row.progress.status is :needs_assessment)}</dd>
+    </div>
     <div><dt>"Ready to close"</dt><dd>{@open.count(row => row.progress.status is :ready)}</dd></div>
     <div>
       <dt>"Need a follow-up"</dt><dd class.danger={not @flagged.is_empty()}>{@flagged.size}</dd>
@@ -59,7 +63,7 @@ view OverviewScreen() at "/" in Shell {
 
 fn is_my_turn(status: Status, duties: [Duty], is_author: Bool) -> Bool {
   match status {
-    :awaiting_approval => duties.has(:decide) and not is_author
+    :awaiting_approval | :needs_assessment => duties.has(:decide) and not is_author
     :ready => duties.has(:decide)
     // A manager may investigate, but it's only their job if they've taken the plan on.
     :investigating | :sent_back | :awaiting_fix =>

@@ -17,6 +17,7 @@ pub table status(of: Status) -> Str {
   :sent_back         => "Plan sent back"
   :awaiting_approval => "Awaiting approval"
   :awaiting_fix      => "Awaiting the fix"
+  :needs_assessment  => "Needs assessment"
   :proving           => "Collecting proof"
   :ready             => "Ready to close"
   :closed            => "Closed"
@@ -30,6 +31,7 @@ pub table headline(of: Status) -> Str {
   :sent_back         => "The plan was sent back"
   :awaiting_approval => "The plan needs approval"
   :awaiting_fix      => "The fix is still to be made"
+  :needs_assessment  => "Does the fix still stand?"
   :proving           => "Waiting for more batches"
   :ready             => "The proof is in"
   :closed            => "The fix has held"
