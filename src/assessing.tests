@@ -1,5 +1,5 @@
 import tasks
-import test_tabs { css }
+import test_tabs { css, role, wait }
 import server/scenarios { TestClient }
 import ./account { signed_in }
 import ./case { Plan }
@@ -182,5 +182,125 @@ test "an assessment that races a recurrence never covers it" with scenarios {
       expect answers[1] == "" and site.status() == :needs_assessment
       expect assessed(site) == if answers[0] == "" { [(["BAD"], 2)] } else { [] }
     })
+  })
+}
+
+// ## On the screen
+
+const number_field = "Trouble-free batches needed"
+const reason_field = "Why the fix still stands"
+
+test "a manager assesses a recurrence, keeps the plan and closes the case"
+    with scenarios, test_tabs {
+  play(() => {
+    site = recurred_case()
+    tab = site.mia.open_tab("/cases/1")
+    expect tab.texts(css("#standing .badge, #to-assess a, .tally strong"))
+      == ["Needs assessment", "BAD, Feb 12, 2027", "2 of 2"]
+    expect tab.is_visible("Seen in 0 of 0 batches before the fix, and in 1 of 4 batches since.")
+    expect tab.value(number_field) == "2" and not tab.is_visible("Close case…")
+
+    for blank in ["", " "] {
+      tab.type(reason_field, blank)
+      tab.click("Keep plan")
+      expect site.status() == :needs_assessment
+    }
+
+    tab.type(reason_field, "Old punches refitted by mistake")
+    for (number, why) in [
+      ("1", "The number can't be lowered from 2."),
+      ("501", "Enter a number from 1 to 500."),
+    ] {
+      tab.type(number_field, number)
+      tab.click("Keep plan")
+      expect tab.is_visible(why) and site.status() == :needs_assessment
+    }
+
+    tab.type(number_field, "2")
+    tab.click("Keep plan")
+    expect tab.texts(css("#standing .badge, #to-assess")) == ["Ready to close"]
+    expect tab.texts(css("tbody .code, .assessor")) == ["D", "C", "BAD", "Assessed by mia", "A"]
+    expect tab.is_visible("Reason: Old punches refitted by mistake")
+    expect not tab.is_visible("Approved for") and not tab.is_visible("Keep plan")
+
+    tab.click("Close case…")
+    tab.click(role(:button, "Close case"))
+    expect tab.texts(css("#standing .badge, .assessor")) == ["Closed", "Assessed by mia"]
+    expect tab.texts(css("tbody .status")) == ["Counts", "Counts", "Recurrence", "Lost to a reset"]
+  })
+}
+
+test "a raised number is on every screen, under the name of whoever raised it"
+    with scenarios, test_tabs {
+  play(() => {
+    site = recurred_case()
+    tab = invited("max", :manager).0.open_tab("/cases/1")
+    tab.type(number_field, "4")
+    tab.type(reason_field, "A one-off")
+    tab.click("Keep plan")
+    expect tab.texts(css("#standing .badge, .tally strong")) == ["Collecting proof", "2 of 4"]
+    expect tab.texts(css(".history li:nth-child(-n+2) > *")) == [
+      "Plan assessed and kept",
+      "BAD, Feb 12, 2027",
+      "Proof: 4 trouble-free batches",
+      "Reason: A one-off",
+      "max, Mar 1, 2027, 9:00 AM",
+      "Plan approved",
+      "Proof: 2 trouble-free batches",
+      "Seen in 0 of 0 batches before the fix. The log gives no guide.",
+      "mia, Mar 1, 2027, 9:00 AM",
+    ]
+
+    for address in ["/cases", "/"] {
+      tab.visit(address)
+      expect tab.texts(css(".meter span")) == ["2 of 4"] and tab.is_visible("Collecting proof")
+    }
+
+    // Keeping the number as it is doesn't make it Mia's.
+    site.olga.send(Server.corrections.add_symptom(1, capping))
+    tab.visit("/cases/1")
+    expect tab.texts(css("#to-assess a")) == ["A, Feb 11, 2027"] and tab.value(number_field) == "4"
+    site.mia.send(site.keeping(4))
+    wait(2s)
+    expect tab.texts(css(".assessor")) == ["Assessed by max", "Assessed by mia"]
+    expect tab.texts(css(".facts dt"))[4..] == ["Approved for", "Proof needed"]
+    facts = tab.texts(css(".facts dd"))[4..]
+    expect facts[0].starts_with("2 trouble-free batches") and facts[0].contains("mia, Mar 1")
+    expect facts[1].starts_with("4 trouble-free batches") and facts[1].contains("max, Mar 1")
+  })
+}
+
+test "a recurrence that comes while a reason is being written isn't assessed unread"
+    with scenarios, test_tabs {
+  play(() => {
+    site = recurred_case()
+    tab = site.mia.open_tab("/cases/1")
+    tab.type(reason_field, "A one-off")
+    site.olga.send(Server.corrections.add_symptom(1, capping))
+    wait(2s)
+    tab.click("Keep plan")
+    expect tab.has_text(css("body"), "has changed since") and assessed(site).is_empty()
+    expect tab.texts(css("#to-assess a")) == ["A, Feb 11, 2027", "BAD, Feb 12, 2027"]
+    expect tab.value(reason_field) == "A one-off"
+
+    tab.set_network(:lost_reply(1))
+    tab.click("Keep plan")
+    wait(10s)
+    expect assessed(site) == [(["A", "BAD"], 2)] and tab.is_visible("Ready to close")
+  })
+}
+
+test "a plan's author is only offered sending it back, and the others nothing"
+    with scenarios, test_tabs {
+  play(() => {
+    (site, (max, _)) = (recurred_case(), invited("max", :manager))
+    _ = max.send(site.writing(plan_with("New dies", february(10))))
+    expect site.mia.open_tab("/cases/1").count(css("#to-assess")) == 0
+    site.mia.send(Server.plans.approve(site.seen(), 2))
+    tabs = [copy site.mia, max, copy site.ian, copy site.olga].map(it => it.open_tab("/cases/1"))
+    expect tabs.map(it => it.texts(css(".controls button")).join(", "))
+      == ["Keep plan, Send plan back…", "Send plan back…", "", ""]
+    expect tabs[1].has_text(css(".words"), "You worked on this plan")
+    expect tabs.all(it => it.texts(css("#to-assess a")) == ["BAD, Feb 12, 2027"])
   })
 }

@@ -15,6 +15,9 @@ import ./voided { VoidedRecurrence }
 // `batches` are those that an assessment covered.
 pub data HistoryLine { step: Step, byline: Byline, batches: List<BatchRow> }
 
+// An assessment under the plan's present approval.
+pub data AssessmentLine { batch_ids: List<Int>, target: Int, byline: Byline }
+
 pub data CaseFile {
   row: CaseRow,
   review: Review,
@@ -23,6 +26,9 @@ pub data CaseFile {
   plan: Plan?,
   is_author: Bool,  // whether this user has worked on the plan
   approved: Byline?,
+  approved_for: Int?,  // An assessment may since have raised the number.
+  assessments: List<AssessmentLine>,
+  to_assess: List<BatchRow>,
   objection: Text?,  // why the plan was sent back
   guide: Guide,
   since_fix: Rate?,
@@ -78,6 +84,12 @@ export query get(user: User, db: State, now: Now, zone: ServerZone, number: Int)
       and rate.batches == logged.count(it => evidence.is_after_fix(fix, it))
   }
 
+  // It lists just the recurrences that are still to be assessed.
+  claim if db.cases.row(number) is some(stored) {
+    waiting = db.batches_on(stored.problem.machine_id).filter(it => stored.has_to_assess(it))
+    succeeds and result.to_assess.map(it => it.id) == waiting.map(it => it.id)
+  }
+
   // The plan that it shows belongs to the revision that it will send back with a decision.
   claim if succeeds {
     result.review.number == number
@@ -97,6 +109,13 @@ export query get(user: User, db: State, now: Now, zone: ServerZone, number: Int)
     plan: saved.plan(),
     is_author: access.is_author(user.id, saved),
     approved: saved.approval().map(it => byline(db, it.signed)),
+    approved_for: saved.approval()?.target,
+    assessments: (saved.approval()?.assessments else []).map(it => AssessmentLine {
+      batch_ids: it.batch_ids,
+      target: it.target,
+      byline: byline(db, it.signed),
+    }),
+    to_assess: saved.to_assess(batches).map(it => batch_log.row_of(db, it)),
     objection: if saved.stage is :sent_back(_, reason) { reason } else { none },
     guide: cases.guide_to(saved, batches, zone.to_local(now).date),
     since_fix: saved.fix().map(fix => guide.rate_since(fix, batches)),

@@ -220,6 +220,7 @@ test "an approver sees the guide, and a blank reason isn't one" with scenarios, 
     tab.click("Approve plan")
     expect tab.is_visible("Reason: The line is being retired") and tab.count(css("#guide")) == 0
     expect tab.texts(css("#standing .badge")) == ["Needs assessment"]
+    expect tab.value("Why the fix still stands") == ""
     expect site.file().row.progress.target == 19
   })
 }

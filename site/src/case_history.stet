@@ -4,6 +4,7 @@ import ../../src/batch_log { BatchRow }
 import ../../src/case { Basis, Plan }
 import ../../src/case_file { HistoryLine }
 import ../../src/cases
+import ./case_parts { FaultyBatches }
 import ./parts { Signed }
 import ./wording
 
@@ -68,7 +69,8 @@ view Approved(target: Int, basis: Basis?) {
 }
 
 view Assessed(batches: [BatchRow], reason: Str, target: Int) {
-  <Remark title="Plan kept" text="Assessed: {batches.map(it => it.number).join(", ")}"/>
+  <strong>"Plan assessed and kept"</strong>
+  <p class="badges"><FaultyBatches batches={batches}/></p>
   <p>"Proof: {wording.clean_batches(target)}"</p>
   <p class="prose">"Reason: {reason}"</p>
 }

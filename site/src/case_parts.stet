@@ -1,4 +1,6 @@
 // How a case is summed up, wherever it's listed.
+import locale
+import ../../src/batch_log { BatchRow }
 import ../../src/case_list { CaseRow }
 import ../../src/evidence { Problem }
 import ../../src/progress { Progress, Status }
@@ -29,6 +31,15 @@ pub view Meter(progress: Progress) {
     ></progress>
     <span>{wording.count(progress)}</span>
   </span>
+}
+
+// Links to batches that had the symptom.
+pub view FaultyBatches(batches: [BatchRow]) {
+  for batch in batches {
+    <a class="badge danger" href="/batches/{batch.id}">
+      "{batch.number}, {locale.date(batch.made_on)}"
+    </a>
+  }
 }
 
 pub fn needs_follow_up(row: CaseRow) -> Bool {

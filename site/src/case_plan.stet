@@ -8,6 +8,7 @@ import ../../src/batch_log { BatchRow }
 import ../../src/case { Plan }
 import ../../src/case_file { CaseFile }
 import ../../src/plans
+import ./case_parts { FaultyBatches }
 import ./day_question { save_or_ask }
 import ./parts { Signed }
 import ./wording
@@ -37,8 +38,18 @@ pub view PlanSection(file: CaseFile, may_write: Bool, today: Date) {
         <Fact name="Fix">{plan.fix}</Fact>
         <Fact name="Fix made">{plan.fixed_on.map(day => locale.date(day)) else "Not yet"}</Fact>
       }
-      if file.approved is some(byline) and file.row.progress.target is some(target) {
-        <Fact name="Proof needed">{wording.clean_batches(target)}<Signed byline={byline}/></Fact>
+      if file.approved is some(byline) and file.approved_for is some(target) {
+        raise = file.assessments.first_where(
+          it => it.target > target and it.target == file.row.progress.target
+        )
+        <Fact name={if raise is none { "Proof needed" } else { "Approved for" }}>
+          {wording.clean_batches(target)}<Signed byline={byline}/>
+        </Fact>
+        if raise is some(raised) {
+          <Fact name="Proof needed">
+            {wording.clean_batches(raised.target)}<Signed byline={raised.byline}/>
+          </Fact>
+        }
       }
     </dl>
     if may_write and @is_editing {
@@ -55,11 +66,7 @@ view LeadUp(batches: [BatchRow]) {
   live shown = min(batches.size, 8)
 
   <span class="badges" id="lead-up">
-    for batch in batches[..@shown] {
-      <a class="badge danger" href="/batches/{batch.id}">
-        "{batch.number}, {locale.date(batch.made_on)}"
-      </a>
-    }
+    <FaultyBatches batches={batches[..@shown]}/>
     if batches.size > @shown {
       <span class="muted">"and {batches.size - @shown} earlier"</span>
     }

@@ -7,3 +7,5 @@
 .is-counts { background: var(--proof); color: var(--background) }
 .is-recurrence { background: var(--trouble); color: var(--background) }
 .to-come { border: 1.5px dashed var(--input); background: none }
+
+.assessor { display: block }

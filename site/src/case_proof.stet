@@ -3,7 +3,7 @@ import icons { Icon }
 import locale
 import time { Date }
 import extra/data_table { Query, column }
-import ../../src/case_file { CaseFile }
+import ../../src/case_file { AssessmentLine, CaseFile }
 import ../../src/trail { Mark }
 import ../../src/voided { VoidedRecurrence }
 import ./batch_cells { BatchCell }
@@ -44,7 +44,9 @@ pub view ProofSection(file: CaseFile, fixed_on: Date) {
         " Spare clean batches, such as those from after the closing, are left out until they're needed as proof."
       }
     </p>
-    if not file.trail.is_empty() { <MarkTable marks={file.trail}/> }
+    if not file.trail.is_empty() {
+      <MarkTable marks={file.trail} assessments={file.assessments}/>
+    }
   </section>
 }
 
@@ -106,7 +108,7 @@ view Tile(mark: Mark) {
   </a>
 }
 
-view MarkTable(marks: List<Mark>) {
+view MarkTable(marks: List<Mark>, assessments: [AssessmentLine]) {
   var query = Query { page_size: 10 }
   live columns = [
     column("batch.number", "Batch"),
@@ -134,6 +136,9 @@ view MarkTable(marks: List<Mark>) {
         >
           {wording.verdict(mark.verdict)}
         </span>
+        if assessments.first_where(it => it.batch_ids.has(mark.batch.id)) is some(assessment) {
+          <small class="muted assessor">"Assessed by {assessment.byline.name}"</small>
+        }
       }
     }
   </data_table.Table>

@@ -5,10 +5,11 @@ import time { Date }
 import widgets/dialog
 import ../../share/case_names { case_name }
 import ../../src/access { Duty }
+import ../../src/assessing
 import ../../src/case_file { CaseFile }
 import ../../src/closing
 import ../../src/plans
-import ./case_parts { needs_follow_up, new_case_link }
+import ./case_parts { FaultyBatches, needs_follow_up, new_case_link }
 import ./day_question { save_or_ask }
 import ./layout { Field }
 import ./parts { ReasonButton }
@@ -44,6 +45,14 @@ pub view NextStep(file: CaseFile, duties: [Duty], today: Date) {
       if file.row.is_open and not file.review.recurrence_ids.is_empty() {
         <p class="danger">"The symptom has been seen again since the day of this fix."</p>
       }
+
+      // These are all listed, since an assessment covers only what was on the screen.
+      if not file.to_assess.is_empty() {
+        <p class="badges" id="to-assess">
+          "To assess:"
+          <FaultyBatches batches={file.to_assess.sorted_by(it => it.made_on.day_number())}/>
+        </p>
+      }
     </div>
     <div class="controls">
       if @status is :awaiting_approval and @may_decide and not file.is_author {
@@ -53,6 +62,26 @@ pub view NextStep(file: CaseFile, duties: [Duty], today: Date) {
             <label>"Reason, if fewer than suggested" <textarea name="reason"></textarea></label>
           </div>
           <button class="primary">"Approve plan"</button>
+        </form>
+      }
+      if @status is :needs_assessment and @may_decide and not file.is_author {
+        <form
+          on.submit={
+            await Server.assessing.keep_plan(@decision.seen, form)
+            form.reset()
+          }
+        >
+          <Field
+            label="Trouble-free batches needed"
+            name="target"
+            type="number"
+            value={file.row.progress.target}
+            required
+          />
+          <div class="reason">
+            <label>"Why the fix still stands" <textarea name="reason" required></textarea></label>
+          </div>
+          <button class="primary">"Keep plan"</button>
         </form>
       }
       if @status is :awaiting_fix and duties.has(:investigate) {
