@@ -5,7 +5,7 @@ import time { Date }
 import server/rules
 import server/saved_state
 import server/store
-import ../src/batch { Batch }
+import ../src/batch { Batch, Sighting }
 import ../src/case { Approval, Case, Closure, Plan }
 import ../src/evidence { Problem }
 import ../src/signature { Signature }
@@ -24,7 +24,8 @@ LaxState is saved_state.Stored {
 
 fn february(day: Int) -> Date { Date.of(2027, 2, day) else panic("no such day") }
 
-// Saves two clean batches, and a case that was approved for two and closed on these.
+// Saves a recurrence and then two clean batches, and a case that was approved for two and closed on
+// these. Nobody assessed the recurrence, as nobody could in earlier releases.
 fn save_closed_case(proof_ids: List<Int>) {
   signed = Signature { by: "mia", at: Moment.epoch() }
   closed = Case {
@@ -35,20 +36,20 @@ fn save_closed_case(proof_ids: List<Int>) {
     stage: :closed(
       Plan { cause: "Wear", fix: "New punches", fixed_on: february(10) },
       Approval { target: 2, signed },
-      Closure { proof_ids, recurrence_ids: [], signed },
+      Closure { proof_ids, recurrence_ids: [3], signed },
     ),
   }
 
   database = saved_state.Database<LaxState>.new()
   with saved_state.Store = database.open_in("data") {
     database.change(rules.no_caller(), (edit db, edit _tx) => {
-      for (id, number) in [(1, "A"), (2, "B")] {
+      for (id, number, day) in [(1, "A", 12), (2, "B", 13), (3, "BAD", 11)] {
         db.batches.put(id, Batch {
           id,
           number,
           machine_id: 1,
-          made_on: february(10 + id),
-          sightings: [],
+          made_on: february(day),
+          sightings: if number == "BAD" { [Sighting { symptom_id: 2, signed }] } else { [] },
           note: "",
           logged: signed,
         })
