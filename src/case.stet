@@ -26,6 +26,12 @@ pub fn Approval.needed(self) -> Int {
   max(@target, @assessments.map(it => it.target).max() else @target)
 }
 
+pub fn Approval.assessed_ids(self) -> Set<Int> {
+  claim every id: Int { result.has(id) == @has_assessed(id) }
+
+  Set.of(@assessments.flat_map(it => it.batch_ids))
+}
+
 pub spec fn Approval.has_assessed(self, batch_id: Int) -> Bool {
   any it in @assessments { it.batch_ids.has(batch_id) }
 }
@@ -82,10 +88,13 @@ pub fn Case.recurrences(self, batches: [Batch]) -> List<Batch> {
 // The recurrences that stop the case from closing until they're assessed.
 pub fn Case.to_assess(self, batches: [Batch]) -> List<Batch> {
   claim result == batches.filter(it => @has_to_assess(it))
+  claim result.is_empty() == every made in batches { not @has_to_assess(made) }
 
   :approved(_, approval) = @stage else return []
-  assessed = Set.of(approval.assessments.flat_map(it => it.batch_ids))
-  @recurrences(batches).filter(it => not assessed.has(it.id))
+  (fix, assessed) = (@fix() else return [], approval.assessed_ids())
+  batches.filter(
+    it => evidence.follows(fix, it) and it.shows(fix.problem.symptom_id) and not assessed.has(it.id)
+  )
 }
 
 pub spec fn Case.has_to_assess(self, made: Batch) -> Bool {

@@ -53,8 +53,15 @@ export mutation close(edit db: State, edit tx: Tx, seen: Seen<Review>, voided_id
   saved = cases.reviewed(db, seen)
   :approved(plan, approval) = saved.stage else fail calls.invalid("The plan hasn't been approved.")
   fix = saved.fix() else fail calls.invalid("The fix hasn't been recorded.")
-  if not saved.to_assess(db.batches_on(saved.problem.machine_id)).is_empty() {
+  batches = db.batches_on(saved.problem.machine_id)
+  if not saved.to_assess(batches).is_empty() {
     fail calls.invalid("A recurrence has to be assessed first.")
+  }
+
+  prove every made in batches {
+    if evidence.is_recurrence(fix, made) {
+      seen.value.recurrence_ids.has(made.id) and approval.has_assessed(made.id)
+    }
   }
 
   closure = closing_record(db, fix, sign(tx))
@@ -63,6 +70,7 @@ export mutation close(edit db: State, edit tx: Tx, seen: Seen<Review>, voided_id
     fail calls.invalid("The proof isn't in yet. The count is {count} of {approval.needed()}.")
   }
 
+  prove progress.true_status(saved, batches) == :ready
   listed = Set.of(voided_ids)
   if voided.of(db, saved).any(it => not listed.has(it.id)) {
     fail calls.invalid(
@@ -77,6 +85,10 @@ export mutation close(edit db: State, edit tx: Tx, seen: Seen<Review>, voided_id
 fn closing_record(db: State, fix: Fix, signed: Signature) -> Closure {
   spec logged = db.batches_on(fix.problem.machine_id)
   claim result.proof_ids.size == logged.count(it => evidence.is_proof(fix, it, logged))
+  claim every id in result.recurrence_ids {
+    any made in logged { made.id == id and evidence.is_recurrence(fix, made) }
+  }
+
   claim if db.has_numbered_batches() { db.bears_out(result, fix) }
 
   // No batch counts twice.

@@ -169,8 +169,10 @@ pub State is saved_state.Stored {
     closures_are_assessed = tx.keeps_rule(
       "no case closes with a recurrence that hasn't been assessed under its approval",
       cases.all_changes(before.cases, (_, _, now) => match now?.stage {
-        some(:closed(_, approval, closure)) =>
-          closure.recurrence_ids.all(id => approval.assessments.any(it => it.batch_ids.has(id)))
+        some(:closed(_, approval, closure)) => {
+          assessed = approval.assessed_ids()
+          closure.recurrence_ids.all(id => assessed.has(id))
+        }
         else => true
       }),
     )

@@ -6,7 +6,7 @@ import locale
 import time { Date }
 import ../../src/batch_log { BatchRow }
 import ../../src/case { Plan }
-import ../../src/case_file { CaseFile }
+import ../../src/case_file { AssessmentLine, CaseFile }
 import ../../src/plans
 import ./case_parts { FaultyBatches }
 import ./day_question { save_or_ask }
@@ -39,7 +39,7 @@ pub view PlanSection(file: CaseFile, may_write: Bool, today: Date) {
         <Fact name="Fix made">{plan.fixed_on.map(day => locale.date(day)) else "Not yet"}</Fact>
       }
       if file.approved is some(byline) and file.approved_for is some(target) {
-        raise = file.assessments.first_where(
+        raise: read AssessmentLine? = file.assessments.first_where(
           it => it.target > target and it.target == file.row.progress.target
         )
         <Fact name={if raise is none { "Proof needed" } else { "Approved for" }}>
