@@ -36,7 +36,7 @@ pub view Meter(progress: Progress) {
 // Links to batches that had the symptom.
 pub view FaultyBatches(batches: [BatchRow]) {
   for batch in batches {
-    <a class="badge danger" href="/batches/{batch.id}">
+    <a class="badge danger wraps" href="/batches/{batch.id}">
       "{batch.number}, {locale.date(batch.made_on)}"
     </a>
   }
