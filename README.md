@@ -2,7 +2,9 @@
 
 A drug factory's problem log, which closes a case only after enough later batches show that the fix has worked.
 
-Operators log each batch, with any symptoms. An investigator opens a case for a symptom on a machine, and writes down the cause and the fix. A quality manager approves that plan, and sets how many trouble-free batches will prove it. Each case shows its proof batch by batch, and a closed one is flagged if its symptom comes back. [NOTES.md](NOTES.md) has the rules, and who may do what.
+Operators log each batch, with any symptoms. An investigator opens a case for a symptom on a machine, and writes down the cause and the fix. A quality manager approves that plan, and sets how many trouble-free batches will prove it. Each case shows its proof batch by batch. If the symptom recurs, a manager has to send the plan back or say why the fix still stands, and a closed case is flagged. [NOTES.md](NOTES.md) has the rules, and who may do what.
+
+The app suggests how many batches to ask for, from how often the symptom was seen before the fix: 3 of 20 suggests 3 × 20 ÷ 3 = 20. That's a rule of thumb, which assumes that the symptom strikes batches at random. A useless fix would then pass at its first try less than one time in twenty. A symptom that comes in runs, or with a season or a supplier, may need far more.
 
 ## Starting it
 
@@ -16,9 +18,12 @@ To check a change, run `stet prove --thorough` and `stet test --thorough --scrip
 
 Of every change to the saved data, whichever call makes it:
 
-- A case is closed only by a manager or an admin, with an approved plan and at least as many batches of proof as were asked for. Those are exactly the batches that aren't voided, and were made on its machine, on a later day than the fix and than every recurrence. No logged batch counts twice.
+- A case is closed only by a manager or an admin, with an approved plan and at least as many batches of proof as its approver, and each assessor since, asked for. Those are exactly the batches that aren't voided, and were made on its machine, on a later day than the fix and than every recurrence. No logged batch counts twice.
 - The closing record lists exactly that proof, and exactly the recurrences that were then in the log.
-- Only a manager or an admin approves a plan, and never one that they've written or edited. A changed plan loses its approval, except that the day of the fix can be filled in once, which doesn't count as editing it.
+- No case closes with a recurrence that hasn't been assessed under its present approval. This says nothing of cases that an earlier release closed.
+- An assessment covers exactly the recurrences that were still to be assessed, and at least one. It never lowers the number that's needed, and leaves the approver's number and signature, and the earlier assessments, as they were. A new approval starts with none.
+- An approval's line in the history has figures and the suggestion that follows from them, and a reason if it's for fewer batches. If the fix has a day, those are the log's figures.
+- Only a manager or an admin approves a plan or keeps it, and never one that they've written or edited. A changed plan loses its approval and its assessments, except that the day of the fix can be filled in once, which doesn't count as editing it.
 - No operator opens or changes a case, and only a manager or an admin sends a plan back or cancels a case.
 - A closed or canceled case never changes. Each change to an open one raises its revision, and adds a signed line to its history that says which step was taken. No line is edited or removed.
 - A logged batch is never removed or edited, except that it can gain a symptom or be voided. The batch, each symptom and the voiding are signed by whoever made them. Only a manager or an admin voids one that has a symptom, or that someone else logged.
@@ -26,7 +31,8 @@ Of every change to the saved data, whichever call makes it:
 
 Of today's calls, so a new call needs claims of its own:
 
-- Approving goes through exactly when a plan is waiting, the caller may approve it, and their screen has the case's latest revision and recurrences. What's approved is the plan that was sent to that screen.
+- Approving goes through exactly when a plan is waiting, the caller may approve it, their screen has the case's latest revision and recurrences, and they give a reason or ask for at least the suggested number. What's approved is the plan that was sent to that screen. The history gets that reason, and the log's figures at that moment, whether or not the fix has a day.
+- Keeping a plan goes through exactly when it has a recurrence to assess, the caller may keep it, their screen is as fresh, and their number is no lower than the case needs. It covers only recurrences that were sent to that screen, and saves their reason and number.
 - Closing goes through exactly when the case is "Ready to close", the caller may close it, and their screen is as fresh and listed every voided recurrence.
 - No batch or fix is dated after the server's today. A fix that's recorded on an approved plan isn't dated before the approval.
 - A batch or a fix is only given a day more than 30 days before today if the call confirms that very day.
@@ -36,6 +42,8 @@ Of today's calls, so a new call needs claims of its own:
 Of what the server sends to a case's screen, the list of cases and the overview:
 
 - Every case is listed, with its true status, count and target. An open case's count is the number of its batches of proof. A closed one's stops at the number that it was closed on, and is zero if the symptom has come back.
+- A case reads "Needs assessment" exactly when it's open, its plan is approved, and it has a recurrence that hasn't been assessed. Its screen lists just those.
+- The figures from before the fix are of the machine's last 50 batches that aren't voided, up to the fix's day or else today, and the suggestion is worked out from them as NOTES.md says. The figures since are of all its later batches that aren't voided.
 - A closed case reads "Came back" exactly when it has a recurrence that isn't on its closing record. One that's logged or found after the closing is never on it.
 - Otherwise it reads "Proof voided" exactly when its count is short of its target, and then a batch that it was closed on has been voided.
 - A follow-up that's linked to is a later case about the same problem, and isn't canceled.
@@ -54,9 +62,12 @@ The proofs take Stet's store, sign-in and time zones on trust, and say nothing o
 ## What's only tested
 
 - That the other steps go through when they're allowed, and save the words that were typed.
-- All that the page draws from the server's answers, and all that it sends, including which flags the overview shows, how many voided recurrences a closer is told of, and that a rewritten fix has its day confirmed.
+- All that the page draws from the server's answers, and all that it sends, including which flags the overview shows, who a case is waiting for, that a refusal keeps what was typed, how many voided recurrences a closer is told of, and that a rewritten fix has its day confirmed.
 - That a day is only confirmed by someone who has been told how many days ago it was, and that nobody is asked about a fix's day that's recent or unchanged.
 - The names of the machine and the symptoms beside a case or a batch, the order of a case's batches, which clean ones a closed case leaves out, the batches that led to a case, and that a follow-up is found if there is one.
+- Who is named as having assessed a recurrence or raised the number, and the numbers and days of the batches that an assessment lists.
+- That a useless fix passes the suggested number less than one time in twenty, if the symptom strikes at random and as often as before.
+- That cases from before there were assessments still open, with their approvals and closings.
 - That capitals, extra spaces and invisible characters don't make a batch number or a name a new one.
 - The log's search, each machine's recent run, and which machines and symptoms the forms offer.
 - That strangers and disabled people see nothing, that only managers and admins see email addresses, and who may invite or disable people.
@@ -70,9 +81,9 @@ This isn't a validated system: a signature is just the signed-in account and the
 
 ## Reading the code
 
-Start with src/evidence.stet, which decides what counts as proof. src/case.stet, src/batch.stet and src/state.stet are what's saved, src/rules.stet says how that may change, src/invariants.stet says what stays true of it, and src/access.stet says who may do what. src/progress.stet, src/trail.stet and src/voided.stet each end with what people have to be shown. Most other files in src/ export what the screens in site/src/ call. No table is private, since everyone who is signed in may read the whole log.
+Start with src/evidence.stet, which decides what counts as proof, and src/guide.stet, which suggests how much. src/case.stet, src/batch.stet and src/state.stet are what's saved, src/rules.stet says how that may change, src/invariants.stet says what stays true of it, and src/access.stet says who may do what. src/guide.stet, src/progress.stet, src/trail.stet and src/voided.stet each end with what people have to be shown. Most other files in src/ export what the screens in site/src/ call. No table is private, since everyone who is signed in may read the whole log.
 
-The page uses Stet's look, data tables, dialogs, menus, toasts, tooltips and icons. It leaves three parts that might fit. Symptoms are checkboxes and machines a plain select, and not a combobox or its MultiSelect, so that an operator sees the whole checklist and types nothing. A case has no tabs, so that a manager sees its plan, proof and history together when deciding. Its voided recurrences are a plain list and not a data table, since each has a reason to read, and none may be on a later page.
+The page uses Stet's look, data tables, dialogs, menus, toasts, tooltips and icons. It leaves three parts that might fit. Symptoms are checkboxes and machines a plain select, and not a combobox or its MultiSelect, so that an operator sees the whole checklist and types nothing. A case has no tabs, so that a manager sees its plan, proof and history together when deciding. Its voided recurrences are a plain list and not a data table, since each has a reason to read, and none may be on a later page. Nor may any of the recurrences to assess, which are plain links.
 
 ## Putting it online
 Stet's pages are experimental.
