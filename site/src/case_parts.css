@@ -2,4 +2,4 @@
 .meter progress { width: 6rem }
 .meter span { min-width: 3.6rem }
 
-.wraps { height: auto; white-space: normal; overflow-wrap: anywhere }
+.wraps { max-width: 100%; white-space: normal; overflow-wrap: anywhere }
