@@ -169,18 +169,19 @@ test "assessments and a raised number lapse with the approval" with scenarios {
 }
 
 test "an assessment that races a recurrence never covers it" with scenarios {
+  keeper = each(0, 1)  // so that each of them gets a head start
   play(() => {
     site = recurred_case()
     (keeping, recurring) = (site.keeping(), logging("WORSE", february(11), [capping]))
     simulate(only: [], () => {
-      answers = tasks.map_index(2, i => if i == 0 {
+      answers = tasks.map_index(2, i => if i == keeper {
         refusal(site.mia, keeping)
       } else {
         refusal(site.olga, recurring)
       })
 
-      expect answers[1] == "" and site.status() == :needs_assessment
-      expect assessed(site) == if answers[0] == "" { [(["BAD"], 2)] } else { [] }
+      expect answers[1 - keeper] == "" and site.status() == :needs_assessment
+      expect assessed(site) == if answers[keeper] == "" { [(["BAD"], 2)] } else { [] }
     })
   })
 }

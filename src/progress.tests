@@ -33,21 +33,22 @@ test "a closed case is flagged only by its own symptom, on its machine, since it
 }
 
 test "a close that races a recurrence is either refused or flagged" with scenarios {
+  closer = each(0, 1)  // so that each of them gets a head start
   play(() => {
     site = proved_case()
     (closing, recurring) = (site.closing(), logging("B3", february(20), [capping]))
     simulate(only: [], () => {
-      answers = tasks.map_index(2, i => if i == 0 {
+      answers = tasks.map_index(2, i => if i == closer {
         refusal(site.mia, closing)
       } else {
         refusal(site.olga, recurring)
       })
 
-      expect answers[1] == ""
-      if answers[0] == "" {
+      expect answers[1 - closer] == ""
+      if answers[closer] == "" {
         expect site.status() == :came_back
       } else {
-        expect answers[0].starts_with("The symptom has come back")
+        expect answers[closer].starts_with("The symptom has come back")
           and site.standing() == (:needs_assessment, 0, 2)
       }
     })
