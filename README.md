@@ -12,7 +12,7 @@ The app suggests how many batches to ask for, from how often the symptom was see
 
 Sign in at http://127.0.0.1:8081, add your machines and symptoms under Lists, and invite the others under People. Invitations go by mail, which `stet run` prints. A case takes two people, since nobody approves their own plan. To try one in a single sitting, date the fix a few days ago, since only batches from later days count.
 
-To check a change, run `stet prove --thorough` and `stet test --thorough --scripts`. The tests and `--watch` need Node 22.15 or later, and the scripts need Python 3 and Chromium.
+To check a change, run `stet prove --thorough` and `stet test --thorough --scripts`. The tests and `--watch` need Node 22.15 or later, and the scripts need Python 3 and Chromium. test/play.sh starts Chromium through scripts/chromium.sh, which says why.
 
 ## What's proved
 
