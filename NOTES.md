@@ -1,13 +1,13 @@
 # Notes
 
 ## Open questions
-None.
+- May whoever wrote a closed case's plan approve it in the case that uses it? The ticket says that it's approved "like any other", and doesn't say whose plan it is. The words are still theirs, so by rules 4 and 11 they may neither approve it nor keep it. Whoever only approved, assessed or closed the old case may do both.
 
 ## Rules that always hold
 1. Only batches made on the case's machine, on a later day than the fix, count as proof.
 2. The same symptom on that machine resets the count to zero.
 3. A case closes only with an approved plan, and as many trouble-free batches as its approver asked for, or as an assessment has raised that to. Its closing record lists just those that counted, and the recurrences that were then in the log.
-4. Nobody approves a plan that they wrote or edited, whatever their role.
+4. Nobody approves a plan that they wrote or edited, whatever their role, and whichever case they wrote it for.
 5. An approval is for the plan that the manager saw. A plan that changes has to be approved again.
 6. A case can't be closed from a screen that didn't show every recurrence, voided or not. Voiding a recurrence never takes it off its case.
 7. A closed case whose symptom has come back is flagged. While its machine is in use, its symptom can always be reported there.
@@ -17,12 +17,13 @@ None.
 11. No case closes with a recurrence that hasn't been assessed, under its present approval, by a manager or an admin who didn't work on its plan. Cases that were closed before there were assessments stay as they are.
 12. An assessment never lowers the proof that's needed.
 13. Nobody approves fewer batches than are suggested without a reason on record. Approvals from before there was a guide stand.
-14. Only people who were invited can see anything, and each can do only what their role allows:
+14. Using a closed case's plan never changes the case that it came from, and never replaces a plan that a case already has.
+15. Only people who were invited can see anything, and each can do only what their role allows:
 
 | Role | May |
 |-|-|
 | Operator | See every batch and case. Log a batch, add a symptom to one, void a clean batch that they logged, and comment on a case. |
-| Investigator | Also open a case, write its plan, and record the day of the fix. |
+| Investigator | Also open a case, write its plan or use a closed case's, and record the day of the fix. |
 | Quality manager | Also approve a plan or send it back, assess recurrences, close or cancel a case, void any batch, keep the lists of machines and symptoms, see email addresses, invite operators, and disable operators and investigators. |
 | Admin | Also give roles, and disable anyone else. |
 
@@ -36,6 +37,10 @@ None.
 - Batch numbers have no fixed form, so "LOT-41" and "LOT 41" are two batches. They sort as text, with B10 before B2.
 - A case lists each voided batch that would otherwise be a recurrence, whenever it was voided, with its number, its day, and who voided it, when and why. Whoever is about to close the case is told how many there are. They reset nothing and flag nothing, and one manager may void them.
 - A symptom on a machine has one open case at a time. If it comes back after a case has closed, an investigator opens a follow-up case. The closed one stays flagged, with a count of zero, and links to it.
+- An open case with no plan lists the closed cases about the same symptom, highest number first, each with its machine, its present status, and the cause and the fix that it was closed on. That includes flagged cases, and those on any other machine, even a retired one. A plan that was sent back is still a plan.
+- "Use this plan" copies a listed case's cause and fix word for word, and asks for approval. The fix has no day, and the number of batches is set afresh, with the guide from this case's machine. It's refused if the case has a plan by then or is no longer open, or if it wouldn't list the other. A listed case that has been flagged since the screen was drawn can still be used.
+- Whoever uses a plan has worked on it, and so has everyone who had worked on it in the closed case. That holds after it's revised, and if it's later used again.
+- Using a plan is one signed line in the history, which links to the closed case, and keeps the words as they were taken.
 - A plan can be approved before the fix is made. The day of the fix is then recorded later, and can't be earlier than the day of the approval. A fix is never dated in the future.
 - A day more than 30 days before today is saved only once the person has been told how many days ago it was, and has confirmed that very day. Until then the form keeps what was typed. This is for a batch's day, and for a fix's day when it's entered or changed.
 - A case may close on batches from before it was opened.
@@ -43,6 +48,7 @@ None.
 - A manager asks for 1 to 500 trouble-free batches.
 - A plan that awaits approval shows how often the symptom was seen before the fix. That's in the machine's last 50 batches that aren't voided, up to and including the fix's day, or today if it has none. Within a day, they go by the order of logging.
 - The suggestion is three times the number of those batches, divided by the number with the symptom, rounded up. If none had it, there's no guide, and no number takes a reason.
+- A case whose fix has a day says "No batches have been made since." until its machine has a batch from a later day that isn't voided.
 - An approval is judged by the log as it is when it reaches the server, and a refusal keeps what was typed. New figures alone don't make a screen out of date.
 - An approval's line in the history keeps its figures, its suggestion and any reason, even one that wasn't needed. The figures elsewhere on a case follow the log.
 - An open case with an approved plan reads "Needs assessment" while it has a recurrence that hasn't been assessed. Batches count and reset as usual. The overview counts these cases, and each is waiting for whoever may keep its plan.
