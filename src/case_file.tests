@@ -172,3 +172,20 @@ test "a fix is only ever saved with a day that someone gave for it" with scenari
     expect site.file().plan == Plan { cause: "Rust", fix, fixed_on: day }
   })
 }
+
+test "a case says that no batches have been made since its fix, until one has"
+    with scenarios, test_tabs {
+  play(() => {
+    site = open_case()
+    site.log("same day", february(10), [capping])
+    site.approve(plan_with("New punches", february(10)), 3)
+    tab = site.olga.open_tab("/cases/1")
+    expect tab.texts(css("#rates"))
+      == ["Seen in 1 of 1 batch before the fix. No batches have been made since."]
+
+    site.log("next day", february(11))
+    wait(2s)
+    expect tab.texts(css("#rates"))
+      == ["Seen in 1 of 1 batch before the fix, and in 0 of 1 batch since."]
+  })
+}

@@ -33,9 +33,7 @@ pub view ProofSection(file: CaseFile, fixed_on: Date) {
       }
     </p>
     if file.since_fix is some(since) {
-      <p id="rates">
-        "Seen in {wording.rate(file.guide.before)} before the fix, and in {wording.rate(since)} since."
-      </p>
+      <p id="rates">{wording.rates(file.guide.before, since)}</p>
     }
     <Strip fixed_on={fixed_on} marks={file.trail} to_come={@to_come}/>
     <p class="muted">

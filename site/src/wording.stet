@@ -61,6 +61,14 @@ pub fn rate(of: Rate) -> Text {
   "{of.seen.with_commas()} of {of.batches.with_noun("batch", "batches")}"
 }
 
+pub fn rates(before: Rate, since: Rate) -> Text {
+  if since.batches == 0 {
+    "Seen in {rate(before)} before the fix. No batches have been made since."
+  } else {
+    "Seen in {rate(before)} before the fix, and in {rate(since)} since."
+  }
+}
+
 pub fn guide(of: Guide) -> Text {
   advice = of.suggested.map(number => "The log suggests {number}.") else "The log gives no guide."
   "Seen in {rate(of.before)} before the fix. {advice}"
