@@ -6,6 +6,7 @@ import ./batch_log { BatchRow }
 import ./case { Event, Plan, Step }
 import ./case_list { CaseRow }
 import ./cases { Review }
+import ./closed_plans { ClosedPlan }
 import ./evidence
 import ./guide { Guide, Rate }
 import ./state { State }
@@ -24,6 +25,7 @@ pub data CaseFile {
   follows: Int?,  // the last case about the same problem
   description: Text,
   plan: Plan?,
+  closed_plans: List<ClosedPlan>,
   is_author: Bool,  // whether this user has worked on the plan
   approved: Byline?,
   approved_for: Int?,  // An assessment may since have raised the number.
@@ -107,6 +109,7 @@ export query get(user: User, db: State, now: Now, zone: ServerZone, number: Int)
     follows: db.cases_about(saved.problem).last_where(other => other < number),
     description: saved.description,
     plan: saved.plan(),
+    closed_plans: closed_plans.offered_to(db, saved),
     is_author: access.is_author(user.id, saved),
     approved: saved.approval().map(it => byline(db, it.signed)),
     approved_for: saved.approval()?.target,

@@ -111,10 +111,11 @@ pub fn State.voided_on(self, machine_id: Int) -> List<Batch> {
   ids.map(id => @batches.get(id) else panic("an index only has saved rows"))
 }
 
-// The key is the machine and the symptom.
+// A key that's a pair is the machine and the symptom.
 pub data CaseIndexes {
   open: store.Index<(Int, Int)>,
   closed: store.Index<(Int, Int)>,
+  closed_symptom: store.Index<Int>,
   not_canceled: store.Index<(Int, Int)>,
 }
 
@@ -122,7 +123,11 @@ pub CaseIndexes is store.Indexes<Int, Case> {
   fn add_keys(edit self, _number: Int, row: Case) {
     problem = (row.problem.machine_id, row.problem.symptom_id)
     if row.is_open() { @open.add_unique(problem) }
-    if row.stage is :closed(_, _, _) { @closed.add(problem) }
+    if row.stage is :closed(_, _, _) {
+      @closed.add(problem)
+      @closed_symptom.add(row.problem.symptom_id)
+    }
+
     if row.stage is not :canceled { @not_canceled.add(problem) }
   }
 }

@@ -58,7 +58,7 @@ pub view PlanSection(file: CaseFile, may_write: Bool, today: Date) {
   </section>
 }
 
-view Fact(name: Str, children: view()) {
+pub view Fact(name: Str, children: view()) {
   <div><dt>{name}</dt><dd class="prose">children()</dd></div>
 }
 
