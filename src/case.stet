@@ -53,7 +53,7 @@ pub data Case {
   description: Prose,
   opened: Signature,
   stage: Stage = :investigating,
-  authors: List<Text> = [],  // everyone who has written any version of the plan
+  authors: List<Text> = [],  // everyone who has written any version of the plan, in any case
   revision: Int = 0,         // This goes up with each change.
 }
 
@@ -138,6 +138,7 @@ pub type Step =
   | opened(Prose)
   | commented(Prose)
   | proposed(Plan)
+  | taken_from(number: Int, plan: Plan)  // the closed case, and the plan as this case was given it
   | sent_back(Prose)
   | approved(Target)  // Only approvals from before there was a guide have this.
   | approved_on(Target, Basis)

@@ -1,7 +1,8 @@
-// Writing a case's plan, approving it, and recording the day of the fix.
+// Writing a case's plan or using a closed case's, approving it, and recording the day of the fix.
 import calls { Edit, Seen }
 import time { Date }
 import server/backend { ServerZone, Tx }
+import ../share/case_names { case_name }
 import ./access
 import ./case { Approval, Basis, Case, Plan, Target }
 import ./cases { Review }
@@ -47,6 +48,27 @@ export mutation write(
   saved.stage = :proposed(plan)
   cases.save(edit db, tx, saved, :proposed(plan))
   plan
+}
+
+// Gives a case its first plan, from a closed case about the same symptom. This takes no Review,
+// since a closed case's words never change, and nor does an open case until it has a plan.
+export mutation reuse(edit db: State, edit tx: Tx, number: Int, source_number: Int) {
+  access.permit(tx.role, :investigate)
+  var saved = cases.find_open(db, number)
+  if saved.plan() is not none { fail calls.invalid("{case_name(number)} already has a plan.") }
+  source = cases.find(db, source_number)
+  :closed(closed_on, _, _) = source.stage
+    else fail calls.invalid("{case_name(source_number)} isn't a closed case.")
+  if source.problem.symptom_id != saved.problem.symptom_id {
+    fail calls.invalid("{case_name(source_number)} is about another symptom.")
+  }
+
+  // Otherwise a manager could approve their own words, once someone else had copied them.
+  saved.authors.extend(source.authors)
+  if not saved.authors.has(tx.user_id) { saved.authors.push(tx.user_id) }
+  plan = Plan { ..closed_on, fixed_on: none }
+  saved.stage = :proposed(plan)
+  cases.save(edit db, tx, saved, :taken_from(source_number, plan))
 }
 
 // The guide isn't in a Review, since new figures only matter if they now call for a reason.

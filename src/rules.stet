@@ -236,7 +236,7 @@ fn describes(step: Step, was: Case?, now: Case) -> Bool {
   earlier = was else return now.stage is :investigating and step == :opened(now.description)
   match now.stage {
     :investigating => false
-    :proposed(plan) => step == :proposed(plan)
+    :proposed(plan) => step == :proposed(plan) or (step is :taken_from(_, taken) and taken == plan)
     :sent_back(_, reason) => step == :sent_back(reason)
     :approved(plan, approval) if earlier.approval() == approval =>
       step is :fixed(day) and plan.fixed_on == day

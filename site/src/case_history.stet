@@ -1,5 +1,6 @@
 // A case's history, newest first, and the form for adding a comment to it.
 import locale
+import ../../share/case_names { case_name }
 import ../../src/batch_log { BatchRow }
 import ../../src/case { Basis, Plan }
 import ../../src/case_file { HistoryLine }
@@ -41,6 +42,7 @@ view StepText(line: HistoryLine) {
     :opened(_) => <strong>"Case opened"</strong>
     :commented(text) => <Remark title="Comment" text={text}/>
     :proposed(plan) => <PlanVersion plan={plan}/>
+    :taken_from(number, plan) => <TakenPlan number={number} plan={plan}/>
     :sent_back(reason) => <Remark title="Plan sent back" text={reason}/>
     :approved(target) => <Approved target={target} basis={none}/>
     :approved_on(target, basis) => <Approved target={target} basis={basis}/>
@@ -78,8 +80,17 @@ view Assessed(batches: [BatchRow], reason: Str, target: Int) {
 view PlanVersion(plan: Plan) {
   <details>
     <summary><strong>"Plan submitted"</strong></summary>
-    <p class="prose">"Cause: {plan.cause}"</p>
-    <p class="prose">"Fix: {plan.fix}"</p>
-    if plan.fixed_on is some(day) { <p>"Made on {locale.date(day)}"</p> }
+    <PlanWords plan={plan}/>
   </details>
+}
+
+view TakenPlan(number: Int, plan: Plan) {
+  <strong>"Plan taken from " <a href="/cases/{number}">{case_name(number)}</a></strong>
+  <PlanWords plan={plan}/>
+}
+
+view PlanWords(plan: Plan) {
+  <p class="prose">"Cause: {plan.cause}"</p>
+  <p class="prose">"Fix: {plan.fix}"</p>
+  if plan.fixed_on is some(day) { <p>"Made on {locale.date(day)}"</p> }
 }
