@@ -127,6 +127,19 @@ pub State is saved_state.Stored {
     )
     proved require authors_are_known
 
+    taken_plans_are_true = tx.keeps_rule(
+      "only a case with no plan takes one, from a closed case, with its words and authors",
+      history.all_changes(before.history, ((number, _), _, now) => match now?.step {
+        some(:taken_from(source_number, plan)) => before.cases.get(number)?.stage
+            == some(:investigating)
+          and before.cases.get(source_number) is some(source)
+          and cases.get(number) is some(saved)
+          and is_taken(plan, source, saved)
+        else => true
+      }),
+    )
+    proved require taken_plans_are_true
+
     approvals_are_sound = tx.keeps_rule(
       "a plan is approved or kept by a manager who isn't an author, and only while it's unchanged",
       cases.all_changes(
@@ -258,6 +271,14 @@ fn credits_authors(was: Case?, now: Case, user_id: Str) -> Bool {
     now.plan() is not none and now.plan() != earlier.plan() and not only_dates_fix(earlier, now)
   earlier.authors.all(author => now.authors.has(author))
     and (not is_written or now.authors.has(user_id))
+}
+
+fn is_taken(plan: Plan, source: Case, now: Case) -> Bool {
+  :closed(closed_on, _, _) = source.stage else return false
+  source.problem.symptom_id == now.problem.symptom_id
+    and plan == Plan { cause: closed_on.cause, fix: closed_on.fix, fixed_on: none }
+    and now.stage == :proposed(plan)
+    and source.authors.all(author => now.authors.has(author))
 }
 
 fn has_sound_approval(was: Case?, now: Case, signed: Signature, is_manager: Bool) -> Bool {

@@ -296,6 +296,48 @@ test "whoever writes a plan is one of its authors from then on" {
   expect not may_save(before, "mia", :manager, case_at(dies, [each("ian", "mia")]))
 }
 
+// The source is case 2, and batches 1 and 2 are its proof.
+fn holding_both(saved: Case, source: Case) -> State {
+  var db = holding(saved)
+  db.cases.put(2, source)
+  for id in 1..=2 { db.batches.put(id, made(id, 11, [], coater)) }
+  db
+}
+
+// Whether Ivy may save this plan in case 1, as taken from case 2.
+fn may_take(from: Stage, source: Case, plan: Plan, authors: List<Text> = ["max", "ivy"]) -> Bool {
+  before = holding_both(case_at(from), source)
+  may_save(before, "ivy", :investigator, case_at(:proposed(plan), authors), :taken_from(2, plan))
+}
+
+test "only a case with no plan takes one, from a closed case, with its words and authors" {
+  undated = Plan { ..punches, fixed_on: none }
+  on_coater = Problem { machine_id: coater, symptom_id: capping }
+  closed = closed_on([1, 2], [], approval: approval_by("mia"))
+  source = Case { ..closed, number: 2, problem: on_coater, authors: ["max"] }
+  expect may_take(:investigating, source, undated)
+  expect not may_take(:investigating, source, undated, [each("max", "ivy")])
+  for from in [Stage.proposed(punches), :sent_back(punches, "No")] {
+    expect not may_take(from, source, undated)
+  }
+
+  for plan in [punches, Plan { ..undated, cause: "Rust" }, Plan { ..undated, fix: "New dies" }] {
+    expect not may_take(:investigating, source, plan)
+  }
+
+  for unlisted in [
+    Case { ..source, stage: :approved(punches, approval_by("mia")) },
+    Case { ..source, problem: Problem { ..on_coater, symptom_id: specks } },
+  ] {
+    expect not may_take(:investigating, unlisted, undated)
+  }
+
+  // Nor is the line added without the plan.
+  before = holding_both(case_at(:investigating, ["max"]), source)
+  line = Event { step: :taken_from(2, undated), signed: signed_by("ivy") }
+  expect not is_allowed(before, "ivy", :investigator, db => db.history.put((1, 1), line))
+}
+
 test "an approval is from a manager who isn't an author, and lasts only as long as its plan" {
   proposed = holding(case_at(:proposed(punches), ["ian"]))
   by_mia = case_at(:approved(punches, approval_by("mia")), ["ian"])
