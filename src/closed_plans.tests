@@ -306,3 +306,62 @@ test "neither whoever uses a plan nor whoever wrote it approves or keeps it" wit
     site.mia.send(keeping)
   })
 }
+
+// ## The button
+
+test "an investigator uses a plan with one press" with scenarios, test_tabs {
+  is_reply_lost = each(false, true)
+  play(() => {
+    (site, ivy) = second_press()
+    tab = ivy.open_tab("/cases/2")
+    if is_reply_lost { tab.set_network(:lost_reply(1)) }
+    tab.click("Use this plan")
+    wait(10s)
+    expect tab.texts(css("#standing .badge, #guide, #closed-plans"))
+      == ["Awaiting approval", "Seen in 1 of 4 batches before the fix. The log suggests 12."]
+    expect tab.texts(css(".facts dd"))[2..] == ["Worn punches", "New punches", "Not yet"]
+    expect tab.texts(css(".history strong")) == ["Plan taken from CA-001", "Case opened"]
+    expect not tab.has_text(css("body"), has_a_plan) and site.status(1) == :closed
+  })
+}
+
+test "using a plan puts away the form in which one was being written" with scenarios, test_tabs {
+  play(() => {
+    tab = second_press().1.open_tab("/cases/2")
+    tab.click("Write the plan")
+    tab.type("Cause", "Perhaps the")
+    tab.click("Use this plan")
+    expect tab.texts(css(".facts dd"))[2..] == ["Worn punches", "New punches", "Not yet"]
+    tab.click("Revise the plan")
+    expect tab.value("Cause") == "Worn punches" and tab.value("Fix") == "New punches"
+  })
+}
+
+test "each listed case has its own button, for all but operators" with scenarios, test_tabs {
+  (row, fix) = each((1, "New dies"), (2, "New punches"))
+  play(() => {
+    (site, ivy) = second_press()
+    add_other_cases(site)
+    site.mia.send(site.closing(5))
+    tabs = [ivy, copy site.mia, copy site.olga].map(it => it.open_tab("/cases/2"))
+    expect tabs.map(it => it.count(css("#closed-plans button"))) == [2, 2, 0]
+    tabs[1].click(css("#closed-plans li:nth-child({row}) button"))
+    expect site.file(2).plan == plan_with(fix)
+  })
+}
+
+test "a press from a screen that missed another's plan is refused" with scenarios, test_tabs {
+  is_sent_back = each(false, true)
+  play(() => {
+    (site, ivy) = second_press()
+    tab = ivy.open_tab("/cases/2")
+    tab.set_network(:late_request(5s), only: "plans")
+    tab.click("Use this plan")
+    _ = site.ian.send(site.writing(plan_with("New dies"), 2))
+    if is_sent_back { site.mia.send(Server.plans.send_back(site.seen(2), "No")) }
+    wait(6s)
+    expect tab.is_visible(has_a_plan) and tab.is_visible("New dies")
+    expect site.file(2).plan == plan_with("New dies")
+    expect site.status(2) == if is_sent_back { :sent_back } else { :awaiting_approval }
+  })
+}

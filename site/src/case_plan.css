@@ -3,4 +3,6 @@
 .facts dt { color: var(--muted-foreground); font: inherit }
 .facts dd { display: grid; margin: 0 }
 
+.closed-plan { display: grid; gap: .5rem; padding-block: .25rem }
+
 @media (width < 40rem) { .facts > div { grid-template-columns: minmax(0, 1fr) } }

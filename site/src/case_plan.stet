@@ -1,14 +1,16 @@
-// A case's problem and its plan, and the form in which an investigator writes that.
+// A case's problem and its plan, which an investigator writes or takes from a closed case.
 import calls { Edit }
 import editing { Draft }
 import form_state
 import locale
 import time { Date }
+import ../../share/case_names { case_name }
 import ../../src/batch_log { BatchRow }
 import ../../src/case { Plan }
 import ../../src/case_file { AssessmentLine, CaseFile }
+import ../../src/closed_plans { ClosedPlan }
 import ../../src/plans
-import ./case_parts { FaultyBatches }
+import ./case_parts { FaultyBatches, StatusBadge }
 import ./day_question { save_or_ask }
 import ./parts { Signed }
 import ./wording
@@ -56,9 +58,53 @@ pub view PlanSection(file: CaseFile, may_write: Bool, today: Date) {
       <PlanForm file={file} today={today} on.close={@is_editing = false}/>
     }
   </section>
+  if not file.closed_plans.is_empty() {
+    <ClosedPlans
+      offered={file.closed_plans}
+      may_write={may_write}
+      on.use={
+        await Server.plans.reuse(file.row.number, value)
+        @is_editing = false
+      }
+    />
+  }
 }
 
-pub view Fact(name: Str, children: view()) {
+view ClosedPlans(offered: [ClosedPlan], may_write: Bool, on.use: Int) {
+  <section id="closed-plans">
+    <h2>"Closed cases about this symptom"</h2>
+    <ul class="list">
+      for source in offered {
+        <li>
+          <div class="closed-plan">
+            <div class="row">
+              <a href="/cases/{source.number}" class="code" id="source-{source.number}">
+                {case_name(source.number)}
+              </a>
+              <span class="prose">{source.machine}</span>
+              <StatusBadge status={source.status}/>
+              if may_write {
+                <button
+                  class="end"
+                  aria-describedby="source-{source.number}"
+                  on.click={await on.use(source.number)}
+                >
+                  "Use this plan"
+                </button>
+              }
+            </div>
+            <dl class="facts">
+              <Fact name="Cause">{source.cause}</Fact>
+              <Fact name="Fix">{source.fix}</Fact>
+            </dl>
+          </div>
+        </li>
+      }
+    </ul>
+  </section>
+}
+
+view Fact(name: Str, children: view()) {
   <div><dt>{name}</dt><dd class="prose">children()</dd></div>
 }
 

@@ -5,7 +5,6 @@ import ../../src/account
 import ../../src/batches
 import ../../src/case_file
 import ../../src/cases { Review }
-import ./case_closed_plans { ClosedPlansSection }
 import ./case_history { History }
 import ./case_parts { StatusBadge }
 import ./case_plan { PlanSection }
@@ -41,7 +40,6 @@ view CaseScreen(number: Int) at "/cases/{number}" in Shell {
         may_write={@row.is_open and @me.duties.has(:investigate)}
         today={@today}
       />
-      if not @file.closed_plans.is_empty() { <ClosedPlansSection offered={@file.closed_plans}/> }
       if not @file.voided.is_empty() { <VoidedSection recurrences={@file.voided}/> }
       if @file.plan?.fixed_on is some(day) { <ProofSection file={@file} fixed_on={day}/> }
       if @row.is_open and @me.duties.has(:decide) {
