@@ -6,9 +6,10 @@ import server/scenarios
 import server/store
 import ./batch { made, signed_by }
 import ./entry { Entry }
-import ./factory { Factory, capping, february, plan_with, press, refusal }
+import ./factory { Factory, capping, february, opening, plan_with, press, refusal }
 import ./main { play_in_zone }
 import ./people { invited }
+import ./plans
 
 // These are as that release had them, less the stages and the steps that aren't used here.
 data OldApproval { target: Target, signed: Signature }
@@ -82,6 +83,15 @@ test "a case that was closed with a recurrence stays closed" with scenarios {
     site.log("WORSE", february(20), [capping])
     expect site.status() == :came_back and site.file().to_assess.is_empty()
     expect refusal(site.mia, site.keeping()) == "CA-001 is no longer open."
+  })
+}
+
+test "a case that was closed by that release is listed, and its plan can be used" with scenarios {
+  play_upgraded(is_closed: true, site => {
+    number = site.ian.send(opening())
+    expect site.file(number).closed_plans.map(it => it.number) == [1]
+    site.ian.send(Server.plans.reuse(number, 1))
+    expect site.file(number).plan == plan_with("New punches")
   })
 }
 
