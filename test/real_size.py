@@ -10,7 +10,7 @@ import time
 import uuid
 from concurrent.futures import ThreadPoolExecutor
 
-MACHINES, SYMPTOMS, DAYS = 10, 20, 1500
+MACHINES, SYMPTOMS, DAYS, CLOSED_ALIKE = 10, 20, 1500, 100
 FIRST_DAY = datetime.date(2020, 1, 1)
 PORT, PASSWORD = int(os.environ["PORT"]), "a-long-password"
 
@@ -74,6 +74,7 @@ def open_approved_case(admin, ian, machine, symptom):
     plan = {"cause": "c" * 2000, "fix": "f" * 2000, "fixed_on": str(FIRST_DAY)}
     ian.call("plans/write", number=number, change={"was": None, "now": plan}, confirmed_day=str(FIRST_DAY))
     admin.call("plans/approve", seen=admin.call("case_file/get", number=number)["review"], target=500)
+    return number
 
 
 def timed(person, export, **arguments):
@@ -81,6 +82,21 @@ def timed(person, export, **arguments):
     result = person.call(export, **arguments)
     print(f"{export}: {(time.monotonic() - start) * 1000:.0f} ms")
     return result
+
+
+def check_reuse(admin, ian, machines):
+    """Closes many cases about one symptom, on every machine, and uses the first one's plan."""
+    symptom, closed = admin.call("lists/add", kind="symptom", name="Common"), []
+    for n in range(CLOSED_ALIKE):
+        closed.append(open_approved_case(admin, ian, machines[n % MACHINES], symptom))
+        admin.call("closing/close", seen=admin.call("case_file/get", number=closed[-1])["review"])
+
+    number = ian.call("cases/open", machine_id=machines[0], symptom_id=symptom, description="Seen")
+    listed = timed(ian, "case_file/get", number=number)["closed_plans"]
+    assert [(it["number"], it["status"]) for it in listed] == [(it, "closed") for it in reversed(closed)]
+    timed(ian, "plans/reuse", number=number, source_number=closed[0])
+    plan = ian.call("case_file/get", number=number)["plan"]
+    assert (plan["cause"], plan["fix"], plan.get("fixed_on")) == ("c" * 2000, "f" * 2000, None)
 
 
 def check():
@@ -103,6 +119,7 @@ def check():
     timed(admin, "assessing/keep_plan", seen=seen, reason="r" * 2000, target=500)
     timed(admin, "closing/close", seen=timed(admin, "case_file/get", number=2)["review"])
     assert admin.call("case_file/get", number=2)["row"]["progress"]["status"] == "closed"
+    check_reuse(admin, ian, machines)
 
 
 settings = {"ADMIN_EMAIL": "admin@example.com", "ADMIN_PASSWORD": PASSWORD, "SMTP": "log"}
