@@ -92,6 +92,11 @@ export query get(user: User, db: State, now: Now, zone: ServerZone, number: Int)
     succeeds and result.to_assess.map(it => it.id) == waiting.map(it => it.id)
   }
 
+  // While it's open and has no plan, it lists just the closed cases about its symptom.
+  claim if db.cases.row(number) is some(stored) {
+    succeeds and closed_plans.is_true_of(result.closed_plans, db, stored)
+  }
+
   // The plan that it shows belongs to the revision that it will send back with a decision.
   claim if succeeds {
     result.review.number == number

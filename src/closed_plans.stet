@@ -10,22 +10,31 @@ pub data ClosedPlan { key number: Int, machine: Text, status: Status, cause: Tex
 
 // Gives the highest number first.
 pub fn offered_to(db: State, saved: Case) -> List<ClosedPlan> {
+  claim is_true_of(result, db, saved)
+
   if saved.stage is not :investigating { return [] }
 
   var by_machine = Map<Int, List<Batch>>(), listed = List<ClosedPlan>()
   numbers = db.cases.all_with_key(it => it.closed_symptom, saved.problem.symptom_id).keys()
-  for number in reverse numbers {
+  for at, number in numbers {
+    invariant every id, fetched in by_machine { fetched == db.batches_on(id) }
+    invariant listed.size == at and every i in 0..at {
+      db.cases.row(numbers[i]) is some(done) and describes(listed[i], db, done)
+    }
+
     source = db.cases.get(number) else panic("an index only has saved rows")
     machine_id = source.problem.machine_id
     if not by_machine.has(machine_id) { by_machine[machine_id] = db.batches_on(machine_id) }
     listed.push(line_of(db, source, by_machine.get(machine_id) else panic("it's just been added")))
   }
 
-  listed
+  listed.reversed()
 }
 
-// `batches` has to have all that were made on the closed case's machine.
 fn line_of(db: State, source: Case, batches: [Batch]) -> ClosedPlan {
+  proved require batches == db.batches_on(source.problem.machine_id)
+  claim describes(result, db, source)
+
   :closed(plan, _, _) = source.stage else panic("only a closed case is listed")
   ClosedPlan {
     number: source.number,
@@ -34,4 +43,40 @@ fn line_of(db: State, source: Case, batches: [Batch]) -> ClosedPlan {
     cause: plan.cause,
     fix: plan.fix,
   }
+}
+
+// ## What people have to be shown
+
+pub spec fn is_true_of(listed: [ClosedPlan], db: State, saved: Case) -> Bool {
+  has_all = every number: Int {
+    if db.cases.row(number) is some(source) and belongs_on(saved, source) {
+      any line in listed { describes(line, db, source) }
+    }
+  }
+
+  has_no_others = every line in listed {
+    any number: Int {
+      db.cases.row(number) is some(source)
+        and belongs_on(saved, source)
+        and describes(line, db, source)
+    }
+  }
+
+  is_highest_first = every i in 1..listed.size { listed[i - 1].number > listed[i].number }
+  has_all and has_no_others and if db.has_numbered_cases() { is_highest_first }
+}
+
+pub spec fn belongs_on(saved: Case, source: Case) -> Bool {
+  saved.is_open()
+    and saved.plan() is none
+    and source.closure() is not none
+    and source.problem.symptom_id == saved.problem.symptom_id
+}
+
+spec fn describes(line: ClosedPlan, db: State, source: Case) -> Bool {
+  line.number == source.number
+    and line.status == progress.true_status(source, db.batches_on(source.problem.machine_id))
+    and source.plan() is some(plan)
+    and line.cause == plan.cause
+    and line.fix == plan.fix
 }

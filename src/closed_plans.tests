@@ -3,7 +3,6 @@ import tasks
 import test_tabs { css, wait }
 import server/scenarios { TestClient, kill, start }
 import ./account { signed_in }
-import ./case { Plan }
 import ./case_list
 import ./cases
 import ./factory {

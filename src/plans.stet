@@ -6,6 +6,7 @@ import ../share/case_names { case_name }
 import ./access
 import ./case { Approval, Basis, Case, Plan, Target }
 import ./cases { Review }
+import ./closed_plans
 import ./days
 import ./prose { Prose }
 import ./roles { Role }
@@ -53,12 +54,51 @@ export mutation write(
 // Gives a case its first plan, from a closed case about the same symptom. This takes no Review,
 // since a closed case's words never change, and nor does an open case until it has a plan.
 export mutation reuse(edit db: State, edit tx: Tx, number: Int, source_number: Int) {
+  claim succeeds
+    == (tx.role >= Role.investigator.rank()
+      and (old db).cases.row(number) is some(was)
+      and (old db).cases.row(source_number) is some(listed)
+      and closed_plans.belongs_on(was, listed))
+
+  // The case awaits approval with the same words and no day, and one new line says so.
+  claim if succeeds {
+    lines = (old db).history.count_under(number)
+    (old db).cases.row(source_number)?.plan() is some(original)
+      and db.cases.row(number)?.stage is some(:proposed(taken))
+      and taken == Plan { cause: original.cause, fix: original.fix, fixed_on: none }
+      and db.history.count_under(number) == lines + 1
+      and db.history.row((number, lines))?.step == some(:taken_from(source_number, taken))
+  }
+
+  // Just the caller and the plan's earlier authors are kept from approving it.
+  claim if succeeds and (old db).cases.row(number) is some(was) {
+    (old db).cases.row(source_number) is some(listed)
+      and db.cases.row(number) is some(now)
+      and every id: Text {
+        now.authors.has(id) == (id == tx.user_id or listed.authors.has(id) or was.authors.has(id))
+      }
+  }
+
+  // The case that the plan came from doesn't change, and nor does its history.
+  claim db.cases.row(source_number) == (old db).cases.row(source_number)
+  claim every at: Int {
+    db.history.row((source_number, at)) == (old db).history.row((source_number, at))
+  }
+
+  // No plan is ever replaced.
+  claim if (old db).cases.row(number)?.plan() is some(earlier) {
+    db.cases.row(number)?.plan() == earlier
+  }
+
   access.permit(tx.role, :investigate)
   var saved = cases.find_open(db, number)
-  if saved.plan() is not none { fail calls.invalid("{case_name(number)} already has a plan.") }
+  if saved.plan() is not none {
+    fail calls.invalid("{case_name(number)} already has a plan.")
+  }
+
   source = cases.find(db, source_number)
-  :closed(closed_on, _, _) = source.stage
-    else fail calls.invalid("{case_name(source_number)} isn't a closed case.")
+  :closed(closed_on, _, _) =
+    source.stage else fail calls.invalid("{case_name(source_number)} isn't a closed case.")
   if source.problem.symptom_id != saved.problem.symptom_id {
     fail calls.invalid("{case_name(source_number)} is about another symptom.")
   }
