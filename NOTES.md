@@ -39,6 +39,7 @@
 - A symptom on a machine has one open case at a time. If it comes back after a case has closed, an investigator opens a follow-up case. The closed one stays flagged, with a count of zero, and links to it.
 - An open case with no plan lists the closed cases about the same symptom, highest number first, each with its machine, its present status, and the cause and the fix that it was closed on. That includes flagged cases, and those on any other machine, even a retired one. A plan that was sent back is still a plan.
 - "Use this plan" copies a listed case's cause and fix word for word, and asks for approval. The fix has no day, and the number of batches is set afresh, with the guide from this case's machine. It's refused if the case has a plan by then or is no longer open, or if it wouldn't list the other. A listed case that has been flagged since the screen was drawn can still be used.
+- Using a plan closes the form in which that person was writing one.
 - Whoever uses a plan has worked on it, and so has everyone who had worked on it in the closed case. That holds after it's revised, and if it's later used again.
 - Using a plan is one signed line in the history, which links to the closed case, and keeps the words as they were taken.
 - A plan can be approved before the fix is made. The day of the fix is then recorded later, and can't be earlier than the day of the approval. A fix is never dated in the future.

@@ -2,9 +2,15 @@
 
 A drug factory's problem log, which closes a case only after enough later batches show that the fix has worked.
 
-Operators log each batch, with any symptoms. An investigator opens a case for a symptom on a machine, and writes down the cause and the fix. A quality manager approves that plan, and sets how many trouble-free batches will prove it. Each case shows its proof batch by batch. If the symptom recurs, a manager has to send the plan back or say why the fix still stands, and a closed case is flagged. [NOTES.md](NOTES.md) has the rules, and who may do what.
+Operators log each batch, with any symptoms. An investigator opens a case for a symptom on a machine, and writes down the cause and the fix, or uses those of a closed case about the same symptom. A quality manager approves that plan, and sets how many trouble-free batches will prove it. Each case shows its proof batch by batch. If the symptom recurs, a manager has to send the plan back or say why the fix still stands, and a closed case is flagged. [NOTES.md](NOTES.md) has the rules, and who may do what.
 
 The app suggests how many batches to ask for, from how often the symptom was seen before the fix: 3 of 20 suggests 3 × 20 ÷ 3 = 20. That's a rule of thumb, which assumes that the symptom strikes batches at random. A useless fix would then pass at its first try less than one time in twenty. A symptom that comes in runs, or with a season or a supplier, may need far more.
+
+## Limits
+
+- A voided recurrence needs no assessment, whoever voids it. So a manager who worked on a plan can void its recurrence, and close the case with no second opinion. The case still lists that batch, with their name and reason.
+- Voiding batches from before the fix changes the suggestion, and can lower it or take it away. The case doesn't list those batches. An approval keeps the figures that it was given on.
+- A plan's authors go with it when it's taken with "Use this plan". The app can't tell whose words they were if someone retypes them.
 
 ## Starting it
 
@@ -24,6 +30,7 @@ Of every change to the saved data, whichever call makes it:
 - An assessment covers exactly the recurrences that were still to be assessed, and at least one. It never lowers the number that's needed, and leaves the approver's number and signature, and the earlier assessments, as they were. A new approval starts with none.
 - An approval's line in the history has figures and the suggestion that follows from them, and a reason if it's for fewer batches. If the fix has a day, those are the log's figures.
 - Only a manager or an admin approves a plan or keeps it, and never one that they've written or edited. A changed plan loses its approval and its assessments, except that the day of the fix can be filled in once, which doesn't count as editing it.
+- When the history says that a plan was taken from another case, that one is closed and about the same symptom, and this one had no plan. It then awaits approval with the same cause and fix, and no day. Everyone who had worked on that plan counts as having written this one.
 - No operator opens or changes a case, and only a manager or an admin sends a plan back or cancels a case.
 - A closed or canceled case never changes. Each change to an open one raises its revision, and adds a signed line to its history that says which step was taken. No line is edited or removed.
 - A logged batch is never removed or edited, except that it can gain a symptom or be voided. The batch, each symptom and the voiding are signed by whoever made them. Only a manager or an admin voids one that has a symptom, or that someone else logged.
@@ -31,6 +38,7 @@ Of every change to the saved data, whichever call makes it:
 
 Of today's calls, so a new call needs claims of its own:
 
+- Using a plan goes through exactly when the caller may write plans, the case is open and has no plan, and the other case is closed and about the same symptom. It adds one line to the history, which names that case and has its words. Just the caller and that plan's authors are added to those who can't approve it. It never replaces a plan, or changes the other case or its history.
 - Approving goes through exactly when a plan is waiting, the caller may approve it, their screen has the case's latest revision and recurrences, and they give a reason or ask for at least the suggested number. What's approved is the plan that was sent to that screen. The history gets that reason, and the log's figures at that moment, whether or not the fix has a day.
 - Keeping a plan goes through exactly when it has a recurrence to assess, the caller may keep it, their screen is as fresh, and their number is no lower than the case needs. It covers only recurrences that were sent to that screen, and saves their reason and number.
 - Closing goes through exactly when the case is "Ready to close", the caller may close it, and their screen is as fresh and listed every voided recurrence.
@@ -46,6 +54,7 @@ Of what the server sends to a case's screen, the list of cases and the overview:
 - The figures from before the fix are of the machine's last 50 batches that aren't voided, up to the fix's day or else today, and the suggestion is worked out from them as NOTES.md says. The figures since are of all its later batches that aren't voided.
 - A closed case reads "Came back" exactly when it has a recurrence that isn't on its closing record. One that's logged or found after the closing is never on it.
 - Otherwise it reads "Proof voided" exactly when its count is short of its target, and then a batch that it was closed on has been voided.
+- An open case with no plan lists exactly the closed cases about its symptom, highest number first, each with its true status, and the cause and the fix that it was closed on. Any other case lists none.
 - A follow-up that's linked to is a later case about the same problem, and isn't canceled.
 - A case's screen has every recurrence, every batch that it was closed on, and while it's open, every batch from its machine since the fix that isn't voided. None is there twice.
 - It also lists, once each, exactly the voided batches that would otherwise be recurrences, with their number and day, and who voided them, when and why. So a batch that had the symptom after the fix is always on the screen, voided or not.
@@ -67,7 +76,7 @@ The proofs take Stet's store, sign-in and time zones on trust, and say nothing o
 - The names of the machine and the symptoms beside a case or a batch, the order of a case's batches, which clean ones a closed case leaves out, the batches that led to a case, and that a follow-up is found if there is one.
 - Who is named as having assessed a recurrence or raised the number, and the numbers and days of the batches that an assessment lists.
 - That a useless fix passes the suggested number less than one time in twenty, if the symptom strikes at random and as often as before.
-- That cases from before there were assessments still open, with their approvals and closings.
+- That cases from before there were assessments still open, with their approvals and closings, and that their plans can be used.
 - That capitals, extra spaces and invisible characters don't make a batch number or a name a new one.
 - The log's search, each machine's recent run, and which machines and symptoms the forms offer.
 - That strangers and disabled people see nothing, that only managers and admins see email addresses, and who may invite or disable people.
@@ -75,15 +84,15 @@ The proofs take Stet's store, sign-in and time zones on trust, and say nothing o
 - Lost replies, restarts, and people acting at once.
 - That the whole server agrees with a plain tally, on generated histories.
 - That the built server won't start on another release's rows if a closing record counts a batch twice, and will once that's mended.
-- The built server, with 15,000 batches and 200 cases.
+- The built server, with 15,000 batches and 300 cases, of which 100 are closed and about one symptom.
 
 This isn't a validated system: a signature is just the signed-in account and the time.
 
 ## Reading the code
 
-Start with src/evidence.stet, which decides what counts as proof, and src/guide.stet, which suggests how much. src/case.stet, src/batch.stet and src/state.stet are what's saved, src/rules.stet says how that may change, src/invariants.stet says what stays true of it, and src/access.stet says who may do what. src/guide.stet, src/progress.stet, src/trail.stet and src/voided.stet each end with what people have to be shown. Most other files in src/ export what the screens in site/src/ call. No table is private, since everyone who is signed in may read the whole log.
+Start with src/evidence.stet, which decides what counts as proof, and src/guide.stet, which suggests how much. src/case.stet, src/batch.stet and src/state.stet are what's saved, src/rules.stet says how that may change, src/invariants.stet says what stays true of it, and src/access.stet says who may do what. src/closed_plans.stet, src/guide.stet, src/progress.stet, src/trail.stet and src/voided.stet each end with what people have to be shown. Most other files in src/ export what the screens in site/src/ call. No table is private, since everyone who is signed in may read the whole log.
 
-The page uses Stet's look, data tables, dialogs, menus, toasts, tooltips and icons. It leaves three parts that might fit. Symptoms are checkboxes and machines a plain select, and not a combobox or its MultiSelect, so that an operator sees the whole checklist and types nothing. A case has no tabs, so that a manager sees its plan, proof and history together when deciding. Its voided recurrences are a plain list and not a data table, since each has a reason to read, and none may be on a later page. Nor may any of the recurrences to assess, which are plain links.
+The page uses Stet's look, data tables, dialogs, menus, toasts, tooltips and icons. It leaves three parts that might fit. Symptoms are checkboxes and machines a plain select, and not a combobox or its MultiSelect, so that an operator sees the whole checklist and types nothing. A case has no tabs, so that a manager sees its plan, proof and history together when deciding. Its voided recurrences are a plain list and not a data table, since each has a reason to read, and none may be on a later page. Nor may any of the recurrences to assess, which are plain links. The closed cases whose plans can be used are a plain list too, since a cause or a fix can run to paragraphs, and their order is fixed.
 
 ## Putting it online
 Stet's pages are experimental.
