@@ -87,6 +87,11 @@ test "only staff can tell what a member's email address is" with scenarios {
       _ = outsider.post_call(Server.closing.close(seen))
       _ = outsider.post_call(site.keeping())
     }
+
+    // Nor can it make up a closed case and one with no plan.
+    site.mia.send(site.closing())
+    reusing = Server.plans.reuse(site.ian.send(opening()), 1)
+    for outsider in [copy site.olga, copy site.ian, anonymous()] { _ = outsider.post_call(reusing) }
   })
 }
 
