@@ -22,29 +22,31 @@ To check a change, run `stet prove --thorough` and `stet test --thorough --scrip
 
 ## What's proved
 
+A *recurrence* is a batch that has the case's symptom, was made on its machine on a later day than the fix, and isn't voided. A batch is *proof* if it was made on that machine on a later day than the fix and than every recurrence, and isn't voided. Both go by the day that the plan now gives for the fix. So if that day is moved to a recurrence's day or later, or the case is canceled, the rules below no longer cover that batch.
+
 Of every change to the saved data, whichever call makes it:
 
-- A case is closed only by a manager or an admin, with an approved plan and at least as many batches of proof as its approver, and each assessor since, asked for. Those are exactly the batches that aren't voided, and were made on its machine, on a later day than the fix and than every recurrence. No logged batch counts twice.
+- A case is closed only by a manager or an admin, with an approved plan and at least as many batches of proof as its approver, and each assessor since, asked for. No logged batch counts twice.
 - The closing record lists exactly that proof, and exactly the recurrences that were then in the log.
 - No case closes with a recurrence that hasn't been assessed under its present approval. This says nothing of cases that an earlier release closed.
 - An assessment covers exactly the recurrences that were still to be assessed, and at least one. It never lowers the number that's needed, and leaves the approver's number and signature, and the earlier assessments, as they were. A new approval starts with none.
-- An approval's line in the history has figures and the suggestion that follows from them, and a reason if it's for fewer batches. If the fix has a day, those are the log's figures.
-- Only a manager or an admin approves a plan or keeps it, and never one that they've written or edited. A changed plan loses its approval and its assessments, except that the day of the fix can be filled in once, which doesn't count as editing it.
-- When the history says that a plan was taken from another case, that one is closed and about the same symptom, and this one had no plan. It then awaits approval with the same cause and fix, and no day. Everyone who had worked on that plan counts as having written this one.
+- An approval's line in the history says how often the symptom was seen before the fix, and how many batches that suggests. It has a reason if the approval is for fewer. If the fix has a day, its figures are the log's.
+- Only a manager or an admin approves a plan or keeps it, and never one that they've written or edited in that case. A changed plan loses its approval and its assessments, except that the day of the fix can be filled in once, which doesn't count as editing it.
+- When a case's history says "Plan taken from" another, the other is closed and about the same symptom, and the case had no plan. It then awaits approval with the same cause and fix, and no day. Everyone who had worked on the old plan counts as having written the new one.
 - No operator opens or changes a case, and only a manager or an admin sends a plan back or cancels a case.
-- A closed or canceled case never changes. Each change to an open one raises its revision, and adds a signed line to its history that says which step was taken. No line is edited or removed.
+- A closed or canceled case never changes. Each change to an open one adds a signed line to its history that says which step was taken. No line is edited or removed. A comment doesn't count as a change: anyone who is signed in can add one to any case, even a closed one.
 - A logged batch is never removed or edited, except that it can gain a symptom or be voided. The batch, each symptom and the voiding are signed by whoever made them. Only a manager or an admin voids one that has a symptom, or that someone else logged.
-- Only an admin changes someone's role, whether on the list of people or by inviting them again.
+- Only an admin changes someone's role, whether on the list of people or by inviting them again. But a manager can withdraw an investigator's unused invitation, and then invite them afresh as an operator.
 
-Of today's calls, so a new call needs claims of its own:
+Of the calls that the server has now, so a new one needs claims of its own. A screen is *up to date* if neither the case nor its recurrences have changed since the screen was drawn.
 
-- Using a plan goes through exactly when the caller may write plans, the case is open and has no plan, and the other case is closed and about the same symptom. It adds one line to the history, which names that case and has its words. Just the caller and that plan's authors are added to those who can't approve it. It never replaces a plan, or changes the other case or its history.
-- Approving goes through exactly when a plan is waiting, the caller may approve it, their screen has the case's latest revision and recurrences, and they give a reason or ask for at least the suggested number. What's approved is the plan that was sent to that screen. The history gets that reason, and the log's figures at that moment, whether or not the fix has a day.
-- Keeping a plan goes through exactly when it has a recurrence to assess, the caller may keep it, their screen is as fresh, and their number is no lower than the case needs. It covers only recurrences that were sent to that screen, and saves their reason and number.
-- Closing goes through exactly when the case is "Ready to close", the caller may close it, and their screen is as fresh and listed every voided recurrence.
+- Using a plan goes through exactly when the caller may write plans, the case is open and has no plan, and the other case is closed and about the same symptom. It adds one line to the history, which names that case and has its words. It bars the caller and the old plan's authors from approving it, and nobody else. It never replaces a plan, or changes the other case or its history.
+- Approving goes through exactly when a plan is waiting, the caller may approve it, their screen is up to date, and they give a reason or ask for at least the suggested number. What's approved is the plan that was sent to that screen. The history gets that reason, and the log's figures at that moment, whether or not the fix has a day.
+- Keeping a plan goes through exactly when it has a recurrence to assess, the caller may keep it, their screen is up to date, and their number is no lower than the case needs. It covers only recurrences that were sent to that screen, and saves their reason and number.
+- Closing goes through exactly when the case has its approval, enough proof and no recurrence to assess, the caller may close it, and their screen is up to date and listed every voided recurrence.
 - No batch or fix is dated after the server's today. A fix that's recorded on an approved plan isn't dated before the approval.
 - A batch or a fix is only given a day more than 30 days before today if the call confirms that very day.
-- A symptom is accepted on a machine, whether in a new batch, in a logged one or for a new case, exactly when it isn't retired or that machine has a closed case about it. Each of those calls is proved to go through unless one of its other rules stops it, such as a retired machine or a number that's in use.
+- A symptom is accepted on a machine, whether in a new batch, in a logged one or for a new case, exactly when it isn't retired or that machine has a closed case about it. Such a call then goes through unless another of its rules stops it, such as a retired machine or a number that's in use.
 - A machine or a symptom can't be renamed once a batch or a case uses it, or be retired while it has an open case.
 
 Of what the server sends to a case's screen, the list of cases and the overview:
@@ -53,14 +55,14 @@ Of what the server sends to a case's screen, the list of cases and the overview:
 - A case reads "Needs assessment" exactly when it's open, its plan is approved, and it has a recurrence that hasn't been assessed. Its screen lists just those.
 - The figures from before the fix are of the machine's last 50 batches that aren't voided, up to the fix's day or else today, and the suggestion is worked out from them as NOTES.md says. The figures since are of all its later batches that aren't voided.
 - A closed case reads "Came back" exactly when it has a recurrence that isn't on its closing record. One that's logged or found after the closing is never on it.
-- Otherwise it reads "Proof voided" exactly when its count is short of its target, and then a batch that it was closed on has been voided.
+- Otherwise it reads "Proof voided" exactly when its count is short of its target. That only happens if a batch that it was closed on has been voided.
 - An open case with no plan lists exactly the closed cases about its symptom, highest number first, each with its true status, and the cause and the fix that it was closed on. Any other case lists none.
-- A follow-up that's linked to is a later case about the same problem, and isn't canceled.
+- A case's link to its follow-up leads to a later case about the same symptom and machine, which isn't canceled.
 - A case's screen has every recurrence, every batch that it was closed on, and while it's open, every batch from its machine since the fix that isn't voided. None is there twice.
-- It also lists, once each, exactly the voided batches that would otherwise be recurrences, with their number and day, and who voided them, when and why. So a batch that had the symptom after the fix is always on the screen, voided or not.
-- Just the recurrences read "Recurrence". Those that read "Counts" are proof, and are as many as the count. "Lost to a reset" takes a recurrence on that day or a later one. "No longer counts" is only for a batch that the case was closed on, once it's voided or the symptom has come back.
+- It also lists, once each, exactly the voided batches that would otherwise be recurrences, with their number and day, and who voided them, when and why. So voiding a recurrence doesn't by itself take it off the screen.
+- A batch there reads "Recurrence" exactly when it is one. Those that read "Counts" are proof, and add up to the case's count. One reads "Lost to a reset" only if there's a recurrence on its day or a later one. "No longer counts" is only for a batch that the case was closed on, once it's voided or the symptom has come back.
 
-The proofs take Stet's store, sign-in and time zones on trust, and say nothing of a call that panics, which saves nothing. They go by what people enter, so they can't tell that two accounts are one person's, that two batch numbers mean the same batch, or that a letter from another alphabet makes one name look like another. A wrong date within 30 days of today can't be noticed, and nor can an older one that someone confirms.
+The proofs take Stet's store, sign-in and time zones on trust, and say nothing of a call that panics or fails one of the checks below, which saves nothing. They go by what reaches the server, so they can't tell that two accounts are one person's, that two batch numbers mean the same batch, or that a letter from another alphabet makes one name look like another. A wrong date within 30 days of today can't be noticed, and nor can an older one that someone confirms.
 
 ## What's checked as it runs
 
@@ -74,6 +76,7 @@ The proofs take Stet's store, sign-in and time zones on trust, and say nothing o
 - All that the page draws from the server's answers, and all that it sends, including which flags the overview shows, who a case is waiting for, that a refusal keeps what was typed, how many voided recurrences a closer is told of, and that a rewritten fix has its day confirmed.
 - That a day is only confirmed by someone who has been told how many days ago it was, and that nobody is asked about a fix's day that's recent or unchanged.
 - The names of the machine and the symptoms beside a case or a batch, the order of a case's batches, which clean ones a closed case leaves out, the batches that led to a case, and that a follow-up is found if there is one.
+- That a case's screen is sent its whole history, and the right name beside each signature, apart from a voided recurrence's.
 - Who is named as having assessed a recurrence or raised the number, and the numbers and days of the batches that an assessment lists.
 - That a useless fix passes the suggested number less than one time in twenty, if the symptom strikes at random and as often as before.
 - That cases from before there were assessments still open, with their approvals and closings, and that their plans can be used.
