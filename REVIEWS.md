@@ -40,3 +40,46 @@ I saw each of these. They look deliberate, or the rules allow them, but they cou
 - **At size:** with 100,000 batches and 1,050 closed cases about one symptom, each query that I timed took under 0.2 s, and a restart 0.3 s. The overview, a long case and the list of those plans each opened within 2 s. People lists all of 1,100 accounts.
 
 I didn't try a real mail relay, a backup, damaged data files or an earlier release's data.
+
+## 8 January 2027, a second review, of 727e3da
+
+I looked where the review above didn't, and found one more bug. The program hasn't changed since then, so that review's bug is still open too.
+
+### Bug: the menu's "Overview" link doesn't work
+
+**Input.** Sign in, go to Batches or any other screen, and press "Overview", the first item in the menu.
+
+**Right answer.** The overview opens. It's the screen that flags the closed cases whose symptom has come back, and shows each person what's waiting for them.
+
+**What it did.** The screen stayed as it was, with no message, and the page threw an error: "this link has data that doesn't fit in its address, such as an empty part of its path". That happened on every screen that has the menu. Nothing is lost, and pressing the app's name above the menu does open the overview.
+
+I saw this in Chromium on the built server, as an investigator and as an admin, and in a scene as an operator. The indented line here panics, and should give `["Overview"]`:
+
+```sh
+stet eval src/main.stet <<'END'
+tab = factory.open_case().olga.open_tab("/batches")
+  tab.click("Overview"); tab.texts(test_tabs.css("h1"))
+END
+```
+
+### For the owner to decide
+
+I saw each of these. No rule forbids them, but they could mislead someone.
+
+1. **"Fix made on" moves to the next day at midnight.** An investigator had the form open at 23:58 on 1 March, and pressed "Record the fix" at 00:01. The field had changed to 2 March with no notice, and that was saved. A batch with the symptom on 2 March was then no recurrence, and needed no assessment. A day that they'd typed stayed. NOTES.md promises to ask only on the batch form.
+2. **A case that closed with an assessed recurrence says "the symptom hasn't come back".** That's at the top, under "The fix has held". Further down, the same screen says "1 recurrence".
+3. **The log's search reads only batch numbers and notes, and doesn't say so.** Searching Batches for "Capping", "Press" or an operator's name found nothing, though the table showed those words. The search on Cases does find a machine or a status. The log's filters are the way to find a machine or a symptom.
+4. **A printed case lists only ten of its batches in the table.** One that closed on 14 showed "1–10 of 15" in Chromium's print styles, and its recurrence's row was among those left out.
+5. **"Open a follow-up case" is offered on a retired machine.** It leads to a form that has only the other machines, and doesn't say that this one has to be restored first.
+6. **Nobody is told on the page if the relay refuses an invitation's address.** The call succeeds, and People lists them as invited.
+7. **"0 of 0" is still shown for the time before the fix,** as in "Seen in 0 of 0 batches before the fix". The ticket asked only about the time since.
+
+### What else I tried
+
+- **In Chromium:** each kind of link on the signed-in screens, and the tables' sorting and search. Filtering by machines whose names have commas, colons and percent signs. Back while a close or a cancel is being asked about, typing during a slow save, logging a batch offline, and a reload or Back during the day's second batch. Two people on one device, and a session that ends under a comment. A whole case, an invitation and a change of password, over plain HTTP under a local name. No screen that I tried was too wide for a phone.
+- **Mail,** through a small relay on this machine: refused and odd addresses, and an outage with a restart. The waiting invitation then arrived and worked, and a withdrawn one wasn't sent.
+- **The first release's data (8f0ad02):** its cases, sessions, invitations and look-alike batch numbers all carried over. Going back to that release afterward was refused, with a reason.
+- **Damaged data:** the store's files cut short, emptied, changed by a bit or removed, and a second server on the same folder. The server either had all 200 batches, or wouldn't start and said why.
+- **Many screens:** with 50,000 batches and 20 screens open, logging a batch took under 10 ms, and its case showed it within a second.
+
+I couldn't try a backup, since `stet deploy docker`, which writes out/backup, doesn't run on this machine. When someone does, restore one that has an unused invitation, and then log a batch: every save checks those invitations, and Stet's guide to backups in SQL says that a restore ends them. I didn't try a relay that needs TLS or a login.
