@@ -1,7 +1,11 @@
 // Midnight never gives a batch or a fix that someone has begun a day that they didn't choose.
 import test_tabs { BrowserTab, wait }
-import server/scenarios
-import ./factory { Factory, march, open_case, plan_with }
+import time { Date }
+import extra/data_table { Query }
+import server/scenarios { TestClient }
+import ./batch_log
+import ./batches
+import ./factory { Factory, march, open_case, open_factory, plan_with }
 import ./main { play }
 
 // It's 23:50 on 1 March. The fix was made today, and is approved for 1.
@@ -72,5 +76,82 @@ test "a half-filled batch that's reloaded before midnight is as it was" with sce
     tab.reload()
     wait(3s)
     expect batch_fields(tab) == [if is_second { "B2" } else { "B1" }, "1", "2027-03-01"]
+  })
+}
+
+// ## Anything that someone may do with a form, in any order
+
+type Interruption = midnight | reload | back | link | new_tab
+
+fn interrupt(edit tab: BrowserTab, user: TestClient, interruption: Interruption) {
+  address = tab.address()
+  match interruption {
+    :midnight => scenarios.move_clock(23h + 50m)
+    :reload => tab.reload()
+    :back | :link => {
+      tab.click("Cases")
+      if interruption is :back { tab.back() } else { tab.visit(address) }
+    }
+    :new_tab => {
+      tab.close()
+      tab = user.open_tab(address)
+    }
+  }
+
+  wait(3s)
+}
+
+type DayEntry = today | earlier | blank
+
+fn DayEntry.text(self, today: Date) -> Text {
+  match self {
+    :today => "{today}"
+    :earlier => "2027-02-27"
+    :blank => ""
+  }
+}
+
+type BatchStep = number | machine | symptom | note | day(DayEntry) | log | meanwhile(Interruption)
+type BatchSteps = List<BatchStep> where 6 <= it.size <= 12
+
+test "a batch that's begun has the day that it had, or none, and any other suggests today" (
+  steps: BatchSteps,
+) with scenarios, test_tabs {
+  set_time_limit(5m)
+  play(() => {
+    site = open_factory()
+    var tab = site.olga.open_tab("/batches"), begun_on: Date? = none, typed: Text? = none
+
+    // By chance alone, few forms would be come back to after a midnight.
+    for at, step in steps + [:meanwhile(:midnight), :meanwhile(:reload)] {
+      (before, shown) = (site.olga.send(Server.batches.today()), tab.value("Date made"))
+      if step is not :meanwhile(_) { begun_on = begun_on else before }
+      match step {
+        :number => tab.type("Batch number", "N{at}")
+        :machine => tab.type("Made on machine", "Coater")
+        :symptom => tab.click("Capping")
+        :note => tab.type("Note (optional)", "Note {at}")
+        :day(entry) => {
+          typed = entry.text(before)
+          tab.type("Date made", entry.text(before))
+        }
+        :log => {
+          begin_batch(tab, "B{at}.")
+          tab.click("Log batch")
+          saved = site.olga.send(Server.batch_log.page(Query { search: "B{at}." })).rows
+          expect saved.map(it => "{it.made_on}").join("") == shown
+          if not saved.is_empty() { (begun_on, typed) = (none, none) }
+        }
+        :meanwhile(interruption) => {
+          number = tab.value("Batch number")
+          interrupt(edit tab, site.olga, interruption)
+          expect tab.value("Batch number") == number
+        }
+      }
+
+      today = site.olga.send(Server.batches.today())
+      suggested = if (begun_on else today) == today { "{today}" } else { "" }
+      expect tab.value("Date made") == (typed else suggested)
+    }
   })
 }
