@@ -3,6 +3,7 @@ import test_tabs { BrowserTab, wait }
 import time { Date }
 import extra/data_table { Query }
 import server/scenarios { TestClient }
+import ./account { sign_in_by_form }
 import ./batch_log
 import ./batches
 import ./factory { Factory, march, open_case, open_factory, plan_with }
@@ -76,6 +77,19 @@ test "a half-filled batch that's reloaded before midnight is as it was" with sce
     tab.reload()
     wait(3s)
     expect batch_fields(tab) == [if is_second { "B2" } else { "B1" }, "1", "2027-03-01"]
+  })
+}
+
+test "signing out erases a half-filled batch" with scenarios, test_tabs {
+  is_elsewhere = each(false, true)
+  play(() => {
+    tab = open_factory().olga.open_tab("/batches")
+    begin_batch(tab, "B1")
+    if is_elsewhere { tab.click("Cases") }
+    tab.click("Sign out")
+    sign_in_by_form(tab, "olga", "a-password")
+    tab.click("Batches")
+    expect batch_fields(tab) == ["", "", "2027-03-01"]
   })
 }
 

@@ -1,5 +1,6 @@
 // What the screens share.
 import avatar { Avatar }
+import drafts
 import icons { Icon }
 import router
 import widgets/dialog
@@ -50,7 +51,7 @@ pub view Shell(children: view()) in Layout {
           class="ghost icon end"
           aria-label="Sign out"
           title="Sign out"
-          on.click={Server.sign_out("/")}
+          on.click={sign_out()}
         >
           <Icon name={icons.log_out}/>
         </button>
@@ -61,6 +62,12 @@ pub view Shell(children: view()) in Layout {
   <dialog.ConfirmDialog/>
   <toasts.ToastList/>
   <tooltips.Tooltips/>
+}
+
+// A draft would otherwise stay on the device, which others may share.
+fn sign_out() {
+  for draft in drafts.all { drafts.discard(draft) }
+  Server.sign_out("/")
 }
 
 // Goes around the screens that a visitor can open.
