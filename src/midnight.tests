@@ -6,7 +6,7 @@ import server/scenarios { TestClient }
 import ./account { sign_in_by_form }
 import ./batch_log
 import ./batches
-import ./factory { Factory, march, open_case, open_factory, plan_with }
+import ./factory { Factory, capping, march, open_case, open_factory, plan_with }
 import ./main { play }
 
 // It's 23:50 on 1 March. The fix was made today, and is approved for 1.
@@ -90,6 +90,32 @@ test "signing out erases a half-filled batch" with scenarios, test_tabs {
     sign_in_by_form(tab, "olga", "a-password")
     tab.click("Batches")
     expect batch_fields(tab) == ["", "", "2027-03-01"]
+  })
+}
+
+// It's 23:58 on 1 March. The plan was approved today, for 1, with no day for the fix.
+fn awaiting_fix() -> Factory {
+  site = open_case()
+  site.approve(plan_with("New punches"), 1)
+  scenarios.wait(14h + 58m)
+  site
+}
+
+test "a fix that's recorded just after midnight doesn't hide the next day's recurrence"
+    with scenarios, test_tabs {
+  play(() => {
+    site = awaiting_fix()
+    tab = site.ian.open_tab("/cases/1")
+    expect tab.value("Fix made on") == "2027-03-01"
+    wait(3m)
+    tab.click("Record the fix")
+    expect site.status() == :awaiting_fix and tab.is_visible("This is required.")
+    expect site.mia.open_tab("/cases/1").value("Fix made on") == "2027-03-02"
+
+    tab.type("Fix made on", "2027-03-01")
+    tab.click("Record the fix")
+    site.log("BAD", march(2), [capping])
+    expect site.status() == :needs_assessment
   })
 }
 
