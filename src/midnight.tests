@@ -195,3 +195,23 @@ test "a batch that's begun has the day that it had, or none, and any other sugge
     }
   })
 }
+
+test "a fix has the day that was typed or first shown, or none, and a new screen suggests today"
+    with scenarios, test_tabs {
+  set_time_limit(5m)
+  (entry, then) = (each(none, some(DayEntry.today), some(:blank)), each(Interruption.all))
+  is_overnight = each(true, false)
+  play(() => {
+    site = awaiting_fix()
+    var tab = site.ian.open_tab("/cases/1")
+    typed = entry.map(it => it.text(march(1)))
+    if typed is some(text) { tab.type("Fix made on", text) }
+    if is_overnight { wait(3m) }
+    interrupt(edit tab, site.ian, then)
+
+    suggested = if then is :midnight { "" } else { "{march(if is_overnight { 2 } else { 1 })}" }
+    expect tab.value("Fix made on") == (typed else suggested)
+    tab.click("Record the fix")
+    expect site.file().plan?.fixed_on == Date.parse(typed else suggested)
+  })
+}
