@@ -18,7 +18,7 @@
 12. An assessment never lowers the proof that's needed.
 13. Nobody approves fewer batches than are suggested without a reason on record. Approvals from before there was a guide stand.
 14. Using a closed case's plan never changes the case that it came from, and never replaces a plan that a case already has.
-15. Midnight never gives a batch that someone has begun a day that they didn't choose.
+15. Midnight never gives a batch or a fix that someone has begun a day that they didn't choose.
 16. Only people who were invited can see anything, and each can do only what their role allows:
 
 | Role | May |
@@ -72,5 +72,5 @@
 - Nobody is invited under a name that another account has, be it active, invited or disabled. Names are compared as batch numbers are. An address can be invited again under its own name, and withdrawing an invitation frees the name. Accounts that already share a name keep working, and an admin who is added at start-up may have any name.
 - One admin may give a manager's role. The program can't tell that two accounts are one person's.
 - An unused invitation is withdrawn for good when whoever last sent it is disabled, or is given a role that couldn't send it. That goes by the role that the invitee has then. The person leaves the list of people, and can be invited again. Giving an invitee a role doesn't end their invitation, or change its sender. Accepted invitations aren't affected, and nor are those that were sent before senders were recorded.
-- "Today" is the date in the server's time zone. The batch form suggests it, but asks for the day if midnight passes once someone has begun it. A day that was typed stays.
+- "Today" is the date in the server's time zone. The batch form suggests it, but asks for the day if midnight passes once someone has begun it. "Fix made on" does the same, and counts as begun once it's shown. A day that was typed stays, also through a reload.
 - A half-filled batch stays on the device until it's logged or discarded, or its author signs out. It comes back whenever they open Batches, and asks for the day if it was begun on an earlier one and none was typed.

@@ -47,12 +47,7 @@ pub view Shell(children: view()) in Layout {
         <a href="/account" aria-label="Your account">
           {@me.name}<small>{wording.role(@me.role)}</small>
         </a>
-        <button
-          class="ghost icon end"
-          aria-label="Sign out"
-          title="Sign out"
-          on.click={sign_out()}
-        >
+        <button class="ghost icon end" aria-label="Sign out" title="Sign out" on.click={sign_out()}>
           <Icon name={icons.log_out}/>
         </button>
       </div>

@@ -1,5 +1,7 @@
 // What a case is waiting for, with the controls for it if this person can do it.
-import calls
+import calls { Seen }
+import drafts
+import editing { Draft }
 import locale
 import time { Date }
 import widgets/dialog
@@ -7,9 +9,11 @@ import ../../share/case_names { case_name }
 import ../../src/access { Duty }
 import ../../src/assessing
 import ../../src/case_file { CaseFile }
+import ../../src/cases { Review }
 import ../../src/closing
 import ../../src/plans
 import ./case_parts { FaultyBatches, needs_follow_up, new_case_link }
+import ./day_field { DayField, FormDay }
 import ./day_question { save_or_ask }
 import ./layout { Field }
 import ./parts { ReasonButton }
@@ -28,13 +32,6 @@ pub view NextStep(file: CaseFile, duties: [Duty], today: Date) {
     if await dialog.confirm("Close {file.row.name}?", detail: detail, accept: "Close case") {
       await Server.closing.close(@decision.seen, voided_ids)
     }
-  }
-
-  fn record_fix(fixed_on: Date) {
-    _ = await save_or_ask(
-      fixed_on,
-      day => await Server.plans.record_fix(@decision.seen, fixed_on, day),
-    )
   }
 
   <div class="card next-step is-{@status.name}">
@@ -85,18 +82,7 @@ pub view NextStep(file: CaseFile, duties: [Duty], today: Date) {
         </form>
       }
       if @status is :awaiting_fix and duties.has(:investigate) {
-        // allow(unchecked-edit): This only suggests today, and its call takes the decision.
-        <form on.submit={await record_fix(form)}>
-          <Field
-            label="Fix made on"
-            name="fixed_on"
-            type="date"
-            value="{today}"
-            max="{today}"
-            required
-          />
-          <button class="primary">"Record the fix"</button>
-        </form>
+        <FixForm seen={@decision.seen} revision={file.review.revision} today={today}/>
       }
       if needs_follow_up(file.row) and duties.has(:investigate) {
         <a class="button primary" href={new_case_link(file.row.problem)}>"Open a follow-up case"</a>
@@ -118,6 +104,31 @@ pub view NextStep(file: CaseFile, duties: [Duty], today: Date) {
       }
     </div>
   </div>
+}
+
+// The day is all that there is to fill in, so this counts as begun as soon as it's shown.
+view FixForm(seen: Seen<Review>, revision: Int, today: Date) {
+  var first_shown = FormDay { day: today }
+  var draft = Draft<FormDay>.blank()
+
+  fn record(fixed_on: Date) -> Bool {
+    await save_or_ask(fixed_on, day => await Server.plans.record_fix(seen, fixed_on, day))
+  }
+
+  // allow(unchecked-edit): This only suggests today, and its call takes the decision.
+  <form edits={edit @draft} key={revision} on.submit={if await record(form) { form.reset() }}>
+    <DayField
+      label="Fix made on"
+      name="fixed_on"
+      given={
+        if @draft.value() is some(entered) and entered.is_typed { entered } else { @first_shown }
+      }
+      today={today}
+      on.enter={@draft.set(value)}
+    />
+    <button class="primary">"Record the fix"</button>
+    <drafts.Autosave name="fix {revision}"/>
+  </form>
 }
 
 view Explanation(file: CaseFile, may_decide: Bool) {
