@@ -147,4 +147,13 @@ pub type Step =
   | closed(count: Int)
   | canceled(Prose)
 
+// The day that this step gave for the fix, if any.
+pub fn Step.fixed_on(self) -> Date? {
+  match self {
+    :proposed(plan) | :taken_from(_, plan) => plan.fixed_on
+    :fixed(day) => day
+    else => none
+  }
+}
+
 pub data Event { step: Step, signed: Signature }

@@ -1,4 +1,5 @@
 // One case, in full.
+import time { Date }
 import server/backend { Now, ServerZone, User }
 import ./access
 import ./account { Byline, byline }
@@ -67,6 +68,19 @@ export query get(user: User, db: State, now: Now, zone: ServerZone, number: Int)
           and made.machine_id == fix.problem.machine_id
           and made.made_on > fix.made_on
           and made.shows(fix.problem.symptom_id) {
+        result.trail.any(it => it.batch.id == id and it.verdict is :recurrence)
+          or result.voided.any(it => it.id == id)
+      }
+    }
+  }
+
+  // So is one that had it after any day that the fix was ever given, unless the case is canceled.
+  claim if db.is_valid() and db.cases.row(number) is some(stored) and stored.stage != :canceled {
+    succeeds and every id: Int {
+      if db.batches.row(id) is some(made)
+          and made.machine_id == stored.problem.machine_id
+          and made.shows(stored.problem.symptom_id)
+          and any day: Date { db.has_dated_fix(number, day) and day < made.made_on } {
         result.trail.any(it => it.batch.id == id and it.verdict is :recurrence)
           or result.voided.any(it => it.id == id)
       }

@@ -112,6 +112,16 @@ pub State is saved_state.Stored {
     )
     proved require steps_are_recorded
 
+    days_are_recorded = tx.keeps_rule(
+      "each day that a fix is given goes in its case's history",
+      cases.all_changes(before.cases, (number, was, now) => {
+        day = now?.plan()?.fixed_on else return true
+        was?.plan()?.fixed_on == day
+          or history.get((number, before.history.count_under(number)))?.step.fixed_on() == day
+      }),
+    )
+    proved require days_are_recorded
+
     history_stays = tx.keeps_rule(
       "the history is only added to, in the name of whoever is acting",
       history.all_changes(before.history, (_, was, now) => was is none and now?.signed == sign(tx)),

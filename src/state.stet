@@ -3,6 +3,7 @@
 part invariants
 part rules
 
+import time { Date }
 import server/members
 import server/saved_state
 import server/store
@@ -139,6 +140,17 @@ pub fn State.cases_about(self, problem: evidence.Problem) -> List<Int> {
   }
 
   @cases.all_with_key(it => it.not_canceled, (problem.machine_id, problem.symptom_id)).keys()
+}
+
+// Whether a case's history has ever given this day for its fix, whether approved or not.
+pub spec fn State.has_dated_fix(self, number: Int, day: Date) -> Bool {
+  any at: Int {
+    match @history.row((number, at))?.step {
+      some(:proposed(plan) | :taken_from(_, plan)) => plan.fixed_on == day
+      some(:fixed(recorded)) => recorded == day
+      else => false
+    }
+  }
 }
 
 pub const database = saved_state.Database<State>.new()

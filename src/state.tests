@@ -270,6 +270,14 @@ test "each change to a case adds a line to its history, which says what was done
   }
 }
 
+test "each day that a fix is given goes in its case's history" {
+  before = holding(case_at(:proposed(punches), ["mia"]))
+  moved = Plan { ..punches, fixed_on: february(12) }
+  expect may_save(before, "mia", :manager, case_at(:proposed(moved), ["mia"]))
+  expect may_save(before, "mia", :manager, case_at(:sent_back(punches, "No"), ["mia"]))
+  expect not may_save(before, "mia", :manager, case_at(:sent_back(moved, "No"), ["mia"]))
+}
+
 test "a case begins with an investigation, and never goes back to one" {
   opened = case_at(:investigating)
   expect not may_save(State {}, "ian", :admin, opened, :opened("Something else"))
