@@ -18,8 +18,9 @@
 12. An assessment never lowers the proof that's needed.
 13. Nobody approves fewer batches than are suggested without a reason on record. Approvals from before there was a guide stand.
 14. Using a closed case's plan never changes the case that it came from, and never replaces a plan that a case already has.
-15. Midnight never gives a batch or a fix that someone has begun a day that they didn't choose.
-16. Only people who were invited can see anything, and each can do only what their role allows:
+15. No change to the fix's day takes a recurrence, voided or not, off a case that isn't canceled.
+16. Midnight never gives a batch or a fix that someone has begun a day that they didn't choose.
+17. Only people who were invited can see anything, and each can do only what their role allows:
 
 | Role | May |
 |-|-|
@@ -37,6 +38,8 @@
 - A batch number is logged once for each machine, and a name is on its list once. Capitals, extra spaces and invisible characters make no difference. Voiding the batch frees the number. A voided batch is neither proof nor a recurrence.
 - Batch numbers have no fixed form, so "LOT-41" and "LOT 41" are two batches. They sort as text, with B10 before B2.
 - A case lists each voided batch that would otherwise be a recurrence, whenever it was voided, with its number, its day, and who voided it, when and why. Whoever is about to close the case is told how many there are. They reset nothing and flag nothing, and one manager may void them.
+- A case lists each batch that a change to its fix's day has left out. That's one from its machine, with its symptom, that was made after the earliest day in its history for the fix, approved or not, and up to and including the fix's present day if it has one. The list gives that earliest day, and each batch's number and day, in the order of logging. A voided one says who voided it, when and why. The list follows the log, and stays once the case is closed.
+- While a plan awaits approval, its case says how many batches are left out, beside the approver's form. They reset nothing, flag nothing, need no assessment, and don't make a screen out of date.
 - A symptom on a machine has one open case at a time. If it comes back after a case has closed, an investigator opens a follow-up case. The closed one stays flagged, with a count of zero, and links to it.
 - An open case with no plan lists the closed cases about the same symptom, highest number first, each with its machine, its present status, and the cause and the fix that it was closed on. That includes flagged cases, and those on any other machine, even a retired one. A plan that was sent back is still a plan.
 - "Use this plan" copies a listed case's cause and fix word for word, and asks for approval. The fix has no day, and the number of batches is set afresh, with the guide from this case's machine. It's refused if the case has a plan by then or is no longer open, or if it wouldn't list the other. A listed case that has been flagged since the screen was drawn can still be used.

@@ -9,6 +9,7 @@ The app suggests how many batches to ask for, from how often the symptom was see
 ## Limits
 
 - A voided recurrence needs no assessment, whoever voids it. So a manager who worked on a plan can void its recurrence, and close the case with no second opinion. The case still lists that batch, with their name and reason.
+- A batch that's left out by a change to the fix's day needs no assessment. The case lists it, and the next approver is told. A canceled case has no such list, and doesn't list its voided recurrences either.
 - Voiding batches from before the fix changes the suggestion, and can lower it or take it away. The case doesn't list those batches. An approval keeps the figures that it was given on.
 - A plan's authors go with it when it's taken with "Use this plan". The app can't tell whose words they were if someone retypes them.
 
@@ -22,7 +23,7 @@ To check a change, run `stet prove --thorough` and `stet test --thorough --scrip
 
 ## What's proved
 
-A *recurrence* is a batch that has the case's symptom, was made on its machine on a later day than the fix, and isn't voided. A batch is *proof* if it was made on that machine on a later day than the fix and than every recurrence, and isn't voided. Both go by the day that the plan now gives for the fix. So if that day is moved to a recurrence's day or later, or the case is canceled, the rules below no longer cover that batch.
+A *recurrence* is a batch that has the case's symptom, was made on its machine on a later day than the fix, and isn't voided. A batch is *proof* if it was made on that machine on a later day than the fix and than every recurrence, and isn't voided. Both go by the day that the plan now gives for the fix. So if that day is moved to a recurrence's day or later, or cleared, that batch is no longer one, and is listed as *left out*. If the case is canceled, the rules below no longer cover it.
 
 Of every change to the saved data, whichever call makes it:
 
@@ -34,7 +35,7 @@ Of every change to the saved data, whichever call makes it:
 - Only a manager or an admin approves a plan or keeps it, and never one that they've written or edited in that case. A changed plan loses its approval and its assessments, except that the day of the fix can be filled in once, which doesn't count as editing it.
 - When a case's history says "Plan taken from" another, the other is closed and about the same symptom, and the case had no plan. It then awaits approval with the same cause and fix, and no day. Everyone who had worked on the old plan counts as having written the new one.
 - No operator opens or changes a case, and only a manager or an admin sends a plan back or cancels a case.
-- A closed or canceled case never changes. Each change to an open one adds a signed line to its history that says which step was taken. No line is edited or removed. A comment doesn't count as a change: anyone who is signed in can add one to any case, even a closed one.
+- A closed or canceled case never changes. Each change to an open one adds a signed line to its history that says which step was taken. Each day that its fix is given is in such a line. No line is edited or removed. A comment doesn't count as a change: anyone who is signed in can add one to any case, even a closed one.
 - A logged batch is never removed or edited, except that it can gain a symptom or be voided. The batch, each symptom and the voiding are signed by whoever made them. Only a manager or an admin voids one that has a symptom, or that someone else logged.
 - Only an admin changes someone's role, whether on the list of people or by inviting them again. But a manager can withdraw an investigator's unused invitation, and then invite them afresh as an operator.
 
@@ -60,6 +61,7 @@ Of what the server sends to a case's screen, the list of cases and the overview:
 - A case's link to its follow-up leads to a later case about the same symptom and machine, which isn't canceled.
 - A case's screen has every recurrence, every batch that it was closed on, and while it's open, every batch from its machine since the fix that isn't voided. None is there twice.
 - It also lists, once each, exactly the voided batches that would otherwise be recurrences, with their number and day, and who voided them, when and why. So voiding a recurrence doesn't by itself take it off the screen.
+- Unless the case is canceled, it lists, once each, exactly the batches that are left out: those from its machine that have its symptom, and were made after the earliest day that its history gives for the fix, up to the present day of the fix if there is one. It has that earliest day, each batch's number and day, and who voided it, when and why. So a batch that had the symptom after any day in that history is on the screen, as a recurrence, a voided one or one that's left out.
 - A batch there reads "Recurrence" exactly when it is one. Those that read "Counts" are proof, and add up to the case's count. One reads "Lost to a reset" only if there's a recurrence on its day or a later one. "No longer counts" is only for a batch that the case was closed on, once it's voided or the symptom has come back.
 
 The proofs take Stet's store, sign-in and time zones on trust, and say nothing of a call that panics or fails one of the checks below, which saves nothing. They go by what reaches the server, so they can't tell that two accounts are one person's, that two batch numbers mean the same batch, or that a letter from another alphabet makes one name look like another. A wrong date within 30 days of today can't be noticed, and nor can an older one that someone confirms.
@@ -73,10 +75,11 @@ The proofs take Stet's store, sign-in and time zones on trust, and say nothing o
 ## What's only tested
 
 - That the other steps go through when they're allowed, and save the words that were typed.
-- All that the page draws from the server's answers, and all that it sends, including which flags the overview shows, who a case is waiting for, that a refusal keeps what was typed, how many voided recurrences a closer is told of, and that a rewritten fix has its day confirmed.
+- All that the page draws from the server's answers, and all that it sends, including which flags the overview shows, who a case is waiting for, that a refusal keeps what was typed, how many voided recurrences a closer is told of, how many left-out batches an approver is told of, and that a rewritten fix has its day confirmed.
+- That midnight gives no batch or fix a day that nobody chose, also after a reload, Back, a link or a closed tab.
 - That a day is only confirmed by someone who has been told how many days ago it was, and that nobody is asked about a fix's day that's recent or unchanged.
-- The names of the machine and the symptoms beside a case or a batch, the order of a case's batches, which clean ones a closed case leaves out, the batches that led to a case, and that a follow-up is found if there is one.
-- That a case's screen is sent its whole history, and the right name beside each signature, apart from a voided recurrence's.
+- The names of the machine and the symptoms beside a case or a batch, the order of a case's batches and of those that are left out, which clean ones a closed case leaves out, the batches that led to a case, and that a follow-up is found if there is one.
+- That a case's screen is sent its whole history, and the right name beside each signature, apart from whoever voided a recurrence or a left-out batch.
 - Who is named as having assessed a recurrence or raised the number, and the numbers and days of the batches that an assessment lists.
 - That a useless fix passes the suggested number less than one time in twenty, if the symptom strikes at random and as often as before.
 - That cases from before there were assessments still open, with their approvals and closings, and that their plans can be used.
@@ -87,15 +90,15 @@ The proofs take Stet's store, sign-in and time zones on trust, and say nothing o
 - Lost replies, restarts, and people acting at once.
 - That the whole server agrees with a plain tally, on generated histories.
 - That the built server won't start on another release's rows if a closing record counts a batch twice, and will once that's mended.
-- The built server, with 15,000 batches and 300 cases, of which 100 are closed and about one symptom.
+- The built server, with 15,000 batches and 300 cases, of which 100 are closed and about one symptom, and one has 1,499 batches left out.
 
 This isn't a validated system: a signature is just the signed-in account and the time.
 
 ## Reading the code
 
-Start with src/evidence.stet, which decides what counts as proof, and src/guide.stet, which suggests how much. src/case.stet, src/batch.stet and src/state.stet are what's saved, src/rules.stet says how that may change, src/invariants.stet says what stays true of it, and src/access.stet says who may do what. src/closed_plans.stet, src/guide.stet, src/progress.stet, src/trail.stet and src/voided.stet each end with what people have to be shown. Most other files in src/ export what the screens in site/src/ call. No table is private, since everyone who is signed in may read the whole log.
+Start with src/evidence.stet, which decides what counts as proof, and src/guide.stet, which suggests how much. src/case.stet, src/batch.stet and src/state.stet are what's saved, src/rules.stet says how that may change, src/invariants.stet says what stays true of it, and src/access.stet says who may do what. src/closed_plans.stet, src/guide.stet, src/left_out.stet, src/progress.stet, src/trail.stet and src/voided.stet each end with what people have to be shown. Most other files in src/ export what the screens in site/src/ call. No table is private, since everyone who is signed in may read the whole log.
 
-The page uses Stet's look, data tables, dialogs, menus, toasts, tooltips and icons. It leaves three parts that might fit. Symptoms are checkboxes and machines a plain select, and not a combobox or its MultiSelect, so that an operator sees the whole checklist and types nothing. A case has no tabs, so that a manager sees its plan, proof and history together when deciding. Its voided recurrences are a plain list and not a data table, since each has a reason to read, and none may be on a later page. Nor may any of the recurrences to assess, which are plain links. The closed cases whose plans can be used are a plain list too, since a cause or a fix can run to paragraphs, and their order is fixed.
+The page uses Stet's look, data tables, dialogs, menus, toasts, tooltips and icons. It leaves three parts that might fit. Symptoms are checkboxes and machines a plain select, and not a combobox or its MultiSelect, so that an operator sees the whole checklist and types nothing. A case has no tabs, so that a manager sees its plan, proof and history together when deciding. Its voided recurrences and left-out batches are plain lists and not data tables, since each may have a reason to read, and none may be on a later page. Nor may any of the recurrences to assess, which are plain links. The closed cases whose plans can be used are a plain list too, since a cause or a fix can run to paragraphs, and their order is fixed.
 
 ## Putting it online
 Stet's pages are experimental.

@@ -10,6 +10,7 @@ import ./cases { Review }
 import ./closed_plans { ClosedPlan }
 import ./evidence
 import ./guide { Guide, Rate }
+import ./left_out { LeftOut }
 import ./state { State }
 import ./trail { Mark }
 import ./voided { VoidedRecurrence }
@@ -38,6 +39,7 @@ pub data CaseFile {
   lead_up: List<BatchRow>,
   trail: List<Mark>,
   voided: List<VoidedRecurrence>,
+  left_out: LeftOut?,
   history: List<HistoryLine>,  // oldest first
 }
 
@@ -58,6 +60,11 @@ export query get(user: User, db: State, now: Now, zone: ServerZone, number: Int)
   // It lists just the voided recurrences, each with who voided it, when and why.
   claim if db.cases.row(number) is some(stored) {
     succeeds and voided.is_true_of(result.voided, db, stored)
+  }
+
+  // It lists just the batches that a change to the fix's day has left out.
+  claim if db.cases.row(number) is some(stored) {
+    succeeds and left_out.is_true_of(result.left_out, db, stored)
   }
 
   // Whatever has been done to it since, a batch that had the symptom after the fix is on the
@@ -83,6 +90,7 @@ export query get(user: User, db: State, now: Now, zone: ServerZone, number: Int)
           and any day: Date { db.has_dated_fix(number, day) and day < made.made_on } {
         result.trail.any(it => it.batch.id == id and it.verdict is :recurrence)
           or result.voided.any(it => it.id == id)
+          or (result.left_out is some(listed) and listed.batches.any(it => it.id == id))
       }
     }
   }
@@ -144,6 +152,7 @@ export query get(user: User, db: State, now: Now, zone: ServerZone, number: Int)
     lead_up: trail.lead_up(db, saved, batches),
     trail: trail.of(db, saved, batches, row.progress.count),
     voided: voided.of(db, saved),
+    left_out: left_out.of(db, saved),
     history: events.map(it => line_of(db, it)),
   }
 }

@@ -10,7 +10,7 @@ import time
 import uuid
 from concurrent.futures import ThreadPoolExecutor
 
-MACHINES, SYMPTOMS, DAYS, CLOSED_ALIKE = 10, 20, 1500, 100
+MACHINES, SYMPTOMS, DAYS, CLOSED_ALIKE, MOVES = 10, 20, 1500, 100, 100
 FIRST_DAY = datetime.date(2020, 1, 1)
 PORT, PASSWORD = int(os.environ["PORT"]), "a-long-password"
 
@@ -99,6 +99,23 @@ def check_reuse(admin, ian, machines):
     assert (plan["cause"], plan["fix"], plan.get("fixed_on")) == ("c" * 2000, "f" * 2000, None)
 
 
+def check_left_out(admin, ian, machine):
+    """Gives a symptom to each of a machine's batches, and moves the fix many times, past them all."""
+    symptom = admin.call("lists/add", kind="symptom", name="Constant")
+    number = open_approved_case(admin, ian, machine, symptom)
+    for mark in admin.call("case_file/get", number=number)["trail"]:
+        ian.call("corrections/add_symptom", id=mark["batch"]["id"], symptom_id=symptom)
+
+    plan = ian.call("case_file/get", number=number)["plan"]
+    for day in range(DAYS - MOVES, DAYS):
+        moved = plan | {"fixed_on": str(FIRST_DAY + datetime.timedelta(day))}
+        plan = ian.call("plans/write", number=number, change={"was": plan, "now": moved}, confirmed_day=moved["fixed_on"])
+
+    left_out = timed(admin, "case_file/get", number=number)["left_out"]
+    assert left_out["earliest_day"] == str(FIRST_DAY)
+    assert [it["number"] for it in left_out["batches"]] == [f"B{day}" for day in range(1, DAYS)]
+
+
 def check():
     admin = eventually(lambda: Person("admin@example.com"))
     ian = invite_investigator(admin)
@@ -120,6 +137,7 @@ def check():
     timed(admin, "closing/close", seen=timed(admin, "case_file/get", number=2)["review"])
     assert admin.call("case_file/get", number=2)["row"]["progress"]["status"] == "closed"
     check_reuse(admin, ian, machines)
+    check_left_out(admin, ian, machines[-1])
 
 
 settings = {"ADMIN_EMAIL": "admin@example.com", "ADMIN_PASSWORD": PASSWORD, "SMTP": "log"}

@@ -8,7 +8,7 @@ import ../../src/cases { Review }
 import ./case_history { History }
 import ./case_parts { StatusBadge }
 import ./case_plan { PlanSection }
-import ./case_proof { ProofSection, VoidedSection }
+import ./case_proof { LeftOutSection, ProofSection, VoidedSection }
 import ./layout { Shell }
 import ./next_step { NextStep }
 import ./parts { ReasonButton }
@@ -40,6 +40,7 @@ view CaseScreen(number: Int) at "/cases/{number}" in Shell {
         may_write={@row.is_open and @me.duties.has(:investigate)}
         today={@today}
       />
+      if @file.left_out is some(left_out) { <LeftOutSection left_out={left_out}/> }
       if not @file.voided.is_empty() { <VoidedSection recurrences={@file.voided}/> }
       if @file.plan?.fixed_on is some(day) { <ProofSection file={@file} fixed_on={day}/> }
       if @row.is_open and @me.duties.has(:decide) {
