@@ -20,7 +20,8 @@
 14. Using a closed case's plan never changes the case that it came from, and never replaces a plan that a case already has.
 15. No change to the fix's day takes a recurrence, voided or not, off a case that isn't canceled.
 16. Midnight never gives a batch or a fix that someone has begun a day that they didn't choose.
-17. Only people who were invited can see anything, and each can do only what their role allows:
+17. Every link in the menu opens its screen.
+18. Only people who were invited can see anything, and each can do only what their role allows:
 
 | Role | May |
 |-|-|

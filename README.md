@@ -77,6 +77,7 @@ The proofs take Stet's store, sign-in and time zones on trust, and say nothing o
 - That the other steps go through when they're allowed, and save the words that were typed.
 - All that the page draws from the server's answers, and all that it sends, including which flags the overview shows, who a case is waiting for, that a refusal keeps what was typed, how many voided recurrences a closer is told of, how many left-out batches an approver is told of, and that a rewritten fix has its day confirmed.
 - That midnight gives no batch or fix a day that nobody chose, also after a reload, Back, a link or a closed tab.
+- That every link in the menu opens its screen, for every role.
 - That a day is only confirmed by someone who has been told how many days ago it was, and that nobody is asked about a fix's day that's recent or unchanged.
 - The names of the machine and the symptoms beside a case or a batch, the order of a case's batches and of those that are left out, which clean ones a closed case leaves out, the batches that led to a case, and that a follow-up is found if there is one.
 - That a case's screen is sent its whole history, and the right name beside each signature, apart from whoever voided a recurrence or a left-out batch.

@@ -32,14 +32,14 @@ pub view Shell(children: view()) in Layout {
     <header>
       <Brand/>
       <nav>
-        <NavLink section=""><Icon name={icons.gauge}/>"Overview"</NavLink>
-        <NavLink section="batches"><Icon name={icons.pill}/>"Batches"</NavLink>
-        <NavLink section="cases"><Icon name={icons.folder_search}/>"Cases"</NavLink>
+        <NavLink to="/"><Icon name={icons.gauge}/>"Overview"</NavLink>
+        <NavLink to="/batches"><Icon name={icons.pill}/>"Batches"</NavLink>
+        <NavLink to="/cases"><Icon name={icons.folder_search}/>"Cases"</NavLink>
         if @me.duties.has(:keep_lists) {
-          <NavLink section="lists"><Icon name={icons.list_checks}/>"Lists"</NavLink>
+          <NavLink to="/lists"><Icon name={icons.list_checks}/>"Lists"</NavLink>
         }
         if @me.duties.has(:manage_people) {
-          <NavLink section="people"><Icon name={icons.users}/>"People"</NavLink>
+          <NavLink to="/people"><Icon name={icons.users}/>"People"</NavLink>
         }
       </nav>
       <div class="row me">
@@ -74,8 +74,10 @@ pub view Brand() {
   <a class="brand" href="/"><Icon name={icons.clipboard_check}/>"Follow-Through"</a>
 }
 
-view NavLink(section: Str, children: view()) {
-  <a href="/{section}" aria-current={if (router.segments().first() else "") == section { "page" }}>
+view NavLink(to: Href, children: view()) {
+  live is_present = "{to}" == "/{router.segments().first() else ""}"
+
+  <a href={to} aria-current={if @is_present { "page" }}>
     children()
   </a>
 }
