@@ -1,7 +1,9 @@
 // What a case's screen shows of its proof, and closing it from there.
 import test_tabs { css, role, wait }
 import server/scenarios
-import ./factory { Factory, capping, coater, february, open_case, plan_with, proved_case, specks }
+import ./factory {
+  Factory, capping, coater, february, open_case, plan_with, proved_case, recurred_case, specks,
+}
 import ./main { play }
 
 test "the count, the tiles and the table show a run that was reset" with scenarios, test_tabs {
@@ -126,5 +128,24 @@ test "voiding an old recurrence leaves a closed case with the batches that it wa
     expect verdicts(site) == ["C counts", "D counts"]
     site.mia.send(site.voiding(4))
     expect verdicts(site) == ["A counts", "C counts", "D lapsed"] and site.status() == :closed
+  })
+}
+
+test "a case that closed after a recurrence says so, until that's voided"
+    with scenarios, test_tabs {
+  play(() => {
+    site = recurred_case()
+    site.mia.send(site.keeping())
+    site.mia.send(site.closing())
+    tab = site.olga.open_tab("/cases/1")
+    expect tab.texts(css(".words p")) == [
+      "2 trouble-free batches proved it, after 1 recurrence. The symptom hasn't been seen since.",
+    ]
+
+    site.mia.send(site.voiding(2))
+    wait(2s)
+    expect tab.texts(css(".words p"))
+      == ["2 trouble-free batches proved it, and the symptom hasn't come back."]
+    expect tab.texts(css("#voided h2")) == ["1 voided recurrence"]
   })
 }
