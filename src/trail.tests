@@ -149,3 +149,31 @@ test "a case that closed after a recurrence says so, until that's voided"
     expect tab.texts(css("#voided h2")) == ["1 voided recurrence"]
   })
 }
+
+test "a closed case's summary has just the recurrences that aren't voided, as its tally does"
+    with scenarios, test_tabs {
+  set_time_limit(2m)
+  (faulty, voided) = (each(0..=3), each(0..=1))
+  play(() => {
+    site = open_case()
+    site.approve(plan_with("New punches", february(10)), 2)
+    for n in 0..faulty + voided { site.log("BAD{n}", february(11), [capping]) }
+    site.log("day of the fix", february(10), [capping])
+    site.log("A", february(12), [specks])
+    site.log("B", february(13))
+    if faulty + voided > 0 { site.mia.send(site.keeping()) }
+    for id in 1..=voided { site.mia.send(site.voiding(id)) }
+    site.mia.send(site.closing())
+
+    tab = site.olga.open_tab("/cases/1")
+    counted = ["", "1 recurrence", "2 recurrences", "3 recurrences"][faulty]
+    ending = if faulty == 0 {
+      "and the symptom hasn't come back."
+    } else {
+      "after {counted}. The symptom hasn't been seen since."
+    }
+
+    expect tab.texts(css(".tally .badge")).join("") == counted
+    expect tab.texts(css(".words p")) == ["2 trouble-free batches proved it, {ending}"]
+  })
+}
