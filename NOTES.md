@@ -64,6 +64,7 @@
 - Approving a plan assesses nothing. When a plan loses its approval, its assessments and any raised number lapse, and only the history keeps them.
 - Each assessment is a signed line in the history, with its batches, reason and number. An assessed recurrence says who assessed it. An assessment stands if its assessor is later disabled or given another role.
 - A voided recurrence needs no assessment, and one that's logged or found after a closing can't be given one.
+- A case that reads "Closed" says how many recurrences its proof came after, not counting voided ones. Only if there are none does it say that the symptom hasn't come back.
 - Any recurrence that's logged after a closing flags the case, even one from before its proof.
 - A flag can't be dismissed by hand. Opening a follow-up case takes it off the overview, which needs its machine to be in use.
 - A closed case is also flagged if voided batches leave it short of its proof, until other trouble-free ones make up for them.

@@ -31,7 +31,7 @@ pub view ProofSection(file: CaseFile, fixed_on: Date) {
       <strong>{wording.count(@progress)}</strong>
       <span>"trouble-free"</span>
       if @recurrences > 0 {
-        <span class="badge danger">{@recurrences.with_noun("recurrence", "recurrences")}</span>
+        <span class="badge danger">{wording.recurrences(@recurrences)}</span>
       }
     </p>
     if file.since_fix is some(since) {

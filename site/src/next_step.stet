@@ -154,7 +154,7 @@ view Explanation(file: CaseFile, may_decide: Bool) {
       :needs_assessment => "A quality manager has to keep the plan, with a reason, or send it back."
       :proving => "{wording.clean_batches((@progress.target else 0) - @progress.count)} to go on {file.row.machine}."
       :ready => "A quality manager can now close the case."
-      :closed => "{wording.clean_batches(@progress.count)} proved it, and the symptom hasn't come back."
+      :closed => "{wording.held(@progress.count, file.review.recurrence_ids.size)}"
       :came_back => if @progress.came_back_on is some(day) {
         "It was last seen in a batch made on {locale.date(day)}."
       }

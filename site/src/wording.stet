@@ -74,4 +74,14 @@ pub fn guide(of: Guide) -> Text {
   "Seen in {rate(of.before)} before the fix. {advice}"
 }
 
+pub fn held(proof: Int, recurred: Int) -> Text {
+  if recurred == 0 {
+    "{clean_batches(proof)} proved it, and the symptom hasn't come back."
+  } else {
+    "{clean_batches(proof)} proved it, after {recurrences(recurred)}. The symptom hasn't been seen since."
+  }
+}
+
+pub fn recurrences(number: Int) -> Text { number.with_noun("recurrence", "recurrences") }
+
 pub fn voided(count: Int) -> Text { count.with_noun("voided recurrence", "voided recurrences") }
