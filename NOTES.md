@@ -1,7 +1,7 @@
 # Notes
 
 ## Open questions
-- May whoever wrote a closed case's plan approve it in the case that uses it? The ticket says that it's approved "like any other", and doesn't say whose plan it is. The words are still theirs, so by rules 4 and 11 they may neither approve it nor keep it. Whoever only approved, assessed or closed the old case may do both.
+There are none.
 
 ## Rules that always hold
 1. Only batches made on the case's machine, on a later day than the fix, count as proof.
@@ -45,7 +45,7 @@
 - An open case with no plan lists the closed cases about the same symptom, highest number first, each with its machine, its present status, and the cause and the fix that it was closed on. That includes flagged cases, and those on any other machine, even a retired one. A plan that was sent back is still a plan.
 - "Use this plan" copies a listed case's cause and fix word for word, and asks for approval. The fix has no day, and the number of batches is set afresh, with the guide from this case's machine. It's refused if the case has a plan by then or is no longer open, or if it wouldn't list the other. A listed case that has been flagged since the screen was drawn can still be used.
 - Using a plan closes the form in which that person was writing one.
-- Whoever uses a plan has worked on it, and so has everyone who had worked on it in the closed case. That holds after it's revised, and if it's later used again.
+- Whoever uses a plan has worked on it, and so has everyone who had worked on it in the closed case. That holds after it's revised, and if it's later used again. Whoever only approved, assessed or closed the old case hasn't.
 - Using a plan is one signed line in the history, which links to the closed case, and keeps the words as they were taken.
 - A plan can be approved before the fix is made. The day of the fix is then recorded later, and can't be earlier than the day of the approval. A fix is never dated in the future.
 - A day more than 30 days before today is saved only once the person has been told how many days ago it was, and has confirmed that very day. Until then the form keeps what was typed. This is for a batch's day, and for a fix's day when it's entered or changed.
