@@ -99,7 +99,7 @@ This isn't a validated system: a signature is just the signed-in account and the
 
 Start with src/evidence.stet, which decides what counts as proof, and src/guide.stet, which suggests how much. src/case.stet, src/batch.stet and src/state.stet are what's saved, src/rules.stet says how that may change, src/invariants.stet says what stays true of it, and src/access.stet says who may do what. src/closed_plans.stet, src/guide.stet, src/left_out.stet, src/progress.stet, src/trail.stet and src/voided.stet each end with what people have to be shown. Most other files in src/ export what the screens in site/src/ call. No table is private, since everyone who is signed in may read the whole log.
 
-The page uses Stet's look, data tables, dialogs, menus, toasts, tooltips and icons. It leaves three parts that might fit. Symptoms are checkboxes and machines a plain select, and not a combobox or its MultiSelect, so that an operator sees the whole checklist and types nothing. A case has no tabs, so that a manager sees its plan, proof and history together when deciding. Its voided recurrences and left-out batches are plain lists and not data tables, since each may have a reason to read, and none may be on a later page. Nor may any of the recurrences to assess, which are plain links. The closed cases whose plans can be used are a plain list too, since a cause or a fix can run to paragraphs, and their order is fixed.
+The page uses Stet's look, data tables, dialogs, drafts, menus, toasts, tooltips and icons. It leaves three parts that might fit. Symptoms are checkboxes and machines a plain select, and not a combobox or its MultiSelect, so that an operator sees the whole checklist and types nothing. A case has no tabs, so that a manager sees its plan, proof and history together when deciding. Its voided recurrences and left-out batches are plain lists and not data tables, since each may have a reason to read, and none may be on a later page. Nor may any of the recurrences to assess, which are plain links. The closed cases whose plans can be used are a plain list too, since a cause or a fix can run to paragraphs, and their order is fixed.
 
 ## Putting it online
 Stet's pages are experimental.

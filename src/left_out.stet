@@ -29,7 +29,6 @@ pub fn of(db: State, saved: Case) -> LeftOut? {
   })
 
   if found.is_empty() { return none }
-  prove if db.has_numbered_batches() { found.all_distinct(it => it.id) }
   found.sort_by(it => it.id)
   prove if db.has_numbered_batches() { found.all_distinct(it => it.id) }
   LeftOut { earliest_day, batches: found.map(it => line_of(db, it)) }
@@ -43,8 +42,6 @@ fn earliest_fix_day(db: State, number: Int) -> Date? {
   }
 
   lines = db.history.all().under(number).to_list()
-  prove every line in lines { line.0.0 == number }
-  prove every line in lines { db.history.row(line.0) == line.1 }
   prove every line in lines { db.history.row((number, line.0.1)) == line.1 }
   days = lines.filter_map(((_, event)) => event.step.fixed_on())
   prove every day in days { db.has_dated_fix(number, day) }
