@@ -152,3 +152,61 @@ test "a batch that's left out stops no step, resets nothing and flags nothing"
     expect site.standing() == (:closed, 2, 2) and numbers(site) == ["BAD", "E", "F", "G"]
   })
 }
+
+// ## Beside voided recurrences
+
+// Mia has voided BAD and two later recurrences, and Ian has moved the fix to BAD's day.
+fn with_both_lists() -> Factory {
+  site = recurred_case()
+  site.log("WORSE", february(16), [capping])
+  site.log("LATE", february(15), [capping])
+  for (id, reason) in [(6, "Typo"), (5, "Wrong machine"), (2, "Retested")] {
+    site.mia.send(site.voiding(id, reason))
+  }
+
+  move_fix(site, february(12))
+  site
+}
+
+test "a case has both lists, and the approver and the closer are each told of their own"
+    with scenarios, test_tabs {
+  play(() => {
+    tab = with_both_lists().mia.open_tab("/cases/1")
+    expect tab.texts(css("#left-out h2, #left-out li p")) == [
+      "1 batch left out by changing the fix's day",
+      "BAD, made Feb 12, 2027",
+      "Voided: Retested",
+    ]
+
+    expect tab.texts(css("#voided h2, #voided li p")) == [
+      "2 voided recurrences",
+      "WORSE, made Feb 16, 2027",
+      "Voided: Wrong machine",
+      "LATE, made Feb 15, 2027",
+      "Voided: Typo",
+    ]
+
+    expect tab.has_text(css(".next-step"), told_of_one)
+    tab.type("Trouble-free batches needed", "2")
+    tab.click("Approve plan")
+    expect tab.texts(css("#standing .badge")) == ["Ready to close"]
+
+    wait(1s)
+    tab.click("Close case…")
+    expect tab.texts(css("dialog p"))[0].starts_with("It has 2 voided recurrences.")
+  })
+}
+
+test "a canceled case has neither list, and only takes comments" with scenarios, test_tabs {
+  play(() => {
+    tab = with_both_lists().mia.open_tab("/cases/1")
+    tab.click("Cancel case…")
+    tab.type("Reason", "It was the coater")
+    tab.click(role(:button, "Cancel case"))
+    expect tab.texts(css("main h2")) == ["This case was canceled", "Problem and plan", "History"]
+    expect tab.texts(css(".facts dt")) == ["What was seen"]
+    expect tab.texts(css(".history strong"))
+      == ["Case canceled", "Plan submitted", "Plan approved", "Plan submitted", "Case opened"]
+    expect tab.texts(css("main button, main .button")) == ["Add comment"]
+  })
+}
