@@ -19,6 +19,13 @@ pub fn byline(db: State, signed: Signature) -> Byline {
   Byline { name: name_of(db, signed.by), at: signed.at }
 }
 
+// What someone said of a batch, such as a symptom's name or their reason for voiding it.
+pub data Statement { text: Text, byline: Byline }
+
+pub fn statement(db: State, text: Str, signed: Signature) -> Statement {
+  Statement { text, byline: byline(db, signed) }
+}
+
 pub data Me { name: Text, role: Role, duties: List<Duty> }
 
 export query me(user: User, db: State) -> Me {

@@ -9,11 +9,12 @@ import ./case_list { CaseRow }
 import ./cases { Review }
 import ./closed_plans { ClosedPlan }
 import ./evidence
+import ./faulty { FaultyLine }
 import ./guide { Guide, Rate }
 import ./left_out { LeftOut }
 import ./state { State }
 import ./trail { Mark }
-import ./voided { VoidedRecurrence }
+import ./voided
 
 // `batches` are those that an assessment covered.
 pub data HistoryLine { step: Step, byline: Byline, batches: List<BatchRow> }
@@ -38,7 +39,7 @@ pub data CaseFile {
   since_fix: Rate?,
   lead_up: List<BatchRow>,
   trail: List<Mark>,
-  voided: List<VoidedRecurrence>,
+  voided: List<FaultyLine>,
   left_out: LeftOut?,
   history: List<HistoryLine>,  // oldest first
 }

@@ -2,7 +2,7 @@
 import calls { Seen }
 import server/backend { Tx, User }
 import ./access
-import ./account { Byline, byline }
+import ./account { Byline, Statement, byline, statement }
 import ./batch { Batch, Sighting, Voiding }
 import ./batch_log { BatchRow, row_of }
 import ./evidence
@@ -11,9 +11,6 @@ import ./progress
 import ./prose { Prose }
 import ./signature { sign }
 import ./state { State }
-
-// A symptom's name or a reason for voiding, and who gave it.
-pub data Statement { text: Text, byline: Byline }
 
 pub data BatchRecord {
   row: BatchRow,
@@ -29,11 +26,10 @@ export query record(user: User, db: State, id: Int) -> BatchRecord {
   BatchRecord {
     row: row_of(db, saved),
     logged: byline(db, saved.logged),
-    sightings: saved.sightings.map(it => Statement {
-      text: lists.name_of(db, it.symptom_id),
-      byline: byline(db, it.signed),
-    }),
-    voiding: saved.voiding.map(it => Statement { text: it.reason, byline: byline(db, it.signed) }),
+    sightings: saved.sightings.map(
+      it => statement(db, lists.name_of(db, it.symptom_id), it.signed)
+    ),
+    voiding: saved.voiding.map(it => statement(db, it.reason, it.signed)),
     other_symptoms: lists.symptoms_on(db, saved.machine_id).filter(it => not saved.shows(it.id)),
     void_refusal: access.void_refusal(user.id, user.role, saved),
   }

@@ -1,17 +1,13 @@
 // The batches that would be recurrences, voided or not, if the fix still had its earliest day. They
 // reset nothing and flag nothing, but their case lists them, so that changing the day hides none.
 import time { Date }
-import ./account { Byline, byline }
 import ./batch { Batch }
 import ./case { Case }
+import ./faulty { FaultyLine, describes }
 import ./state { State }
 
-pub data VoidingLine { reason: Text, byline: Byline }
-
-pub data LeftOutBatch { key id: Int, number: Text, made_on: Date, voiding: VoidingLine? }
-
 // The batches are in the order that they were logged.
-pub data LeftOut { earliest_day: Date, batches: List<LeftOutBatch> }
+pub data LeftOut { earliest_day: Date, batches: List<FaultyLine> }
 
 // This is none if there are no such batches.
 pub fn of(db: State, saved: Case) -> LeftOut? {
@@ -31,7 +27,7 @@ pub fn of(db: State, saved: Case) -> LeftOut? {
   if found.is_empty() { return none }
   found.sort_by(it => it.id)
   prove if db.has_numbered_batches() { found.all_distinct(it => it.id) }
-  LeftOut { earliest_day, batches: found.map(it => line_of(db, it)) }
+  LeftOut { earliest_day, batches: found.map(it => faulty.line_of(db, it)) }
 }
 
 fn earliest_fix_day(db: State, number: Int) -> Date? {
@@ -50,13 +46,6 @@ fn earliest_fix_day(db: State, number: Int) -> Date? {
   }
 
   days.min()
-}
-
-fn line_of(db: State, made: Batch) -> LeftOutBatch {
-  claim describes(result, db, made)
-
-  voiding = made.voiding.map(it => VoidingLine { reason: it.reason, byline: byline(db, it.signed) })
-  LeftOutBatch { id: made.id, number: made.number, made_on: made.made_on, voiding }
 }
 
 // ## What people have to be shown
@@ -97,18 +86,4 @@ spec fn belongs_on(db: State, saved: Case, made: Batch) -> Bool {
     and (any sighting in made.sightings { sighting.symptom_id == saved.problem.symptom_id })
     and (any day: Date { db.has_dated_fix(saved.number, day) and day < made.made_on })
     and if saved.fix() is some(fix) { made.made_on <= fix.made_on }
-}
-
-spec fn describes(line: LeftOutBatch, db: State, made: Batch) -> Bool {
-  line.id == made.id
-    and line.number == made.number
-    and line.made_on == made.made_on
-    and if made.voiding is some(voiding) {
-      line.voiding is some(told)
-        and told.reason == voiding.reason
-        and told.byline.name == (db.names.row(voiding.signed.by) else "")
-        and told.byline.at == voiding.signed.at
-    } else {
-      line.voiding is none
-    }
 }

@@ -4,7 +4,7 @@ import locale
 import ../../src/corrections { BatchRecord }
 import ./choices { EntrySelect }
 import ./layout { Shell }
-import ./parts { ReasonButton, Signed }
+import ./parts { ReasonButton, Signed, Voided }
 
 view BatchScreen(id: Int) at "/batches/{id}" in Shell {
   live record = await Server.corrections.record(id)
@@ -47,11 +47,7 @@ view Entries(record: BatchRecord) {
           </div>
         </li>
       }
-      if record.voiding is some(voiding) {
-        <li>
-          <div><p class="prose">"Voided: {voiding.text}"</p><Signed byline={voiding.byline}/></div>
-        </li>
-      }
+      if record.voiding is some(voiding) { <li><div><Voided voiding={voiding}/></div></li> }
     </ul>
   </section>
 }

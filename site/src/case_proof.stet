@@ -3,13 +3,9 @@ import icons { Icon }
 import locale
 import time { Date }
 import extra/data_table { Query, column }
-import ../../src/account { Byline }
 import ../../src/case_file { AssessmentLine, CaseFile }
-import ../../src/left_out { LeftOut }
 import ../../src/trail { Mark }
-import ../../src/voided { VoidedRecurrence }
 import ./batch_cells { BatchCell }
-import ./parts { Signed }
 import ./wording
 
 // The most tiles that are drawn for batches that were made, and again for those still to come.
@@ -48,59 +44,6 @@ pub view ProofSection(file: CaseFile, fixed_on: Date) {
       <MarkTable marks={file.trail} assessments={file.assessments}/>
     }
   </section>
-}
-
-// This isn't in pages, since a case is only closed from a screen that lists them all.
-pub view VoidedSection(recurrences: [VoidedRecurrence]) {
-  <section id="voided">
-    <hgroup>
-      <h2>{wording.voided(recurrences.size)}</h2>
-      <p>"A batch that had the symptom after the fix resets nothing once it's voided."</p>
-    </hgroup>
-    <ul class="list">
-      for batch in recurrences {
-        <FaultyItem id={batch.id} number={batch.number} made_on={batch.made_on}>
-          <Voided reason={batch.reason} byline={batch.byline}/>
-        </FaultyItem>
-      }
-    </ul>
-  </section>
-}
-
-pub view LeftOutSection(left_out: LeftOut) {
-  <section id="left-out">
-    <hgroup>
-      <h2>
-        "{left_out.batches.size.with_noun("batch", "batches")} left out by changing the fix's day"
-      </h2>
-      <p>
-        "The fix was once dated {locale.date(left_out.earliest_day)}. A batch that's listed here had the symptom after that day, but now resets nothing and needs no assessment."
-      </p>
-    </hgroup>
-    <ul class="list">
-      for batch in left_out.batches {
-        <FaultyItem id={batch.id} number={batch.number} made_on={batch.made_on}>
-          if batch.voiding is some(voiding) {
-            <Voided reason={voiding.reason} byline={voiding.byline}/>
-          }
-        </FaultyItem>
-      }
-    </ul>
-  </section>
-}
-
-view FaultyItem(id: Int, number: Str, made_on: Date, children: view()) {
-  <li>
-    <div>
-      <p><a class="code" href="/batches/{id}">{number}</a>", made {locale.date(made_on)}"</p>
-      children()
-    </div>
-  </li>
-}
-
-view Voided(reason: Str, byline: Byline) {
-  <p class="prose">"Voided: {reason}"</p>
-  <Signed byline={byline}/>
 }
 
 view Strip(fixed_on: Date, marks: [Mark], to_come: Int) {

@@ -5,10 +5,11 @@ import ../../src/account
 import ../../src/batches
 import ../../src/case_file
 import ../../src/cases { Review }
+import ./case_faulty { FaultySections }
 import ./case_history { History }
 import ./case_parts { StatusBadge }
 import ./case_plan { PlanSection }
-import ./case_proof { LeftOutSection, ProofSection, VoidedSection }
+import ./case_proof { ProofSection }
 import ./layout { Shell }
 import ./next_step { NextStep }
 import ./parts { ReasonButton }
@@ -40,8 +41,7 @@ view CaseScreen(number: Int) at "/cases/{number}" in Shell {
         may_write={@row.is_open and @me.duties.has(:investigate)}
         today={@today}
       />
-      if @file.left_out is some(left_out) { <LeftOutSection left_out={left_out}/> }
-      if not @file.voided.is_empty() { <VoidedSection recurrences={@file.voided}/> }
+      <FaultySections file={@file}/>
       if @file.plan?.fixed_on is some(day) { <ProofSection file={@file} fixed_on={day}/> }
       if @row.is_open and @me.duties.has(:decide) {
         <div><CancelButton review={@file.review}/></div>

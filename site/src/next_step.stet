@@ -41,7 +41,7 @@ pub view NextStep(file: CaseFile, duties: [Duty], today: Date) {
       if @status is :awaiting_approval { <p id="guide">{wording.guide(file.guide)}</p> }
       if @status is :awaiting_approval and file.left_out is some(left_out) {
         <p class="danger">
-          "Changing the fix's day has left out {left_out.batches.size.with_noun("batch", "batches")} that had the symptom."
+          "Changing the fix's day has left out {wording.batches(left_out.batches.size)} that had the symptom."
         </p>
       }
       if file.row.is_open and not file.review.recurrence_ids.is_empty() {

@@ -1,11 +1,17 @@
 // Small views that several screens use.
 import locale
 import widgets/dialog
-import ../../src/account { Byline }
+import ../../src/account { Byline, Statement }
 import ../../src/prose { Prose }
 
 pub view Signed(byline: Byline) {
   <small class="muted">"{byline.name}, {locale.date_time(byline.at)}"</small>
+}
+
+// Why a batch was voided, by whom and when.
+pub view Voided(voiding: Statement) {
+  <p class="prose">"Voided: {voiding.text}"</p>
+  <Signed byline={voiding.byline}/>
 }
 
 // A button for a step that goes on the record with a reason. It asks for that in a dialog.

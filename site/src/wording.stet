@@ -53,13 +53,13 @@ pub fn count(progress: Progress) -> Text {
 
 pub fn title(row: CaseRow) -> Text { "{row.symptom} on {row.machine}" }
 
+pub fn batches(count: Int) -> Text { count.with_noun("batch", "batches") }
+
 pub fn clean_batches(count: Int) -> Text {
   count.with_noun("trouble-free batch", "trouble-free batches")
 }
 
-pub fn rate(of: Rate) -> Text {
-  "{of.seen.with_commas()} of {of.batches.with_noun("batch", "batches")}"
-}
+pub fn rate(of: Rate) -> Text { "{of.seen.with_commas()} of {batches(of.batches)}" }
 
 pub fn rates(before: Rate, since: Rate) -> Text {
   if since.batches == 0 {
