@@ -4,7 +4,7 @@ import time { Date }
 import server/scenarios
 import ./account { signed_in }
 import ./batches { NewBatch }
-import ./factory { logging, march, open_case, plan_with, press, ready_case, refusal }
+import ./factory { logging, march, open_case, plan_with, press, proved_case, refusal }
 import ./main { play, play_in_zone }
 import ./plans
 import ./case_file
@@ -14,19 +14,19 @@ fn date(text: Str) -> Date { Date.parse(text) else panic("no such day") }
 test "a batch from over 30 days ago is only logged once its day is confirmed"
     with scenarios, test_tabs {
   play(() => {
-    tab = ready_case().olga.open_tab("/batches")
+    tab = proved_case().olga.open_tab("/batches")
     tab.type("Made on machine", "Press")
     for (number, made_on) in [("30 days", "2027-01-30"), ("31 days", "2027-01-29")] {
       tab.type("Batch number", number)
       tab.type("Date made", made_on)
       tab.click("Log batch")
-      expect tab.texts(css("tbody .code")) == ["B", "A", "30 days"]
+      expect tab.texts(css("tbody .code")) == ["B2", "B1", "30 days"]
     }
 
     expect tab.has_text(role(:dialog), "Jan 29, 2027")
     expect tab.has_text(role(:dialog), "That day was 31 days ago.")
     tab.click("Yes, that's the day")
-    expect tab.texts(css("tbody .code")) == ["B", "A", "30 days", "31 days"]
+    expect tab.texts(css("tbody .code")) == ["B2", "B1", "30 days", "31 days"]
     expect tab.value("Batch number") == ""
   })
 }
@@ -34,14 +34,14 @@ test "a batch from over 30 days ago is only logged once its day is confirmed"
 test "a recurrence with last year's date is corrected, and resets the count"
     with scenarios, test_tabs {
   play(() => {
-    site = ready_case()
+    site = proved_case()
     tab = site.olga.open_tab("/batches")
     tab.type("Batch number", "BAD")
     tab.type("Made on machine", "Press")
     tab.type("Date made", "2026-02-20")
     tab.click("Capping")
     tab.click("Log batch")
-    expect tab.texts(css("tbody .code")) == ["B", "A"]
+    expect tab.texts(css("tbody .code")) == ["B2", "B1"]
     expect tab.has_text(role(:dialog), "That day was 374 days ago.")
     tab.click("Change the day")
     expect tab.value("Batch number") == "BAD" and tab.is_checked("Capping")
@@ -49,14 +49,14 @@ test "a recurrence with last year's date is corrected, and resets the count"
 
     tab.type("Date made", "2027-02-20")
     tab.click("Log batch")
-    expect tab.texts(css("tbody .code")) == ["BAD", "B", "A"]
+    expect tab.texts(css("tbody .code")) == ["BAD", "B2", "B1"]
     expect site.file().row.progress.count == 0
   })
 }
 
 test "a call with an old day and no confirmation saves nothing" with scenarios {
   play(() => {
-    site = ready_case()
+    site = proved_case()
     expect refusal(site.olga, logging("C", date("0027-02-20"))) == "That day was 730,494 days ago."
     expect site.olga.send(logging("C", date("2027-02-20"))) == 3
   })
@@ -65,7 +65,7 @@ test "a call with an old day and no confirmation saves nothing" with scenarios {
 test "a fix is only moved to an old day once that's confirmed, and isn't asked about again"
     with scenarios, test_tabs {
   play(() => {
-    site = ready_case()
+    site = proved_case()
     (approved, tab) = (site.file(), site.ian.open_tab("/cases/1"))
     tab.click("Revise the plan")
     tab.type("Day the fix was made", "2026-02-10")
@@ -90,7 +90,7 @@ test "a fix is only moved to an old day once that's confirmed, and isn't asked a
 test "confirming a day doesn't save over a plan that was rewritten meanwhile"
     with scenarios, test_tabs {
   play(() => {
-    site = ready_case()
+    site = proved_case()
     tab = site.ian.open_tab("/cases/1")
     tab.click("Revise the plan")
     tab.type("Day the fix was made", "2026-02-10")

@@ -102,21 +102,13 @@ pub fn Factory.approve(self, plan: Plan, target: Target, number: Int = 1, reason
   @mia.send(Server.plans.approve(@seen(number), target, reason))
 }
 
-// A factory whose case 1 was fixed on the 10th, and has both of the batches that it needs.
+// A factory whose case 1 was fixed on the 10th, and has both of the batches that it needs: B1
+// from the 12th and B2 from the 13th.
 pub fn proved_case() -> Factory {
   site = open_case()
   site.approve(plan_with("New punches", february(10)), 2)
   site.log("B1", february(12))
   site.log("B2", february(13))
-  site
-}
-
-// The same, with batch A from the 11th and batch B from the 12th.
-pub fn ready_case() -> Factory {
-  site = open_case()
-  site.approve(plan_with("New punches", february(10)), 2)
-  site.log("A", february(11))
-  site.log("B", february(12))
   site
 }
 

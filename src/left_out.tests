@@ -3,7 +3,7 @@ import time { Date }
 import server/scenarios
 import ./cases
 import ./factory {
-  Factory, capping, coater, february, march, opening, plan_with, ready_case, recurred_case, specks,
+  Factory, capping, coater, february, march, opening, plan_with, proved_case, recurred_case, specks,
 }
 import ./main { play }
 import ./plans
@@ -114,7 +114,7 @@ test "there's no list if the day is moved earlier, or the case is canceled" with
 test "a day that was recorded after the approval counts, and another case's doesn't"
     with scenarios {
   play(() => {
-    site = ready_case()
+    site = proved_case()
     site.mia.send(site.closing())
     site.log("BAD", february(20), [capping])
     site.ian.send(Server.plans.reuse(site.ian.send(opening()), 1))

@@ -4,7 +4,7 @@ import ./cases
 import ./corrections
 import ./factory {
   Factory, capping, coater, february, logging, open_case, open_factory, opening, plan_with, press,
-  ready_case, refusal, specks,
+  proved_case, refusal, specks,
 }
 import ./main { play }
 import ./people { invited }
@@ -103,7 +103,7 @@ test "a symptom can't have a twin that reads the same" with scenarios {
 
 // Capping is retired, with a closed case on the press and a canceled one on the coater.
 fn closed_and_retired() -> Factory {
-  site = ready_case()
+  site = proved_case()
   site.mia.send(site.closing())
   site.mia.send(Server.cases.cancel(site.seen(site.ian.send(opening(coater))), "A mistake"))
   site.mia.send(Server.lists.set_retired(capping, true))
@@ -203,7 +203,7 @@ test "each form offers a symptom just where it's in use or has a closed case"
   set_time_limit(2m)
   (is_closed, is_retired) = (each(true, false), each(true, false))
   play(() => {
-    site = ready_case()
+    site = proved_case()
     site.log("C", february(20), [], coater)
     site.mia.send(if is_closed { site.closing() } else { Server.cases.cancel(site.seen(), "No") })
     for id in [capping, specks] { site.mia.send(Server.lists.set_retired(id, is_retired)) }

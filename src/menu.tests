@@ -1,6 +1,6 @@
 import test_tabs { css }
 import server/scenarios
-import ./factory { ready_case }
+import ./factory { proved_case }
 import ./main { play }
 import ./people { invited }
 import ./roles { Role }
@@ -9,7 +9,7 @@ const present = "header nav [aria-current=page]"
 
 test "the menu's Overview opens the overview" with scenarios, test_tabs {
   play(() => {
-    tab = ready_case().olga.open_tab("/batches")
+    tab = proved_case().olga.open_tab("/batches")
     tab.click("Overview")
     expect tab.texts(css("h1")) == ["Overview"] and tab.texts(css(present)) == ["Overview"]
   })
@@ -21,7 +21,7 @@ test "every link in the menu opens its screen, from every screen, for every role
   set_time_limit(2m)
   role = each(Role.all)
   play(() => {
-    _ = ready_case()
+    _ = proved_case()
     tab = invited("ada", role).0.open_tab("/")
     links = tab.texts(css("header nav a"))
     is_staff = role is :manager | :admin

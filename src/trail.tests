@@ -115,15 +115,10 @@ fn verdicts(site: Factory) -> List<Text> {
 test "voiding an old recurrence leaves a closed case with the batches that it was closed on"
     with scenarios {
   play(() => {
-    site = open_case()
-    site.approve(plan_with("New punches", february(10)), 2)
-    site.log("A", february(11))
-    site.log("B", february(12), [capping])
-    site.log("C", february(13))
-    site.log("D", february(14))
+    site = recurred_case()
     site.mia.send(site.keeping())
     site.mia.send(site.closing())
-    expect verdicts(site) == ["A discounted", "B recurrence", "C counts", "D counts"]
+    expect verdicts(site) == ["A discounted", "BAD recurrence", "C counts", "D counts"]
     site.mia.send(site.voiding(2))
     expect verdicts(site) == ["C counts", "D counts"]
     site.mia.send(site.voiding(4))
