@@ -1,10 +1,9 @@
-import tasks
 import test_tabs { css, role, wait }
 import server/scenarios { TestClient }
 import ./account { signed_in }
 import ./case { Plan }
 import ./corrections
-import ./factory { Factory, capping, february, logging, plan_with, recurred_case, refusal }
+import ./factory { Factory, capping, february, logging, plan_with, recurred_case, race, refusal }
 import ./guide { Guide, Rate }
 import ./main { play }
 import ./people { invited }
@@ -68,15 +67,11 @@ test "an assessment is refused from a screen that missed a recurrence" with scen
 
 test "of two managers who assess at once, one goes through and the other is told" with scenarios {
   play(() => {
-    site = recurred_case()
-    managers = [copy site.mia, invited("max", :manager).0]
-    keepings = [site.keeping(3), site.keeping(4)]
-    simulate(only: [], () => {
-      answers = tasks.map_index(2, i => refusal(managers[i], keepings[i]))
-      winner = answers.find("") else panic("both were refused")
-      expect answers[1 - winner].contains("changed since you saw it")
-      expect assessed(site) == [(["BAD"], 3 + winner)]
-      expect site.file().row.progress.target == 3 + winner
+    (site, (max, _)) = (recurred_case(), invited("max", :manager))
+    race(site.mia, site.keeping(3), max, site.keeping(4), outcome => {
+      expect outcome.refusal().message.contains("changed since you saw it")
+      expect assessed(site) == [(["BAD"], 3 + outcome.winner())]
+      expect site.file().row.progress.target == 3 + outcome.winner()
     })
   })
 }
@@ -169,19 +164,12 @@ test "assessments and a raised number lapse with the approval" with scenarios {
 }
 
 test "an assessment that races a recurrence never covers it" with scenarios {
-  keeper = each(0, 1)  // so that each of them gets a head start
   play(() => {
     site = recurred_case()
-    (keeping, recurring) = (site.keeping(), logging("WORSE", february(11), [capping]))
-    simulate(only: [], () => {
-      answers = tasks.map_index(2, i => if i == keeper {
-        refusal(site.mia, keeping)
-      } else {
-        refusal(site.olga, recurring)
-      })
-
-      expect answers[1 - keeper] == "" and site.status() == :needs_assessment
-      expect assessed(site) == if answers[keeper] == "" { [(["BAD"], 2)] } else { [] }
+    recurring = logging("WORSE", february(11), [capping])
+    race(site.mia, site.keeping(), site.olga, recurring, outcome => {
+      expect outcome.went_through(1) and site.status() == :needs_assessment
+      expect assessed(site) == if outcome.went_through(0) { [(["BAD"], 2)] } else { [] }
     })
   })
 }

@@ -1,10 +1,9 @@
-import tasks
 import extra/data_table { Query }
 import server/scenarios { anonymous, kill, start, wait }
 import ./batch_log
 import ./factory {
   Factory, capping, coater, february, logging, march, open_case, open_factory, plan_with, press,
-  refusal,
+  race, refusal,
 }
 import ./main { play, play_in_zone }
 
@@ -51,10 +50,10 @@ test "a batch is logged once, even if it's sent again after the server is killed
 
 test "two people who log the same batch at once log it once" with scenarios {
   play(() => {
-    site = open_factory()
-    people = [copy site.olga, copy site.ian]
-    answers = tasks.map_index(2, i => refusal(people[i], logging("B1", march(1))))
-    expect answers.sorted() == ["", "B1 is already logged on Press."]
+    (site, same_batch) = (open_factory(), logging("B1", march(1)))
+    race(site.olga, same_batch, site.ian, same_batch, outcome => {
+      expect outcome.refusal().message == "B1 is already logged on Press."
+    })
   })
 }
 

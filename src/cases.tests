@@ -1,7 +1,6 @@
-import tasks
 import server/scenarios
 import ./case_list
-import ./factory { capping, coater, open_factory, opening, press, refusal }
+import ./factory { capping, coater, open_factory, opening, press, race, refusal }
 import ./main { play }
 
 test "an investigator opens a case, and only a manager cancels it" with scenarios {
@@ -22,10 +21,10 @@ test "an investigator opens a case, and only a manager cancels it" with scenario
 test "two people who open the same case at once get one between them" with scenarios {
   play(() => {
     site = open_factory()
-    people = [copy site.ian, copy site.mia]
-    answers = tasks.map_index(2, i => refusal(people[i], opening()))
-    expect answers.sorted() == ["", "CA-001 is already open for that symptom on that machine."]
-    expect site.ian.send(opening(coater)) == 2
-    expect site.olga.send(Server.case_list.all()).map(it => it.machine) == ["Coater", "Press"]
+    race(site.ian, opening(), site.mia, opening(), outcome => {
+      expect outcome.refusal().message == "CA-001 is already open for that symptom on that machine."
+      expect site.ian.send(opening(coater)) == 2
+      expect site.olga.send(Server.case_list.all()).map(it => it.machine) == ["Coater", "Press"]
+    })
   })
 }

@@ -1,12 +1,11 @@
 import calls { ExportCall }
-import tasks
 import test_tabs { css, wait }
 import server/scenarios { TestClient, kill, start }
 import ./account { signed_in }
 import ./case_list
 import ./cases
 import ./factory {
-  Factory, capping, february, march, open_factory, opening, plan_with, refusal, specks,
+  Factory, capping, february, march, open_factory, opening, plan_with, race, refusal, specks,
 }
 import ./guide { Guide, Rate }
 import ./main { play }
@@ -240,35 +239,23 @@ test "a plan that a case has is never replaced, whatever its stage" with scenari
 }
 
 test "of two people who use a plan at once, just one goes through" with scenarios {
-  first = each(0, 1)  // so that each of them gets a head start
   play(() => {
     (site, ivy) = second_press()
-    people = [(ivy, "ivy"), (copy site.ian, "ian")]
-    simulate(only: [], () => {
-      answers = tasks.map_index(2, i => refusal(people[(first + i) % 2].0, using()))
-      winner = answers.find("") else panic("both were refused")
-      expect answers[1 - winner] == has_a_plan
-      lines =
-        site.file(2).history[1..].map(it => (it.step is :taken_from(1, _), copy it.byline.name))
-      expect lines.size == 1 and lines[0].0 and lines[0].1 == people[(first + winner) % 2].1
+    race(ivy, using(), site.ian, using(), outcome => {
+      expect outcome.refusal().message == has_a_plan
+      expect site.file(2).history[1..] is [line]
+        and line.step is :taken_from(1, _)
+        and line.byline.name == ["ivy", "ian"][outcome.winner()]
     })
   })
 }
 
 test "of a plan that's used and one that's written at once, the first stands" with scenarios {
-  user = each(0, 1)  // so that each of them gets a head start
   play(() => {
     (site, ivy) = second_press()
-    writing = site.writing(plan_with("New dies"), 2)
-    simulate(only: [], () => {
-      answers = tasks.map_index(2, i => if i == user {
-        refusal(ivy, using())
-      } else {
-        refusal(site.ian, writing)
-      })
-
-      expect answers.count(it => it == "") == 1 and site.file(2).history.size == 2
-      expect site.file(2).plan?.fix == if answers[user] == "" { "New punches" } else { "New dies" }
+    race(ivy, using(), site.ian, site.writing(plan_with("New dies"), 2), outcome => {
+      expect site.file(2).history.size == 2
+      expect site.file(2).plan?.fix == ["New punches", "New dies"][outcome.winner()]
     })
   })
 }

@@ -1,5 +1,6 @@
 // A small factory for the scenes to work in. A scene starts on 1 March 2027.
-import calls { Edit, ExportCall, Seen }
+import calls { CallError, Edit, ExportCall, Seen }
+import tasks
 import time { Date }
 import server/scenarios { TestClient }
 import ./assessing
@@ -131,8 +132,49 @@ pub fn Factory.closing(self, number: Int = 1) -> ExportCall<()> {
   Server.closing.close(@seen(number), @file(number).voided.map(it => it.id))
 }
 
+// ## Refusals and races
+
 // Returns what the server says in refusing a call, or "" if it accepts it.
 pub fn refusal<T: Owned>(caller: TestClient, call: ExportCall<T>) -> Text {
-  _ = caller.send(call) catch e { return e.message }
-  ""
+  error_from(caller, call)?.message else ""
 }
+
+fn error_from<T: Owned>(caller: TestClient, call: ExportCall<T>) -> CallError? {
+  _ = caller.send(call) catch e { return e }
+  none
+}
+
+// Two people make their calls at once, with each given a head start in turn, and with the server's
+// tasks in many orders. `check` is run after each try.
+pub fn race<A: Owned, B: Owned>(
+  first: TestClient,
+  first_call: ExportCall<A>,
+  second: TestClient,
+  second_call: ExportCall<B>,
+  check: fn(Outcome),
+) {
+  is_swapped = each(false, true)
+  simulate(only: [], () => {
+    errors = tasks.map_index(2, i => if (i == 0) != is_swapped {
+      error_from(first, first_call)
+    } else {
+      error_from(second, second_call)
+    })
+
+    check(Outcome { errors: if is_swapped { errors.reversed() } else { errors } })
+  })
+}
+
+// How a race ended. Its callers are numbered 0 and 1, as they were passed.
+pub type Outcome { errors: List<CallError?> }
+
+pub fn Outcome.went_through(self, caller: Int) -> Bool { @errors[caller] is none }
+
+// This expects that just one of the calls went through.
+pub fn Outcome.winner(self) -> Int {
+  expect @went_through(0) != @went_through(1)
+  if @went_through(0) { 0 } else { 1 }
+}
+
+// What the other caller was told.
+pub fn Outcome.refusal(self) -> CallError { @errors[1 - @winner()] else panic("one was refused") }

@@ -3,7 +3,7 @@ import tasks
 import test_tabs { open_tab }
 import server/scenarios { TestClient, anonymous, checkpoint, kill, start, wait }
 import ./account { mailed_code, signed_in }
-import ./factory { refusal }
+import ./factory { race, refusal }
 import ./main { play }
 import ./people
 import ./reset
@@ -106,13 +106,10 @@ test "nobody is invited under a name that another account has" with scenarios {
 test "of two managers who invite the same name at once, one is refused at that field"
     with scenarios {
   play(() => {
-    staff = [signed_in("admin"), invited("mia", :manager).0]
-    fields = tasks.map_index(2, i => {
-      staff[i].send(inviting("Ian", "ian{i}")) catch e { return e.field else "no field" }
-      ""
+    (admin, (mia, _)) = (signed_in("admin"), invited("mia", :manager))
+    race(admin, inviting("Ian", "ian0"), mia, inviting("Ian", "ian1"), outcome => {
+      expect outcome.refusal().field == "name" and admin.send(Server.people.list()).size == 3
     })
-
-    expect fields.sorted() == ["", "name"] and staff[0].send(Server.people.list()).size == 3
   })
 }
 

@@ -1,9 +1,8 @@
-import tasks
 import test_tabs { css, wait }
 import server/scenarios
 import ./account { signed_in }
 import ./factory {
-  Factory, capping, coater, february, march, open_case, plan_with, refusal, specks,
+  Factory, capping, coater, february, march, open_case, plan_with, race, refusal, specks,
 }
 import ./main { play, play_in_zone }
 import ./people { invited }
@@ -85,11 +84,12 @@ test "of two managers who approve at once, one sets the number and the other is 
   play(() => {
     site = open_case()
     _ = site.ian.send(site.writing(plan_with("New punches")))
-    (managers, seen) = ([copy site.mia, signed_in("admin")], site.seen())
-    answers = tasks.map_index(2, i => refusal(managers[i], Server.plans.approve(seen, 10 + i)))
-    winner = answers.find("") else panic("both were refused")
-    expect answers[1 - winner].contains("changed since you saw it")
-    expect site.file().row.progress.target == 10 + winner
+    (for_10, for_11) =
+      (Server.plans.approve(site.seen(), 10), Server.plans.approve(site.seen(), 11))
+    race(site.mia, for_10, signed_in("admin"), for_11, outcome => {
+      expect outcome.refusal().message.contains("changed since you saw it")
+      expect site.file().row.progress.target == 10 + outcome.winner()
+    })
   })
 }
 
@@ -108,17 +108,10 @@ test "an approval that races a rewrite never lands on the new plan" with scenari
     site = open_case()
     _ = site.ian.send(site.writing(plan_with("New punches")))
     approving = Server.plans.approve(site.seen(), 3)
-    rewriting = site.writing(plan_with("Do nothing"))
-    simulate(only: [], () => {
-      answers = tasks.map_index(2, i => if i == 0 {
-        refusal(site.mia, approving)
-      } else {
-        refusal(site.ian, rewriting)
-      })
-
+    race(site.mia, approving, site.ian, site.writing(plan_with("Do nothing")), outcome => {
       history = site.file().history.map(line => line.step)
-      expect answers[1] == "" and site.status() == :awaiting_approval
-      expect history.any(step => step is :approved_on(3, _)) == (answers[0] == "")
+      expect outcome.went_through(1) and site.status() == :awaiting_approval
+      expect history.any(step => step is :approved_on(3, _)) == outcome.went_through(0)
       expect history.last() == some(:proposed(plan_with("Do nothing")))
     })
   })

@@ -1,10 +1,9 @@
 // What happens to a case after it's closed.
-import tasks
 import test_tabs { css }
 import server/scenarios
 import ./corrections
 import ./factory {
-  capping, coater, february, logging, opening, plan_with, proved_case, refusal, specks,
+  capping, coater, february, logging, opening, plan_with, proved_case, race, refusal, specks,
 }
 import ./main { play }
 import ./cases
@@ -33,22 +32,14 @@ test "a closed case is flagged only by its own symptom, on its machine, since it
 }
 
 test "a close that races a recurrence is either refused or flagged" with scenarios {
-  closer = each(0, 1)  // so that each of them gets a head start
   play(() => {
     site = proved_case()
-    (closing, recurring) = (site.closing(), logging("B3", february(20), [capping]))
-    simulate(only: [], () => {
-      answers = tasks.map_index(2, i => if i == closer {
-        refusal(site.mia, closing)
-      } else {
-        refusal(site.olga, recurring)
-      })
-
-      expect answers[1 - closer] == ""
-      if answers[closer] == "" {
+    race(site.mia, site.closing(), site.olga, logging("B3", february(20), [capping]), outcome => {
+      expect outcome.went_through(1)
+      if outcome.went_through(0) {
         expect site.status() == :came_back
       } else {
-        expect answers[closer].starts_with("The symptom has come back")
+        expect outcome.refusal().message.starts_with("The symptom has come back")
           and site.standing() == (:needs_assessment, 0, 2)
       }
     })
