@@ -1,7 +1,8 @@
 import test_tabs { css }
 import server/scenarios
 import ./factory {
-  capping, coater, february, march, open_case, open_factory, plan_with, press, proved_case, specks,
+  capping, coater, february, fill_batch, march, open_case, open_factory, plan_with, press,
+  proved_case, specks,
 }
 import ./main { play }
 
@@ -9,10 +10,7 @@ test "an operator logs batches, and the form keeps only the machine" with scenar
   play(() => {
     tab = open_factory().olga.open_tab("/batches")
     expect tab.is_visible("No batch has been logged yet.")
-    tab.type("Batch number", "B1")
-    tab.type("Made on machine", "Press")
-    tab.type("Date made", "2027-02-26")
-    tab.click("Capping")
+    fill_batch(tab, "B1", day: february(26), symptom: "Capping")
     tab.click("Log batch")
     tab.type("Batch number", "b1")
     tab.click("Log batch")
@@ -58,9 +56,7 @@ test "a symptom that's retired after it was ticked doesn't make a clean batch"
     site = proved_case()
     site.mia.send(site.closing())
     tab = site.olga.open_tab("/batches")
-    tab.type("Batch number", "B3")
-    tab.type("Made on machine", "Coater")
-    tab.click("Capping")
+    fill_batch(tab, "B3", machine: "Coater", symptom: "Capping")
     site.mia.send(Server.lists.set_retired(capping, true))
     test_tabs.wait(3s)
     tab.click("Log batch")
@@ -81,8 +77,7 @@ test "a batch from the day of the fix doesn't become proof by being sent after m
     site.approve(plan_with("New punches", march(1)), 1)
     scenarios.wait(14h + 58m)
     tab = site.olga.open_tab("/batches")
-    tab.type("Batch number", "B1")
-    tab.type("Made on machine", "Press")
+    fill_batch(tab, "B1")
     expect tab.value("Date made") == "2027-03-01"
     test_tabs.wait(3m)
     tab.click("Log batch")
@@ -116,10 +111,7 @@ test "a batch is logged as it was filled in, or not at all, whatever happens mea
     site = open_factory()
     scenarios.wait(14h + 58m)
     tab = site.olga.open_tab("/batches")
-    tab.type("Batch number", "B1")
-    tab.type("Made on machine", "Press")
-    if is_day_typed { tab.type("Date made", "2027-02-26") }
-    tab.click("Capping")
+    fill_batch(tab, "B1", day: if is_day_typed { february(26) } else { none }, symptom: "Capping")
 
     match meanwhile {
       :reload => tab.reload()
@@ -148,9 +140,7 @@ test "a form that nobody has begun follows the day and the lists" with scenarios
     site = open_factory()
     scenarios.wait(14h + 58m)
     tab = site.olga.open_tab("/batches")
-    tab.type("Batch number", "B1")
-    tab.type("Made on machine", "Press")
-    tab.click("Capping")
+    fill_batch(tab, "B1", symptom: "Capping")
     tab.click("Log batch")
     site.mia.send(Server.lists.set_retired(capping, true))
     test_tabs.wait(3m)

@@ -4,7 +4,7 @@ import time { Date }
 import server/scenarios
 import ./account { signed_in }
 import ./batches { NewBatch }
-import ./factory { logging, march, open_case, plan_with, press, proved_case, refusal }
+import ./factory { fill_batch, logging, march, open_case, plan_with, press, proved_case, refusal }
 import ./main { play, play_in_zone }
 import ./plans
 import ./case_file
@@ -15,10 +15,8 @@ test "a batch from over 30 days ago is only logged once its day is confirmed"
     with scenarios, test_tabs {
   play(() => {
     tab = proved_case().olga.open_tab("/batches")
-    tab.type("Made on machine", "Press")
     for (number, made_on) in [("30 days", "2027-01-30"), ("31 days", "2027-01-29")] {
-      tab.type("Batch number", number)
-      tab.type("Date made", made_on)
+      fill_batch(tab, number, day: date(made_on))
       tab.click("Log batch")
       expect tab.texts(css("tbody .code")) == ["B2", "B1", "30 days"]
     }
@@ -36,10 +34,7 @@ test "a recurrence with last year's date is corrected, and resets the count"
   play(() => {
     site = proved_case()
     tab = site.olga.open_tab("/batches")
-    tab.type("Batch number", "BAD")
-    tab.type("Made on machine", "Press")
-    tab.type("Date made", "2026-02-20")
-    tab.click("Capping")
+    fill_batch(tab, "BAD", day: date("2026-02-20"), symptom: "Capping")
     tab.click("Log batch")
     expect tab.texts(css("tbody .code")) == ["B2", "B1"]
     expect tab.has_text(role(:dialog), "That day was 374 days ago.")

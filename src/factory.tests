@@ -1,6 +1,7 @@
 // A small factory for the scenes to work in. A scene starts on 1 March 2027.
 import calls { CallError, Edit, ExportCall, Seen }
 import tasks
+import test_tabs { BrowserTab }
 import time { Date }
 import server/scenarios { TestClient }
 import ./assessing
@@ -57,6 +58,20 @@ pub fn Factory.log(
   machine_id: Int = press,
 ) {
   _ = @olga.send(logging(number, made_on, symptoms, machine_id))
+}
+
+// Fills in the batch form without sending it. The day stays as it is, unless one is given.
+pub fn fill_batch(
+  tab: BrowserTab,
+  number: Str,
+  machine: Str = "Press",
+  day: Date? = none,
+  symptom: Str? = none,
+) {
+  tab.type("Batch number", number)
+  tab.type("Made on machine", machine)
+  if day is some(typed) { tab.type("Date made", "{typed}") }
+  if symptom is some(name) { tab.click(name) }
 }
 
 // The call that a screen which is opened now would make.

@@ -3,8 +3,8 @@ import server/scenarios
 import ./cases
 import ./corrections
 import ./factory {
-  Factory, capping, coater, february, logging, open_case, open_factory, opening, plan_with, press,
-  proved_case, refusal, specks,
+  Factory, capping, coater, february, fill_batch, logging, open_case, open_factory, opening,
+  plan_with, press, proved_case, refusal, specks,
 }
 import ./main { play }
 import ./people { invited }
@@ -115,9 +115,7 @@ test "a closed case's retired symptom is logged on its machine, and followed up"
   play(() => {
     site = closed_and_retired()
     olga = site.olga.open_tab("/batches")
-    olga.type("Batch number", "C")
-    olga.type("Made on machine", "Press")
-    olga.type("Date made", "2027-02-20")
+    fill_batch(olga, "C", day: february(20))
     expect olga.texts(css(".checklist label")) == ["Capping", "Specks"]
     olga.click("Capping")
     olga.click("Log batch")
@@ -177,9 +175,7 @@ test "a closed case's retired symptom stays ticked, whatever happens meanwhile"
     site = closed_and_retired()
     if meanwhile is :retiring { site.mia.send(Server.lists.set_retired(capping, false)) }
     tab = site.olga.open_tab("/batches")
-    tab.type("Batch number", "C")
-    tab.type("Made on machine", "Press")
-    tab.click("Capping")
+    fill_batch(tab, "C", symptom: "Capping")
     match meanwhile {
       :retiring => site.mia.send(Server.lists.set_retired(capping, true))
       :reload => tab.reload()

@@ -6,7 +6,7 @@ import server/scenarios { TestClient }
 import ./account { sign_in_by_form }
 import ./batch_log
 import ./batches
-import ./factory { Factory, capping, march, open_case, open_factory, plan_with }
+import ./factory { Factory, capping, fill_batch, march, open_case, open_factory, plan_with }
 import ./main { play }
 
 // It's 23:50 on 1 March. The fix was made today, and is approved for 1.
@@ -15,11 +15,6 @@ fn fixed_tonight() -> Factory {
   site.approve(plan_with("New punches", march(1)), 1)
   scenarios.wait(14h + 50m)
   site
-}
-
-fn begin_batch(tab: BrowserTab, number: Str) {
-  tab.type("Batch number", number)
-  tab.type("Made on machine", "Press")
 }
 
 fn batch_fields(tab: BrowserTab) -> List<Text> {
@@ -33,8 +28,7 @@ test "a half-filled batch from the day of the fix doesn't come back after midnig
     site = fixed_tonight()
     scenarios.wait(8m)
     tab = site.olga.open_tab("/batches")
-    begin_batch(tab, "B1")
-    if is_day_typed { tab.type("Date made", "2027-03-01") }
+    fill_batch(tab, "B1", day: if is_day_typed { march(1) } else { none })
     if not is_reloaded { tab.click("Cases") }
     wait(3m)
     if is_reloaded { tab.reload() } else { tab.back() }
@@ -53,7 +47,7 @@ test "a batch that's begun after midnight has the new day" with scenarios, test_
   play(() => {
     site = fixed_tonight()
     tab = site.olga.open_tab("/batches")
-    begin_batch(tab, "B1")
+    fill_batch(tab, "B1")
     tab.click("Log batch")
     wait(15m)
     tab.type("Batch number", "B2")
@@ -67,7 +61,7 @@ test "a half-filled batch that's reloaded before midnight is as it was" with sce
   is_second = each(false, true)
   play(() => {
     tab = fixed_tonight().olga.open_tab("/batches")
-    begin_batch(tab, "B1")
+    fill_batch(tab, "B1")
     if is_second {
       tab.click("Log batch")
       tab.type("Batch number", "B2")
@@ -84,7 +78,7 @@ test "signing out erases a half-filled batch" with scenarios, test_tabs {
   is_elsewhere = each(false, true)
   play(() => {
     tab = open_factory().olga.open_tab("/batches")
-    begin_batch(tab, "B1")
+    fill_batch(tab, "B1")
     if is_elsewhere { tab.click("Cases") }
     tab.click("Sign out")
     sign_in_by_form(tab, "olga", "a-password")
@@ -176,7 +170,7 @@ test "a batch that's begun has the day that it had, or none, and any other sugge
           tab.type("Date made", entry.text(before))
         }
         :log => {
-          begin_batch(tab, "B{at}.")
+          fill_batch(tab, "B{at}.")
           tab.click("Log batch")
           saved = site.olga.send(Server.batch_log.page(Query { search: "B{at}." })).rows
           expect saved.map(it => "{it.made_on}").join("") == shown
