@@ -1,12 +1,15 @@
 // Midnight never gives a batch or a fix that someone has begun a day that they didn't choose.
-import test_tabs { BrowserTab, wait }
+import test_tabs { BrowserTab, css, wait }
 import time { Date }
 import extra/data_table { Query }
 import server/scenarios { TestClient }
-import ./account { sign_in_by_form }
+import ./batch_form { batch_fields, expect_logged_on }
 import ./batch_log
 import ./batches
-import ./factory { Factory, capping, fill_batch, march, open_case, open_factory, plan_with }
+import ./factory {
+  Factory, capping, february, fill_batch, march, open_case, open_factory, plan_with,
+}
+import ./lists
 import ./main { play }
 
 // It's 23:50 on 1 March. The fix was made today, and is approved for 1.
@@ -17,8 +20,23 @@ fn fixed_tonight() -> Factory {
   site
 }
 
-fn batch_fields(tab: BrowserTab) -> List<Text> {
-  ["Batch number", "Made on machine", "Date made"].map(label => tab.value(label))
+test "a batch from the day of the fix doesn't become proof by being sent after midnight"
+    with scenarios, test_tabs {
+  play(() => {
+    site = fixed_tonight()
+    scenarios.wait(8m)
+    tab = site.olga.open_tab("/batches")
+    fill_batch(tab, "B1")
+    expect tab.value("Date made") == "2027-03-01"
+    wait(3m)
+    tab.click("Log batch")
+    expect site.status() == :proving
+
+    tab.type("Date made", "2027-03-01")
+    tab.click("Log batch")
+    expect tab.texts(css("tbody td"))[..2] == ["B1", "Mar 1, 2027"]
+    expect tab.value("Date made") == "2027-03-02"
+  })
 }
 
 test "a half-filled batch from the day of the fix doesn't come back after midnight as proof"
@@ -40,6 +58,20 @@ test "a half-filled batch from the day of the fix doesn't come back after midnig
     } else {
       expect batch_fields(tab) == ["B1", "1", ""] and tab.is_visible("This is required.")
     }
+  })
+}
+
+test "a form that nobody has begun follows the day and the lists" with scenarios, test_tabs {
+  play(() => {
+    site = open_factory()
+    scenarios.wait(14h + 58m)
+    tab = site.olga.open_tab("/batches")
+    fill_batch(tab, "B1", symptom: "Capping")
+    tab.click("Log batch")
+    site.mia.send(Server.lists.set_retired(capping, true))
+    wait(3m)
+    expect tab.value("Date made") == "2027-03-02"
+      and tab.texts(css(".checklist label")) == ["Specks"]
   })
 }
 
@@ -71,19 +103,6 @@ test "a half-filled batch that's reloaded before midnight is as it was" with sce
     tab.reload()
     wait(3s)
     expect batch_fields(tab) == [if is_second { "B2" } else { "B1" }, "1", "2027-03-01"]
-  })
-}
-
-test "signing out erases a half-filled batch" with scenarios, test_tabs {
-  is_elsewhere = each(false, true)
-  play(() => {
-    tab = open_factory().olga.open_tab("/batches")
-    fill_batch(tab, "B1")
-    if is_elsewhere { tab.click("Cases") }
-    tab.click("Sign out")
-    sign_in_by_form(tab, "olga", "a-password")
-    tab.click("Batches")
-    expect batch_fields(tab) == ["", "", "2027-03-01"]
   })
 }
 
@@ -133,6 +152,24 @@ fn interrupt(edit tab: BrowserTab, user: TestClient, interruption: Interruption)
   }
 
   wait(3s)
+}
+
+test "a batch is logged as it was filled in, or not at all, whatever interrupts it"
+    with scenarios, test_tabs {
+  set_time_limit(2m)
+  (typed, then) = (each(none, some(february(26))), each(Interruption.all))
+  is_overnight = each(true, false)
+  play(() => {
+    site = open_factory()
+    scenarios.wait(14h + 58m)
+    var tab = site.olga.open_tab("/batches")
+    fill_batch(tab, "B1", day: typed, symptom: "Capping")
+    if is_overnight { wait(3m) }
+    interrupt(edit tab, site.olga, then)
+
+    is_in_doubt = typed is none and (is_overnight or then is :midnight)
+    expect_logged_on(site, tab, if is_in_doubt { none } else { typed else march(1) })
+  })
 }
 
 type DayEntry = today | earlier | blank
