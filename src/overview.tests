@@ -1,4 +1,4 @@
-// The overview.
+// The overview: its counts and flags, each person's work, and each machine's run.
 import test_tabs { css }
 import server/scenarios
 import ./account { signed_in }

@@ -3,9 +3,13 @@
 import ./batch { made, signed_by, voided }
 import ./case { Approval, Assessment, Stage, Target }
 import ./evidence { Problem }
-import ./factory { capping, coater, february, press, specks }
+import ./factory { capping, coater, february, specks }
 import ./guide { Guide, Rate }
 import ./prose { Prose }
+import ./sample_rows {
+  approval_by, assessment, case_at, closed_on, event_by, holding, kept_by_max, punches,
+  reset_and_proved,
+}
 
 fn is_allowed(before: State, user_id: Str, role: Role, make_edit: fn(edit State)) -> Bool {
   var after = copy before, tx = saved_state.fake_tx(user_id, Moment.epoch(), role.rank())
@@ -152,29 +156,6 @@ test "nothing else about a batch changes, and a voided one stays void" {
 
 // ## Cases
 
-fn case_at(stage: Stage, authors: List<Text> = []) -> Case {
-  problem = Problem { machine_id: press, symptom_id: capping }
-  Case {
-    number: 1,
-    problem,
-    description: "Tops split off",
-    opened: signed_by("ian"),
-    stage,
-    authors,
-  }
-}
-
-fn event_by(user_id: Str) -> Event {
-  Event { step: :commented("Noted"), signed: signed_by(user_id) }
-}
-
-fn holding(saved: Case) -> State {
-  var db = State {}
-  db.cases.put(1, saved)
-  db.history.put((1, 0), event_by("ian"))
-  db
-}
-
 // Whether this user may save the case, with a new revision and a fitting line in its history.
 fn may_save(before: State, user_id: Str, role: Role, changed: Case, step: Step? = none) -> Bool {
   line = Event { step: step else step_to(changed), signed: signed_by(user_id) }
@@ -293,10 +274,6 @@ test "the history is only added to, in the name of whoever is acting" {
   expect not is_allowed(before, "mia", :manager, db => db.history.remove((1, 0)))
 }
 
-const punches = Plan { cause: "Wear", fix: "New punches", fixed_on: february(10) }
-
-fn approval_by(user_id: Str) -> Approval { Approval { target: 2, signed: signed_by(user_id) } }
-
 test "whoever writes a plan is one of its authors from then on" {
   before = holding(case_at(:proposed(punches), ["ian"]))
   dies = Stage.proposed(Plan { ..punches, fix: "New dies" })
@@ -411,28 +388,6 @@ test "a case is closed only by a manager, with an approved plan and enough proof
   expect not may_save(before, "mia", :manager, closed_on([1, 2], [3], approval: approval))
 }
 
-const kept_by_max = Approval { ..approval_by("mia"), assessments: [assessment([2])] }
-
-// An approved case whose first batch was lost to a recurrence, and whose last three prove it.
-fn reset_and_proved(approval: Approval = approval_by("mia")) -> State {
-  var db = holding(case_at(:approved(punches, approval)))
-  for row in [made(1, 11), made(2, 12, [capping]), made(3, 13), made(4, 14), made(5, 15)] {
-    db.batches.put(row.id, row)
-  }
-
-  db
-}
-
-fn closed_on(
-  proof_ids: List<Int>,
-  recurrence_ids: List<Int>,
-  user_id: Str = "mia",
-  approval: Approval = kept_by_max,
-) -> Case {
-  closure = Closure { proof_ids, recurrence_ids, signed: signed_by(user_id) }
-  case_at(:closed(punches, approval, closure))
-}
-
 test "a closing record has just the proof and the recurrences that are in the log" {
   before = reset_and_proved(kept_by_max)
   expect may_save(before, "mia", :manager, closed_on([3, 4, 5], [2]))
@@ -463,10 +418,6 @@ test "a case closes only with each recurrence assessed, and as many batches as i
 
   // An assessment can't come with the closing.
   expect not may_save(reset_and_proved(), "max", :manager, closed_on([3, 4, 5], [2], "max"))
-}
-
-fn assessment(batch_ids: List<Int>, target: Target = 2, user_id: Str = "max") -> Assessment {
-  Assessment { batch_ids, target, signed: signed_by(user_id) }
 }
 
 fn kept_with(assessments: List<Assessment>, approval: Approval = approval_by("mia")) -> Case {
@@ -510,49 +461,4 @@ test "an assessment is of just the unassessed recurrences, and never lowers the 
   // Nor does an approval come with one.
   before.cases.put(1, case_at(:proposed(punches), ["ian"]))
   expect not may_save(before, "max", :manager, kept_with([assessment([2, 6])], approval_by("max")))
-}
-
-// ## The rows that a server starts on
-
-test "a batch or a case that isn't under its own number is invalid" {
-  var valid = holding(case_at(:investigating))
-  valid.batches.put(1, made(1, 11))
-  expect valid.has_valid_rows()
-
-  var batch_twice = copy valid, case_twice = copy valid
-  batch_twice.batches.put(2, Batch { ..made(1, 11), number: "Again" })
-  case_twice.cases.put(2, case_at(:canceled))
-  expect not batch_twice.has_valid_rows() and not case_twice.has_valid_rows()
-}
-
-fn is_valid_record(proof_ids: List<Int>, recurrence_ids: List<Int>) -> Bool {
-  var db = reset_and_proved()
-  db.batches.put(6, made(6, 16, [], coater))
-  db.batches.put(7, made(7, 10))
-  db.batches.put(8, voided(made(8, 16)))
-  db.batches.put(9, made(9, 17, [capping]))
-  db.cases.put(1, closed_on(proof_ids, recurrence_ids))
-  db.has_valid_rows()
-}
-
-test "a closed case is invalid if it's short of a raised number, but needn't have been assessed" {
-  var db = reset_and_proved()
-  db.cases.put(1, closed_on([3, 4], [2], approval: approval_by("mia")))
-  expect db.has_valid_rows()
-  raised = Approval { ..kept_by_max, assessments: [assessment([2], 3)] }
-  db.cases.put(1, closed_on([3, 4], [2], approval: raised))
-  expect not db.has_valid_rows()
-}
-
-test is_valid_record {
-  [3, 4], [2]     => true
-  [8, 9], [2]     => true  // Its proof may since have been voided, or found faulty.
-  [3], [2]        => false
-  [3, 3], [2]     => false
-  [3, 4], [2, 10] => false
-  [3, 4], [1, 2]  => false
-  [1, 4], [2]     => false
-  [3, 6], [2]     => false
-  [3, 7], []      => false
-  [3, 10], [2]    => false
 }

@@ -1,15 +1,19 @@
-// Cases that were saved before there were guides and assessments.
+// Cases that an older release saved, before there were guides and assessments.
 import test_tabs { css }
 import server/rules
 import server/saved_state
 import server/scenarios
 import server/store
-import ./batch { made, signed_by }
+import ./batch { Batch, made, signed_by }
+import ./case { Closure, Plan, Target }
 import ./entry { Entry }
+import ./evidence { Problem }
 import ./factory { Factory, capping, february, opening, plan_with, press, refusal }
 import ./main { play_in_zone }
 import ./people { invited }
 import ./plans
+import ./prose { Prose }
+import ./signature { Signature }
 
 // These are as that release had them, less the stages and the steps that aren't used here.
 data OldApproval { target: Target, signed: Signature }
