@@ -10,11 +10,3 @@
 
 .words { display: grid; flex: 1 1 18rem; gap: .25rem }
 .words p, .words h2 { margin: 0 }
-.controls, .controls > form { display: flex; flex-flow: row wrap; align-items: end; gap: .5rem }
-.controls > form { max-width: 24rem }
-.controls > form > button { align-self: end }
-.reason { flex-basis: 100% }
-.reason textarea { min-height: 3.5rem }
-.controls:empty { display: none }
-
-@media print { .controls { display: none } }

@@ -1,0 +1,34 @@
+// The form for recording the day of an approved plan's fix.
+import calls { Seen }
+import drafts
+import editing { Draft }
+import time { Date }
+import ../../src/cases { Review }
+import ../../src/plans
+import ./day_field { DayField, FormDay }
+import ./day_question { save_or_ask }
+
+// The day is all that there is to fill in, so this counts as begun as soon as it's shown.
+pub view FixForm(seen: Seen<Review>, revision: Int, today: Date) {
+  var first_shown = FormDay { day: today }
+  var draft = Draft<FormDay>.blank()
+
+  fn record(fixed_on: Date) -> Bool {
+    await save_or_ask(fixed_on, day => await Server.plans.record_fix(seen, fixed_on, day))
+  }
+
+  // allow(unchecked-edit): This only suggests today, and its call takes the decision.
+  <form edits={edit @draft} key={revision} on.submit={if await record(form) { form.reset() }}>
+    <DayField
+      label="Fix made on"
+      name="fixed_on"
+      given={
+        if @draft.value() is some(entered) and entered.is_typed { entered } else { @first_shown }
+      }
+      today={today}
+      on.enter={@draft.set(value)}
+    />
+    <button class="primary">"Record the fix"</button>
+    <drafts.Autosave name="fix {revision}"/>
+  </form>
+}
