@@ -1,9 +1,7 @@
-// Joining, signing in, and a user's own account.
+// Signing in, a user's own account, and the names that are shown beside what people have signed.
 import calls
 import server/backend { Password, Session, User }
-import ../share/joining { anyone_may_join }
 import ./access { Duty }
-import ./account_mail
 import ./roles { Role }
 import ./signature { Signature }
 import ./state { database, State }
@@ -36,10 +34,9 @@ export query me(user: User, db: State) -> Me {
   }
 }
 
-// The page calls this twice: the first call mails a code, and the second brings it. Without that, a
-// stranger could take someone's address, and be given their records by staff who go by it. The
-// function that's passed last runs in the transaction that adds the user. It can refuse them or
-// save rows.
+// People only join by invitation (people.stet), and the page never calls this. It's kept so that
+// anyone who does is told why, and not just that there's no such address.
+// allow(unread): Without these parameters, such a call would be refused for its unknown fields.
 export mutation join(
   edit session: Session,
   name: UserName,
@@ -49,11 +46,7 @@ export mutation join(
 ) by anyone {
   safe to repeat
 
-  if not anyone_may_join { fail calls.forbidden("You need an invitation to join.") }
-  account_mail.check_can_send()
-  backend.sign_up_with_code(edit session, email, password, code, database, (draft, user) => {
-    draft.state.names.insert(user.id, name)
-  })
+  fail calls.forbidden("You need an invitation to join.")
 }
 
 export mutation sign_in(edit session: Session, email: Text, password: Password) by anyone {

@@ -19,11 +19,11 @@ type Offer = approve | keep | record_fix | follow_up | close | send_back
 
 // A plan is written further down the screen, so that isn't among these.
 table offers_at(status: Status) -> List<Offer> {
-  :awaiting_approval => [:approve, :send_back]
-  :awaiting_fix => [:record_fix, :send_back]
-  :needs_assessment => [:keep, :send_back]
-  :proving => [:send_back]
-  :ready => [:close, :send_back]
+  :awaiting_approval          => [:approve, :send_back]
+  :awaiting_fix               => [:record_fix, :send_back]
+  :needs_assessment           => [:keep, :send_back]
+  :proving                    => [:send_back]
+  :ready                      => [:close, :send_back]
   :came_back or :proof_voided => [:follow_up]
   :investigating or :sent_back or :closed or :canceled => []
 }
@@ -39,7 +39,8 @@ fn may_take(offer: Offer, duties: [Duty], is_author: Bool) -> Bool {
 // Each control has its own `if`, and there's no `match` on the status, so that a reason that's
 // being typed for sending the plan back outlasts a change of status.
 pub view StepControls(file: CaseFile, duties: [Duty], today: Date) {
-  live offers = offers_at(file.row.progress.status).filter(it => may_take(it, duties, file.is_author))
+  live offers =
+    offers_at(file.row.progress.status).filter(it => may_take(it, duties, file.is_author))
 
   // The controls come and go, so the one decision that they share is kept here.
   live decision = calls.deciding_on(file.review)
