@@ -113,3 +113,19 @@ test "signing out erases a half-filled batch" with scenarios, test_tabs {
     expect batch_fields(tab) == ["", "", "2027-03-01"]
   })
 }
+
+test "the last batch's machine is kept, whichever field the next is begun in"
+    with scenarios, test_tabs {
+  (label, text) =
+    each(("Batch number", "B2"), ("Date made", "2027-02-26"), ("Note (optional)", "Late"))
+  play(() => {
+    tab = open_factory().olga.open_tab("/batches")
+    fill_batch(tab, "B1")
+    tab.click("Log batch")
+    tab.type(label, text)
+    wait(1m)
+    tab.reload()
+    wait(3s)
+    expect tab.value(label) == text and tab.value("Made on machine") == "{press}"
+  })
+}

@@ -1,5 +1,6 @@
+import test_tabs { css, role, wait }
 import server/scenarios
-import ./factory { capping, coater, february, open_factory, specks }
+import ./factory { capping, coater, february, fill_batch, open_factory, specks }
 import ./main { play }
 
 test "the log is searched, filtered, sorted and paged" with scenarios {
@@ -21,5 +22,32 @@ test "the log is searched, filtered, sorted and paged" with scenarios {
       expect site.olga.send(Server.batch_log.page(query)).rows.map(row => row.number).join(" ")
         == numbers
     }
+  })
+}
+
+test "the search reads numbers and notes, and lasts through a reload" with scenarios, test_tabs {
+  play(() => {
+    (tab, numbers) = (open_factory().olga.open_tab("/batches"), css("tbody .code"))
+    fill_batch(tab, "B2")
+    tab.type("Note (optional)", "New punches")
+    tab.click("Log batch")
+    fill_batch(tab, "B10")
+    tab.click("Log batch")
+
+    search = css("input[type=search]")
+    tab.type(search, "PUNCHES")
+    wait(2s)
+    expect tab.texts(numbers) == ["B2"]
+    tab.reload()
+    expect tab.texts(numbers) == ["B2"] and tab.value(search) == "PUNCHES"
+    tab.type(search, "Press")
+    wait(2s)
+    expect tab.count(numbers) == 0
+
+    tab.type(search, "")
+    wait(2s)
+    tab.click(role(:button, "Batch"))
+    wait(2s)
+    expect tab.address() == "/batches?sort=number" and tab.texts(numbers) == ["B10", "B2"]
   })
 }

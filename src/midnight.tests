@@ -246,3 +246,43 @@ test "a fix has the day that was typed or first shown, or none, and a new screen
     expect site.file().plan?.fixed_on == Date.parse(typed else suggested)
   })
 }
+
+// ## Discarding a draft, or taking it to another tab
+
+// It's 23:58 on 1 March, and Olga has typed B1, chosen Press and ticked Capping.
+fn half_filled() -> (Factory, BrowserTab) {
+  site = open_factory()
+  scenarios.wait(14h + 58m)
+  tab = site.olga.open_tab("/batches")
+  fill_batch(tab, "B1", symptom: "Capping")
+  (site, tab)
+}
+
+test "a batch that's discarded after midnight leaves a new form" with scenarios, test_tabs {
+  play(() => {
+    (_, tab) = half_filled()
+    wait(3m)
+    tab.reload()
+    tab.click("Discard")
+    tab.reload()
+    wait(3s)
+    expect batch_fields(tab) == ["", "", "2027-03-02"] and not tab.is_checked("Capping")
+  })
+}
+
+test "a batch that's continued in a second tab has its day only until midnight"
+    with scenarios, test_tabs {
+  is_overnight = each(false, true)
+  play(() => {
+    (site, first) = half_filled()
+    wait(if is_overnight { 3m } else { 3s })
+    second = site.olga.open_tab("/batches")
+    expect batch_fields(second) == ["", "", "{march(if is_overnight { 2 } else { 1 })}"]
+    expect not second.is_checked("Capping")
+
+    second.click("Continue here")
+    wait(3s)
+    expect batch_fields(second) == ["B1", "1", if is_overnight { "" } else { "2027-03-01" }]
+    expect second.is_checked("Capping") and first.value("Batch number") == ""
+  })
+}
