@@ -7,11 +7,11 @@ import ../../src/batches { BatchNumber, NewBatch }
 import ../../src/lists { Lists }
 import ../../src/prose { Note }
 import ./choices { EntrySelect, in_use, is_offered }
-import ./day_field { DayField, FormDay }
+import ./day_field { DayField, FormDay, not_begun }
 import ./day_question { save_or_ask }
 import ./layout { Field }
 
-// What comes back after a reload.
+// What comes back after a reload. Devices have drafts of this shape, so a change would lose them.
 data BatchDraft {
   number: BatchNumber,
   machine_id: Int?,
@@ -23,16 +23,15 @@ data BatchDraft {
 pub view BatchForm(known: Lists, today: Date) {
   var last_machine_id: Int? = none
   var draft = Draft<BatchDraft>.blank()
-  live day = @draft.day.value() else FormDay {}
-  live is_begun = @day != FormDay {}
-  live chosen_machine = if @is_begun { @draft.machine_id.value() } else { @last_machine_id }
+  live day = @draft.day.value() else not_begun
+  live chosen_machine = if @day.is_begun() { @draft.machine_id.value() } else { @last_machine_id }
   live ticked = @draft.symptom_ids.value() else []
 
-  // The suggestions only join the draft now, so that a form that nobody has begun leaves none.
-  fn begin() {
-    if @is_begun { return }
-    @draft.machine_id.set(@last_machine_id)
-    @draft.day.set(FormDay { day: today })
+  // The first entry in any field begins the form. The suggested day and machine only join the draft
+  // then, so that a form that nobody has begun leaves no draft, and follows the day.
+  fn keep_day(entered: FormDay) {
+    if not @day.is_begun() { @draft.machine_id.set(@last_machine_id) }
+    @draft.day.set(entered)
   }
 
   fn save(typed: BatchDraft, machine_id: Int, made_on: Date) -> Bool {
@@ -45,12 +44,14 @@ pub view BatchForm(known: Lists, today: Date) {
     true
   }
 
+  // A form that edits a draft needs a key, to tell one record from the next. This is always for a
+  // new batch, so a constant will do.
   <form
     class="card full-width batch-form"
     aria-label="Log a batch"
     edits={edit @draft}
     key={1}
-    on.input={begin()}
+    on.input={if not @day.is_begun() { keep_day(FormDay { day: today }) }}
     on.submit={
       if await save(form) {
         form.reset()
@@ -78,10 +79,7 @@ pub view BatchForm(known: Lists, today: Date) {
         name="made_on"
         given={@day}
         today={today}
-        on.enter={
-          begin()
-          @draft.day.set(value)
-        }
+        on.enter={keep_day(value)}
       />
     </div>
     <fieldset name="symptom_ids" class="checklist">

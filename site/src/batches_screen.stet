@@ -17,22 +17,10 @@ view BatchesScreen(
 ) at "/batches" in Shell {
   live known = await Server.lists.all()
   live today = await Server.batches.today()
-  live query = Query {
-    search: @search,
-    filter: @filter,
-    sort: @sort,
-    page: @page,
-    page_size: @page_size,
-  }
 
-  live found = await Server.batch_log.page(Query {
-    search: @search,
-    filter: @filter,
-    sort: @sort,
-    page: @page,
-    page_size: @page_size,
-  })
-
+  // An awaited query is sent before the view is drawn, so it can't be given `@query`.
+  live found = await Server.batch_log.page(query_of(@search, @filter, @sort, @page, @page_size))
+  live query = query_of(@search, @filter, @sort, @page, @page_size)
   live columns = [
     column("number", "Batch"),
     column("made_on", "Made"),
@@ -67,6 +55,10 @@ view BatchesScreen(
   <DataTable table={@table} label="Batches" empty="No batch has been logged yet.">
     view cell(batch, field) { <BatchCell batch={batch} field={field}/> }
   </DataTable>
+}
+
+fn query_of(search: Str, filter: Str, sort: Str, page: Int, page_size: Int) -> Query {
+  Query { search, filter, sort, page, page_size }
 }
 
 fn filter_options(entries: [Listed]) -> List<FilterOption> {

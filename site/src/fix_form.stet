@@ -5,12 +5,13 @@ import editing { Draft }
 import time { Date }
 import ../../src/cases { Review }
 import ../../src/plans
-import ./day_field { DayField, FormDay }
+import ./day_field { DayField, FormDay, not_begun }
 import ./day_question { save_or_ask }
 
-// The day is all that there is to fill in, so this counts as begun as soon as it's shown.
+// The day is all that there is to fill in, so this counts as begun as soon as it's shown. That
+// isn't put in the draft, or everyone who only looked at the case would be left with one.
 pub view FixForm(seen: Seen<Review>, revision: Int, today: Date) {
-  var first_shown = FormDay { day: today }
+  var first_shown = today
   var draft = Draft<FormDay>.blank()
 
   fn record(fixed_on: Date) -> Bool {
@@ -22,9 +23,7 @@ pub view FixForm(seen: Seen<Review>, revision: Int, today: Date) {
     <DayField
       label="Fix made on"
       name="fixed_on"
-      given={
-        if @draft.value() is some(entered) and entered.is_typed { entered } else { @first_shown }
-      }
+      given={(@draft.value() else not_begun).begun_by(@first_shown)}
       today={today}
       on.enter={@draft.set(value)}
     />
