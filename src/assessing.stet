@@ -3,8 +3,9 @@ import calls { Seen }
 import server/backend { Tx }
 import ./access
 import ./case { Approval, Assessment, Case, Target }
-import ./cases { Review }
+import ./case_store
 import ./prose { Prose }
+import ./reviews { Review }
 import ./roles { Role }
 import ./signature { sign }
 import ./state { State }
@@ -20,7 +21,7 @@ export mutation keep_plan(
   spec was = (old db).cases.row(seen.value.number)
   claim succeeds
     == (tx.role >= Role.manager.rank()
-      and cases.is_current(seen.value, old db)
+      and reviews.is_current(seen.value, old db)
       and was is some(waiting)
       and waiting.stage is :approved(_, given)
       and not waiting.authors.has(tx.user_id)
@@ -44,7 +45,7 @@ export mutation keep_plan(
   }
 
   access.permit(tx.role, :decide)
-  saved = cases.reviewed(db, seen)
+  saved = reviews.reviewed(db, seen)
   :approved(plan, approval) = saved.stage else fail calls.invalid("The plan hasn't been approved.")
   if access.is_author(tx.user_id, saved) {
     fail calls.forbidden("You worked on this plan, so another quality manager has to keep it.")
@@ -59,5 +60,5 @@ export mutation keep_plan(
   var kept = copy approval
   kept.assessments.push(Assessment { batch_ids, target, signed: sign(tx) })
   assessed = Case { ..saved, stage: :approved(plan, kept) }
-  cases.save(edit db, tx, assessed, :assessed(batch_ids, reason, target))
+  case_store.save(edit db, tx, assessed, :assessed(batch_ids, reason, target))
 }

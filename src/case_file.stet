@@ -5,13 +5,15 @@ import ./access
 import ./account { Byline, byline }
 import ./batch_log { BatchRow }
 import ./case { Event, Plan, Step }
+import ./case_guide
 import ./case_list { CaseRow }
-import ./cases { Review }
+import ./case_store
 import ./closed_plans { ClosedPlan }
 import ./evidence
 import ./faulty { FaultyLine }
 import ./guide { Guide, Rate }
 import ./left_out { LeftOut }
+import ./reviews { Review }
 import ./state { State }
 import ./trail { Mark }
 import ./voided
@@ -98,7 +100,7 @@ export query get(user: User, db: State, now: Now, zone: ServerZone, number: Int)
 
   // It says how often the symptom was seen before the fix, and how often since.
   claim if db.cases.row(number) is some(stored) {
-    succeeds and cases.is_true_guide(result.guide, stored, db, zone.to_local(now).date)
+    succeeds and case_guide.is_true_guide(result.guide, stored, db, zone.to_local(now).date)
   }
 
   claim if db.cases.row(number)?.fix() is some(fix) {
@@ -123,17 +125,17 @@ export query get(user: User, db: State, now: Now, zone: ServerZone, number: Int)
   // The plan that it shows belongs to the revision that it will send back with a decision.
   claim if succeeds {
     result.review.number == number
-      and cases.is_current(result.review, db)
+      and reviews.is_current(result.review, db)
       and result.plan == db.cases.row(number)?.plan()
   }
 
-  saved = cases.find(db, number)
+  saved = case_store.find(db, number)
   batches = db.batches_on(saved.problem.machine_id)
   row = case_list.row_of(db, saved, batches)
   events = db.history.all().under(number).values()
   CaseFile {
     row,
-    review: cases.review(db, saved),
+    review: reviews.review(db, saved),
     follows: db.cases_about(saved.problem).last_where(other => other < number),
     description: saved.description,
     plan: saved.plan(),
@@ -148,7 +150,7 @@ export query get(user: User, db: State, now: Now, zone: ServerZone, number: Int)
     }),
     to_assess: saved.to_assess(batches).map(it => batch_log.row_of(db, it)),
     objection: if saved.stage is :sent_back(_, reason) { reason } else { none },
-    guide: cases.guide_to(saved, batches, zone.to_local(now).date),
+    guide: case_guide.guide_to(saved, batches, zone.to_local(now).date),
     since_fix: saved.fix().map(fix => guide.rate_since(fix, batches)),
     lead_up: trail.lead_up(db, saved, batches),
     trail: trail.of(db, saved, batches, row.progress.count),

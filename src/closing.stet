@@ -3,9 +3,10 @@ import calls { Seen }
 import server/backend { Tx }
 import ./access
 import ./case { Case, Closure }
-import ./cases { Review }
+import ./case_store
 import ./evidence { Fix }
 import ./progress
+import ./reviews { Review }
 import ./roles { Role }
 import ./signature { Signature, sign }
 import ./state { State }
@@ -40,7 +41,7 @@ export mutation close(edit db: State, edit tx: Tx, seen: Seen<Review>, voided_id
   // A manager can close a case exactly when it's ready, and their screen is up to date.
   claim succeeds
     == (tx.role >= Role.manager.rank()
-      and cases.is_current(seen.value, old db)
+      and reviews.is_current(seen.value, old db)
       and (old db).cases.row(seen.value.number) is some(was)
       and progress.true_status(was, (old db).batches_on(was.problem.machine_id)) == :ready
       and every id: Int {
@@ -50,7 +51,7 @@ export mutation close(edit db: State, edit tx: Tx, seen: Seen<Review>, voided_id
       })
 
   access.permit(tx.role, :decide)
-  saved = cases.reviewed(db, seen)
+  saved = reviews.reviewed(db, seen)
   :approved(plan, approval) = saved.stage else fail calls.invalid("The plan hasn't been approved.")
   fix = saved.fix() else fail calls.invalid("The fix hasn't been recorded.")
   batches = db.batches_on(saved.problem.machine_id)
@@ -79,7 +80,7 @@ export mutation close(edit db: State, edit tx: Tx, seen: Seen<Review>, voided_id
   }
 
   closed = Case { ..saved, stage: :closed(plan, approval, closure) }
-  cases.save(edit db, tx, closed, :closed(count))
+  case_store.save(edit db, tx, closed, :closed(count))
 }
 
 fn closing_record(db: State, fix: Fix, signed: Signature) -> Closure {

@@ -8,7 +8,7 @@ import ./assessing
 import ./batches { BatchNumber, NewBatch }
 import ./case { Plan, Target }
 import ./case_file { CaseFile }
-import ./cases { Review }
+import ./cases
 import ./closing
 import ./corrections
 import ./lists
@@ -16,6 +16,7 @@ import ./people { invited }
 import ./plans
 import ./progress { Status }
 import ./prose { Prose }
+import ./reviews { Review }
 
 pub const press = 1
 pub const coater = 2

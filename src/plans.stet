@@ -5,10 +5,12 @@ import server/backend { ServerZone, Tx }
 import ../share/case_names { case_name }
 import ./access
 import ./case { Approval, Basis, Case, Plan, Target }
-import ./cases { Review }
+import ./case_guide
+import ./case_store
 import ./closed_plans
 import ./days
 import ./prose { Prose }
+import ./reviews { Review }
 import ./roles { Role }
 import ./signature { sign }
 import ./state { State }
@@ -34,7 +36,7 @@ export mutation write(
   }
 
   access.permit(tx.role, :investigate)
-  var saved = cases.find_open(db, number)
+  var saved = case_store.find_open(db, number)
   plan = change.over(saved.plan()) else fail calls.invalid("Write the cause and the fix.")
   if plan.fixed_on is some(day) {
     today = zone.to_local(tx.now).date
@@ -47,7 +49,7 @@ export mutation write(
 
   if not saved.authors.has(tx.user_id) { saved.authors.push(tx.user_id) }
   saved.stage = :proposed(plan)
-  cases.save(edit db, tx, saved, :proposed(plan))
+  case_store.save(edit db, tx, saved, :proposed(plan))
   plan
 }
 
@@ -91,12 +93,12 @@ export mutation reuse(edit db: State, edit tx: Tx, number: Int, source_number: I
   }
 
   access.permit(tx.role, :investigate)
-  var saved = cases.find_open(db, number)
+  var saved = case_store.find_open(db, number)
   if saved.plan() is not none {
     fail calls.invalid("{case_name(number)} already has a plan.")
   }
 
-  source = cases.find(db, source_number)
+  source = case_store.find(db, source_number)
   :closed(closed_on, _, _) =
     source.stage else fail calls.invalid("{case_name(source_number)} isn't a closed case.")
   if source.problem.symptom_id != saved.problem.symptom_id {
@@ -108,7 +110,7 @@ export mutation reuse(edit db: State, edit tx: Tx, number: Int, source_number: I
   if not saved.authors.has(tx.user_id) { saved.authors.push(tx.user_id) }
   plan = Plan { ..closed_on, fixed_on: none }
   saved.stage = :proposed(plan)
-  cases.save(edit db, tx, saved, :taken_from(source_number, plan))
+  case_store.save(edit db, tx, saved, :taken_from(source_number, plan))
 }
 
 // The guide isn't in a Review, since new figures only matter if they now call for a reason.
@@ -123,13 +125,13 @@ export mutation approve(
   spec was = (old db).cases.row(seen.value.number)
   claim succeeds
     == (tx.role >= Role.manager.rank()
-      and cases.is_current(seen.value, old db)
+      and reviews.is_current(seen.value, old db)
       and was is some(waiting)
       and waiting.stage is :proposed(_)
       and not waiting.authors.has(tx.user_id)
       and (reason is not none
         or target
-          >= (cases.guide_to(
+          >= (case_guide.guide_to(
             waiting,
             (old db).batches_on(waiting.problem.machine_id),
             zone.to_local(tx.now).date,
@@ -140,7 +142,7 @@ export mutation approve(
     line = db.history.row((waiting.number, (old db).history.count_under(waiting.number)))
     line?.step is some(:approved_on(number, basis))
       and number == target
-      and cases.is_true_guide(basis.guide, waiting, old db, zone.to_local(tx.now).date)
+      and case_guide.is_true_guide(basis.guide, waiting, old db, zone.to_local(tx.now).date)
       and basis.reason == reason
   }
 
@@ -154,14 +156,14 @@ export mutation approve(
   }
 
   access.permit(tx.role, :decide)
-  saved = cases.reviewed(db, seen)
+  saved = reviews.reviewed(db, seen)
   :proposed(plan) = saved.stage else fail calls.invalid("There's no plan waiting for approval.")
   if access.is_author(tx.user_id, saved) {
     fail calls.forbidden("You worked on this plan, so another quality manager has to approve it.")
   }
 
   batches = db.batches_on(saved.problem.machine_id)
-  basis = Basis { guide: cases.guide_to(saved, batches, zone.to_local(tx.now).date), reason }
+  basis = Basis { guide: case_guide.guide_to(saved, batches, zone.to_local(tx.now).date), reason }
   if basis.guide.suggested is some(suggested) and target < suggested and reason is none {
     fail calls.invalid(
       "The log suggests {suggested} batches. To approve fewer, give a reason.",
@@ -170,19 +172,20 @@ export mutation approve(
   }
 
   approved = Case { ..saved, stage: :approved(plan, Approval { target, signed: sign(tx) }) }
-  cases.save(edit db, tx, approved, :approved_on(target, basis))
+  case_store.save(edit db, tx, approved, :approved_on(target, basis))
 }
 
 // This also withdraws an approval, as when the number of batches has to change.
 export mutation send_back(edit db: State, edit tx: Tx, seen: Seen<Review>, reason: Prose) {
   access.permit(tx.role, :decide)
-  saved = cases.reviewed(db, seen)
+  saved = reviews.reviewed(db, seen)
   plan = match saved.stage {
     :proposed(current) | :approved(current, _) => current
     else => fail calls.invalid("There's no plan to send back.")
   }
 
-  cases.save(edit db, tx, Case { ..saved, stage: :sent_back(plan, reason) }, :sent_back(reason))
+  refused = Case { ..saved, stage: :sent_back(plan, reason) }
+  case_store.save(edit db, tx, refused, :sent_back(reason))
 }
 
 // For a plan that was approved before its fix was made. An earlier day would turn batches that the
@@ -207,7 +210,7 @@ export mutation record_fix(
   }
 
   access.permit(tx.role, :investigate)
-  saved = cases.reviewed(db, seen)
+  saved = reviews.reviewed(db, seen)
   :approved(plan, approval) = saved.stage else fail calls.invalid("The plan hasn't been approved.")
   if plan.fixed_on is not none {
     fail calls.invalid("The fix is already recorded. To change its day, revise the plan.")
@@ -223,8 +226,8 @@ export mutation record_fix(
   }
 
   days.check_sure(fixed_on, today, confirmed_day)
-  fixed = Plan { ..plan, fixed_on }
-  cases.save(edit db, tx, Case { ..saved, stage: :approved(fixed, approval) }, :fixed(fixed_on))
+  fixed = Case { ..saved, stage: :approved(Plan { ..plan, fixed_on }, approval) }
+  case_store.save(edit db, tx, fixed, :fixed(fixed_on))
 }
 
 fn check_has_come(fixed_on: Date, today: Date) {

@@ -4,7 +4,7 @@ import ../../share/case_names { case_name }
 import ../../src/account
 import ../../src/batches
 import ../../src/case_file
-import ../../src/cases { Review }
+import ../../src/cases
 import ./case_faulty { FaultySections }
 import ./case_history { History }
 import ./case_parts { StatusBadge }
@@ -14,6 +14,7 @@ import ./layout { Shell }
 import ./next_step { NextStep }
 import ./parts { ReasonButton }
 import ./wording
+import ../../src/reviews { Review }
 
 view CaseScreen(number: Int) at "/cases/{number}" in Shell {
   live me = await Server.account.me()

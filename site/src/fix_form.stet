@@ -3,10 +3,10 @@ import calls { Seen }
 import drafts
 import editing { Draft }
 import time { Date }
-import ../../src/cases { Review }
 import ../../src/plans
 import ./day_field { DayField, FormDay, not_begun }
 import ./day_question { save_or_ask }
+import ../../src/reviews { Review }
 
 // The day is all that there is to fill in, so this counts as begun as soon as it's shown. That
 // isn't put in the draft, or everyone who only looked at the case would be left with one.
