@@ -41,16 +41,9 @@ export query all(_user: User, db: State) -> List<CaseRow> {
     }
   }
 
-  var by_machine = Map<Int, List<Batch>>(), rows = List<CaseRow>()
-  for saved in db.cases.all().reversed().values() {
-    invariant every id, fetched in by_machine { fetched == db.batches_on(id) }
-
-    machine_id = saved.problem.machine_id
-    if not by_machine.has(machine_id) { by_machine[machine_id] = db.batches_on(machine_id) }
-    rows.push(row_of(db, saved, by_machine.get(machine_id) else panic("it's just been added")))
-  }
-
-  rows
+  cases = db.cases.all().reversed().values()
+  by_machine = db.batches_for(cases)
+  cases.map(it => row_of(db, it, by_machine.get(it.problem.machine_id) else panic("it was read")))
 }
 
 // The open cases whose plans this user has worked on. With this apart, `all` is the same for

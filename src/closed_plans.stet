@@ -14,18 +14,24 @@ pub fn offered_to(db: State, saved: Case) -> List<ClosedPlan> {
 
   if saved.stage is not :investigating { return [] }
 
-  var by_machine = Map<Int, List<Batch>>(), listed = List<ClosedPlan>()
   numbers = db.cases.all_with_key(it => it.closed_symptom, saved.problem.symptom_id).keys()
-  for at, number in numbers {
-    invariant every id, fetched in by_machine { fetched == db.batches_on(id) }
-    invariant listed.size == at and every i in 0..at {
-      db.cases.row(numbers[i]) is some(done) and describes(listed[i], db, done)
-    }
+  sources = numbers.map(number => db.cases.get(number) else panic("an index only has saved rows"))
+  by_machine = db.batches_for(sources)
+  listed = sources.map(
+    it => line_of(db, it, by_machine.get(it.problem.machine_id) else panic("it was read"))
+  )
+  prove every i in 0..listed.size {
+    db.cases.row(numbers[i]) is some(source)
+      and belongs_on(saved, source)
+      and describes(listed[i], db, source)
+  }
 
-    source = db.cases.get(number) else panic("an index only has saved rows")
-    machine_id = source.problem.machine_id
-    if not by_machine.has(machine_id) { by_machine[machine_id] = db.batches_on(machine_id) }
-    listed.push(line_of(db, source, by_machine.get(machine_id) else panic("it's just been added")))
+  prove every line in listed {
+    any number: Int {
+      db.cases.row(number) is some(source)
+        and belongs_on(saved, source)
+        and describes(line, db, source)
+    }
   }
 
   listed.reversed()

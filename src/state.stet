@@ -73,6 +73,23 @@ pub fn State.batches_on(self, machine_id: Int) -> List<Batch> {
   ids.map(id => @batches.get(id) else panic("an index only has saved rows"))
 }
 
+// The batches of these cases' machines, by machine. Many cases may share one, which is read once.
+pub fn State.batches_for(self, cases: [Case]) -> Map<Int, List<Batch>> {
+  claim every saved in cases {
+    result.get(saved.problem.machine_id) == @batches_on(saved.problem.machine_id)
+  }
+
+  var by_machine = Map<Int, List<Batch>>()
+  for saved in cases {
+    invariant every id, fetched in by_machine { fetched == @batches_on(id) }
+
+    machine_id = saved.problem.machine_id
+    if not by_machine.has(machine_id) { by_machine[machine_id] = @batches_on(machine_id) }
+  }
+
+  by_machine
+}
+
 // Whether these are all of the machine's batches that aren't voided, with none listed twice.
 pub spec fn State.has_just(self, listed: [Batch], machine_id: Int) -> Bool {
   has_all = every id: Int {
