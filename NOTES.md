@@ -39,12 +39,11 @@ Rules 6 and 7 don't undo an approval or a closing from before there were suggest
 
 ### Days
 - "Today" is the date in the server's time zone. The batch form and "Fix made on" suggest it, but ask for the day if they were begun on an earlier one. "Fix made on" counts as begun once it's shown. A day that was typed stays, also through a reload.
-- A batch's day, or a fix's day that's entered or changed, may be more than 30 days ago only once the person has been told how many days ago it was, and has confirmed it. Until then the form keeps what was typed.
+- While someone is asked to confirm a day from over 30 days ago, the form keeps what was typed. A fix's day is only asked about when it's entered or changed.
 - A recurrence that's logged late resets the count from the day it was made, so clean batches from later days still count.
 
 ### Plans and approvals
-- A plan can be approved before the fix is made. The day that's then recorded for the fix can't be earlier than the approval's.
-- Whoever rewrites a fix and leaves its day as it was has to confirm that day on the form.
+- A plan can be approved before the fix is made. Whoever rewrites a fix and leaves its day as it was has to confirm that day on the form.
 - A manager asks for 1 to 500 trouble-free batches. The suggestion is three times the number of batches before the fix, divided by the number with the symptom, rounded up. Those are the machine's last 50 that aren't voided, up to and including the fix's day, or today if it has none. Within a day, they go by the order of logging. If none had the symptom, there's no suggestion, and no number takes a reason.
 - An approval is judged by the log as it is when it reaches the server, so new figures alone don't make a screen out of date, and a refusal keeps what was typed. Its line in the history keeps those figures and any reason, even one that wasn't needed. The figures elsewhere on a case follow the log.
 - A case whose fix has a day says "No batches have been made since." until its machine has a batch from a later day that isn't voided.
@@ -55,7 +54,7 @@ Rules 6 and 7 don't undo an approval or a closing from before there were suggest
 - Whoever uses a plan has worked on it, and so has everyone who had worked on it in the closed case, also after it's revised or used again. Whoever only approved, assessed or closed that case hasn't.
 
 ### Assessments
-- An open case with an approved plan reads "Needs assessment" while it has a recurrence that hasn't been assessed, and lists all of those. Batches count and reset as usual. The overview counts these cases, and each is waiting for whoever may keep its plan.
+- A case that reads "Needs assessment" lists all the recurrences that are still to be assessed, and its batches count and reset as usual. The overview counts these cases, and each is waiting for whoever may keep its plan.
 - A manager either sends the plan back, which its author may do too, or keeps it with a reason why the fix still stands. Keeping it covers just the recurrences that were listed on their screen, and one that's logged or found later needs another assessment, whatever its day. Each is a signed line in the history, with its batches, reason and number, and each of those batches says who assessed it.
 - Whoever keeps a plan may raise its number, up to 500. The case then needs that number everywhere, also once it's closed, and whatever is voided. The approval stays as it was signed.
 - Approving a plan assesses nothing. Assessments and a raised number lapse when the plan loses its approval, and only then, whatever becomes of the assessor's account. The history keeps them.
@@ -63,20 +62,20 @@ Rules 6 and 7 don't undo an approval or a closing from before there were suggest
 ### Faulty batches that reset nothing
 - A case has two lists of them. Its *voided recurrences* are the voided batches that would otherwise be recurrences. Those that are *left out* had its symptom on its machine after the earliest day in its history for the fix, approved or not, and up to and including the fix's present day if it has one. That list gives the earliest day.
 - Both lists follow the log, also once the case is closed. They're in the order of logging, and give each batch's number and day, and for a voided one, who voided it, when and why. These batches flag nothing and need no assessment.
-- Whoever is about to close a case is told how many voided recurrences it has, and a new one stops only that step. While a plan awaits approval, its case says how many batches are left out, and a new one stops no step.
+- The closing question says how many voided recurrences there are, and a case whose plan awaits approval says how many batches are left out. Neither list makes a screen out of date, except that a close has to have listed every voided recurrence.
 
 ### Closed cases
 - A case that reads "Closed" says how many recurrences its proof came after, not counting voided ones. Only if there are none does it say that the symptom hasn't come back.
-- Any recurrence that's logged or found after the closing flags the case, even one from before its proof, and can't be assessed. A case is also flagged while voided batches leave it short of its proof, until other trouble-free ones make up for them.
-- A symptom on a machine has one open case at a time. Only a follow-up case takes a flag off the overview, and opening one needs the machine to be in use. A case whose symptom has come back stays flagged, with a count of zero, and links to its follow-up.
+- A closed case's count stops at the number that it was closed on. If voided batches leave it short, it's flagged until other trouble-free ones make up for them.
+- A recurrence that's logged or found after the closing can't be assessed, and sets the count to zero, even if it's from before the proof.
+- A flag can't be dismissed by hand. Opening a follow-up case, which needs the machine to be in use, takes it off the overview. The closed case stays flagged, and links to the follow-up.
 - A batch that a case was closed on reads "No longer counts" only if it has been voided, or the symptom has come back. Another trouble-free batch is listed only to take a voided one's place.
 
 ### Machines and symptoms
-- One can be renamed until a batch or a case uses it. After that it can only be retired, which takes it off the forms. It can't be retired while it has an open case.
-- On a machine that has a closed case about it, a retired symptom is still offered: on the batch form, for adding to a batch, and for a follow-up case. A canceled case doesn't keep it.
+- Retiring one takes it off the forms. But on a machine that has a closed case about it, a retired symptom is still offered: on the batch form, for adding to a batch, and for a follow-up case. A canceled case doesn't keep it.
 - A symptom that's already ticked stays on the batch form. If it's no longer offered on that machine, the batch is refused until it's restored or unticked.
 
 ### People
-- Nobody is invited under a name that another account has, be it active, invited or disabled. Names are compared as batch numbers are. An address can be invited again under its own name, and withdrawing an invitation frees the name. Accounts that already share a name keep working, and an admin who is added at start-up may have any name.
+- Nobody is invited under a name that another account has, be it active, invited or disabled. Names are compared as batch numbers are. An address can be invited again under its own name, and withdrawing an invitation frees the name. Accounts that already share a name keep working.
 - Only an admin can send a new invitation to someone who was invited as more than an operator.
 - An unused invitation is withdrawn for good when whoever last sent it is disabled, or is given a role that couldn't send it. That goes by the role that the invitee has then. The person leaves the list of people, and can be invited again. Giving an invitee a role doesn't end their invitation, or change its sender.
